@@ -1,0 +1,69 @@
+// The notation that patterns and joins share: literal text, with placeholders in braces.
+
+pub type Token = literal(Text) | placeholder(Text)
+
+pub type Mistake =
+  | unclosed_brace
+  | unopened_brace
+  | bad_field_name(Text)
+  | missing_width(Text)
+  | unknown_width(Text)
+  | repeated_field(Text)
+
+// A pattern or a join that can't be read. The source is all of its text.
+pub data NotationError { source: Text, mistake: Mistake }
+
+NotationError is Shown {
+  fn text(self) -> Text {
+    problem: Text = match @mistake {
+      :unclosed_brace => `a { isn't closed (write {{ for a literal one)`
+      :unopened_brace => `a } wasn't opened (write }} for a literal one)`
+      :bad_field_name(name) => "\"{name}\" can't be a field's name"
+      :missing_width(field) => "{field} has no width"
+      :unknown_width(word) => "\"{word}\" isn't a width"
+      :repeated_field(field) => "{field} appears twice"
+    }
+
+    "in \"{@source}\": {problem}"
+  }
+}
+
+const braces = ascii_set(`{}`)
+const reserved = ascii_set(":|*!")
+
+// Splits the source into literals and placeholders. A doubled brace is a literal one.
+pub fn tokens(source: Str) -> List<Token> {
+  var found = List<Token>(), literal: Text = "", rest = source
+  while rest.find_in(braces) is some(at) {
+    literal.add(rest[..at])
+    brace = rest[at]
+    rest = rest[at + 1..]
+    if rest.get(0) == brace {
+      literal.push(brace)
+      rest = rest[1..]
+      continue
+    }
+
+    if brace == '}' { fail NotationError { source, mistake: :unopened_brace } }
+    end = rest.find_in(braces) else fail NotationError { source, mistake: :unclosed_brace }
+    if rest[end] == '{' { fail NotationError { source, mistake: :unclosed_brace } }
+    if not literal.is_empty() { found.push(:literal(replace(edit literal, ""))) }
+    found.push(:placeholder(rest[..end]))
+    rest = rest[end + 1..]
+  }
+
+  literal.add(rest)
+  if not literal.is_empty() { found.push(:literal(literal)) }
+  found
+}
+
+// Reads a field's name from part of a placeholder. A name with the notation's own punctuation is
+// refused, since it would otherwise make a pattern or a join that silently never applies.
+pub fn field_name(written: Str, source: Str) -> Text {
+  name = written.trim()
+  if name.is_empty() or name.find_in(reserved) is not none {
+    fail NotationError { source, mistake: :bad_field_name(name) }
+  }
+
+  name
+}

@@ -1,0 +1,34 @@
+// A display pattern, such as `{month:long} {day:numeric}`.
+import ./notation { NotationError }
+import ./parts { Part, Slot, Width }
+
+pub type Pattern { pub readonly parts: List<Part> }
+
+pub fn Pattern.parse(source: Str) -> Pattern {
+  var parts = List<Part>(), seen = Set<Text>()
+  for token in notation.tokens(source) {
+    match token {
+      :literal(words) => parts.push(:literal(words))
+      :placeholder(written) => {
+        slot = parse_slot(written, source)
+        if not seen.add(slot.field) {
+          fail NotationError { source, mistake: :repeated_field(slot.field) }
+        }
+
+        parts.push(:slot(slot))
+      }
+    }
+  }
+
+  Pattern { parts }
+}
+
+// Reads `field:width`, or `field:width!` for a locked width.
+fn parse_slot(written: Str, source: Str) -> Slot {
+  (before_colon, after_colon) = written.cut(':')
+  field = notation.field_name(before_colon, source)
+  marked = after_colon else fail NotationError { source, mistake: :missing_width(field) }
+  word = marked.trim().trim_suffix("!").trim()
+  width = Width.from_name(word) else fail NotationError { source, mistake: :unknown_width(word) }
+  Slot { field, width, is_locked: marked.trim().ends_with("!") }
+}

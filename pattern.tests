@@ -1,0 +1,77 @@
+import ./notation { Mistake }
+
+fn mistake_in(source: Str) -> Mistake? {
+  _ = Pattern.parse(source) catch e { return e.mistake }
+  none
+}
+
+test "a pattern is read as literals and slots" {
+  expect Pattern.parse(`{hour:numeric} h {minute:padded!}`).parts == [
+    :slot(Slot { field: "hour", width: :numeric }),
+    :literal(" h "),
+    :slot(Slot { field: "minute", width: :padded, is_locked: true }),
+  ]
+}
+
+test "names and literals may be in any script" {
+  expect Pattern.parse(`{年:numeric}年`).parts
+    == [:slot(Slot { field: "年", width: :numeric }), :literal("年")]
+}
+
+test "spaces in a placeholder are ignored" {
+  expect Pattern.parse(`{ post code : short ! }`).parts
+    == [:slot(Slot { field: "post code", width: :short, is_locked: true })]
+}
+
+test "a doubled brace is a literal one" {
+  expect Pattern.parse(`\cite{{{key:short}}}`).parts
+    == [:literal(`\cite{`), :slot(Slot { field: "key", width: :short }), :literal(`}`)]
+}
+
+test "each mistake is named" {
+  expect mistake_in(`{day:long`) == :unclosed_brace
+  expect mistake_in(`{day:long {year:long}`) == :unclosed_brace
+  expect mistake_in(`day:long}`) == :unopened_brace
+  expect mistake_in(`{}`) == :bad_field_name("")
+  expect mistake_in(`{day|year:long}`) == :bad_field_name("day|year")
+  expect mistake_in(`{day}`) == :missing_width("day")
+  expect mistake_in(`{day:huge}`) == :unknown_width("huge")
+  expect mistake_in(`{day:long!!}`) == :unknown_width("long!")
+  expect mistake_in(`{day:long} {day:short}`) == :repeated_field("day")
+}
+
+test "a failure's message quotes the pattern" {
+  expect NotationError { source: `{day}`, mistake: :missing_width("day") }.text()
+    == `in "{day}": day has no width`
+}
+
+test "what is written reads back the same" (
+  before: Text,
+  width: Width,
+  is_locked: Bool,
+  after: Text,
+) {
+  written: List<Part> = [
+    :literal(before),
+    :slot(Slot { field: "day", width, is_locked }),
+    :literal(after),
+  ]
+  expect Pattern.parse(parts.notation_of(written)).parts
+    == written.filter(part => part != :literal(""))
+}
+
+table Scrap | written: Str {
+  open      | `{`
+  close     | `}`
+  colon     | ":"
+  lock      | "!"
+  name      | "é"
+  width     | "long"
+  inside    | "day:long"
+}
+
+test "any text is either refused or read without loss" (scraps: List<Scrap>) {
+  source = scraps.map(scrap => scrap.written).join("")
+  pattern = Pattern.parse(source) catch _ { return }
+  expect parts.notation_of(pattern.parts) == source
+}
