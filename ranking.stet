@@ -1,0 +1,81 @@
+// Scores patterns against the wanted fields, and finds the closest.
+import ./parts { Slot, Width }
+import ./pattern { Pattern }
+
+// What each kind of mismatch costs. The penalties only order patterns that have the same Fit.
+pub data Penalties {
+  // For each step from a slot's width to the requested one. Short to long is one step.
+  width_step: u32 = 1,
+  // Added if one of those widths is a number and the other is a word.
+  number_word: u32 = 20,
+  // Added if those widths differ and the slot is locked.
+  locked: u32 = 10,
+  // For each wanted field that the pattern doesn't show.
+  left_over: u32 = 100,
+}
+
+// How a pattern fits the wanted fields, best first. An exact pattern shows them all in the
+// requested widths, a near one shows them all but differs in a width, and a partial one shows some.
+pub type Fit = exact | near | partial
+
+// A pattern that could be used. `pattern` is its position in the list, and the last two fields
+// count the wanted fields that it lacks and its slots whose widths aren't the requested ones.
+pub data Candidate { pattern: Size, fit: Fit, penalty: Int, left_over: Int, mismatches: Int }
+
+pub data Ranking { best: Candidate, runner_up: Candidate? }
+
+// Returns none if no pattern can be used for these fields.
+pub fn rank(patterns: [Pattern], wanted: Map<Text, Width>, penalties: Penalties) -> Ranking? {
+  var best: Candidate? = none, runner_up: Candidate? = none
+  for position, pattern in patterns {
+    candidate = score(pattern, position, wanted, penalties) else continue
+    if candidate.beats(best) {
+      runner_up = best
+      best = candidate
+    } else if candidate.beats(runner_up) {
+      runner_up = candidate
+    }
+  }
+
+  Ranking { best: try best, runner_up }
+}
+
+// The fit comes first, so that no choice of penalties can unseat an exact pattern.
+fn Candidate.beats(self, rival: Candidate?) -> Bool {
+  other = rival else return true
+  (Int(@fit), @penalty, @left_over, @mismatches, @pattern)
+    < (Int(other.fit), other.penalty, other.left_over, other.mismatches, other.pattern)
+}
+
+// Returns none if the pattern shows a field that isn't wanted. A pattern without slots can only be
+// used when nothing is wanted.
+fn score(
+  pattern: Pattern,
+  position: Size,
+  wanted: Map<Text, Width>,
+  penalties: Penalties,
+) -> Candidate? {
+  var shown = 0, mismatches = 0, penalty = 0
+  for part in pattern.parts {
+    :slot(slot) = part else continue
+    requested = try wanted.get(slot.field)
+    shown += 1
+    if slot.width != requested {
+      mismatches += 1
+      penalty += mismatch_penalty(slot, requested, penalties)
+    }
+  }
+
+  left_over = wanted.size - shown
+  if shown == 0 and left_over > 0 { return none }
+  penalty += left_over * penalties.left_over
+  fit: Fit = if left_over > 0 { :partial } else if mismatches > 0 { :near } else { :exact }
+  Candidate { pattern: position, fit, penalty, left_over, mismatches }
+}
+
+fn mismatch_penalty(slot: Slot, requested: Width, penalties: Penalties) -> Int {
+  var penalty = (Int(slot.width) - Int(requested)).abs() * penalties.width_step
+  if slot.width.is_number != requested.is_number { penalty += penalties.number_word }
+  if slot.is_locked { penalty += penalties.locked }
+  penalty
+}
