@@ -9,6 +9,7 @@ pub type Mistake =
   | missing_width(Text)
   | unknown_width(Text)
   | repeated_field(Text)
+  | not_two_sides
 
 // A pattern or a join that can't be read. The source is all of its text.
 pub data NotationError { source: Text, mistake: Mistake }
@@ -22,6 +23,7 @@ NotationError is Shown {
       :missing_width(field) => "{field} has no width"
       :unknown_width(word) => "\"{word}\" isn't a width"
       :repeated_field(field) => "{field} appears twice"
+      :not_two_sides => "a join needs exactly two placeholders"
     }
 
     "in \"{@source}\": {problem}"

@@ -1,0 +1,87 @@
+// Joining patterns, such as `{month|day} at {hour|minute}`, which put two pieces together.
+import ./notation { NotationError }
+import ./parts { Part }
+
+// A pattern that has been used, a field that no pattern shows, or several of those once joined.
+pub type Piece = List<Part>
+
+// Which pieces can stand on one side of a join.
+type Side = any_piece | only(Set<Text>)
+
+// The three texts are the literals around the sides, and may be empty.
+pub type Join { before: Text, left: Side, between: Text, right: Side, after: Text }
+
+pub fn Join.parse(source: Str) -> Join {
+  var literals: List<Text> = [""], sides = List<Side>()
+  for token in notation.tokens(source) {
+    match token {
+      :literal(words) => literals[sides.size] = words
+      :placeholder(written) => {
+        sides.push(parse_side(written, source))
+        literals.push("")
+      }
+    }
+  }
+
+  [left, right] = sides else fail NotationError { source, mistake: :not_two_sides }
+  Join { before: literals[0], left, between: literals[1], right, after: literals[2] }
+}
+
+// Reads `*`, or fields with a `|` between them.
+fn parse_side(written: Str, source: Str) -> Side {
+  if written.trim() == "*" { return :any_piece }
+  :only(Set.of(written.split('|').map(name => notation.field_name(name, source))))
+}
+
+// The join that fits any two pieces, and puts the separator between them.
+pub fn Join.separating(separator: Str) -> Join {
+  Join { before: "", left: :any_piece, between: separator, right: :any_piece, after: "" }
+}
+
+// Joins pieces until no two fit the sides, and returns how many times it did. The joined piece
+// takes the place of the earlier one.
+pub fn Join.apply(self, edit pieces: List<Piece>) -> Int {
+  var times = 0
+  while @find_pair(pieces) is some((left, right)) {
+    pieces[min(left, right)] = @around(pieces[left], pieces[right])
+    _ = pieces.remove(max(left, right))
+    times += 1
+  }
+
+  times
+}
+
+// Returns the positions of the earliest two pieces that fit the left side and the right side.
+fn Join.find_pair(self, pieces: [Piece]) -> (Int, Int)? {
+  first_right = try pieces.find_where(piece => @right.accepts(piece))
+  for left, piece in pieces {
+    if not @left.accepts(piece) { continue }
+    if left != first_right { return (left, first_right) }
+    for right in left + 1..pieces.size {
+      if @right.accepts(pieces[right]) { return (left, right) }
+    }
+  }
+
+  none
+}
+
+// Every field of the piece has to be listed. If one were enough, `{*} ({zone})` would put a whole
+// date and time in parentheses.
+fn Side.accepts(self, piece: [Part]) -> Bool {
+  :only(fields) = self else return true
+  piece.all(part => if part is :slot(slot) { fields.has(slot.field) } else { true })
+}
+
+fn Join.around(self, left: [Part], right: [Part]) -> Piece {
+  var joined = List<Part>()
+  add_literal(edit joined, @before)
+  joined.extend(left)
+  add_literal(edit joined, @between)
+  joined.extend(right)
+  add_literal(edit joined, @after)
+  joined
+}
+
+fn add_literal(edit piece: Piece, words: Str) {
+  if not words.is_empty() { piece.push(:literal(words)) }
+}

@@ -1,0 +1,55 @@
+import ./parts { Slot }
+
+// Applies a join to pieces that are written as their fields, and writes out what's left.
+fn applied(source: Str, written: [Str]) -> List<Text> {
+  var pieces = written.map(fields => piece_of(fields))
+  times = Join.parse(source).apply(edit pieces)
+  expect times == written.size - pieces.size
+  pieces.map(piece => parts.notation_of(piece).replace(":long", ""))
+}
+
+fn piece_of(fields: Str) -> Piece {
+  fields.words().map(field => Part.slot(Slot { field, width: :long }))
+}
+
+test "the join decides the order, whichever piece came first" {
+  pieces = each(["month day", "hour"], ["hour", "month day"])
+  expect applied(`{month|day} at {hour|minute}`, pieces) == [`{month}{day} at {hour}`]
+}
+
+test "literals may stand around both sides" {
+  expect applied(`<{a}|{b}>`, ["a", "b"]) == [`<{a}|{b}>`]
+}
+
+test "a join adds no empty literal" {
+  var pieces: List<Piece> = [piece_of("a"), piece_of("b")]
+  expect Join.separating("").apply(edit pieces) == 1
+  expect pieces == [piece_of("a b")]
+}
+
+test "a side takes a piece only if it lists all of its fields" {
+  expect applied(`{*} ({zone})`, ["hour zone", "day"]) == [`{hour}{zone}`, `{day}`]
+}
+
+test "a piece is never joined to itself" {
+  expect applied(`{*}, {*}`, ["a"]) == [`{a}`]
+  expect applied(`{*} ({zone})`, ["zone", "hour"]) == [`{hour} ({zone})`]
+}
+
+test "a join is used as often as it fits" {
+  expect applied(`{ * }, { * }`, ["a", "b", "c"]) == [`{a}, {b}, {c}`]
+}
+
+test "the joined piece takes the earlier place" {
+  expect applied(`{street} {unit}`, ["unit", "city", "street"]) == [`{street} {unit}`, `{city}`]
+}
+
+test "a join has two sides" {
+  source = each("and", `{a}`, `{a} {b} {c}`)
+  expect Join.parse(source) fails NotationError { mistake: :not_two_sides, .. }
+}
+
+test "a side lists only names" {
+  source = each(`{a:long} {b}`, `{a|} {b}`, `{a|*} {b}`)
+  expect Join.parse(source) fails NotationError { mistake: :bad_field_name(_), .. }
+}
