@@ -1,12 +1,26 @@
-// Chooses the best display pattern for the fields that a caller wants and has.
+// Chooses the best display pattern for the fields that a caller wants and has. Make a Catalog from
+// your patterns, and call its `choose`.
 
 pub module
 
+import ./catalog
+import ./choice
 import ./notation
 import ./parts
+import ./ranking
 
-pub type Width = parts.Width
-pub type Slot = parts.Slot
-pub type Part = parts.Part
+pub type Catalog = catalog.Catalog
+pub type Penalties = ranking.Penalties
 pub type NotationError = notation.NotationError
 pub type Mistake = notation.Mistake
+
+pub type Choice = choice.Choice
+pub type Part = parts.Part
+pub type Slot = parts.Slot
+pub type Width = parts.Width
+
+pub type Reason = choice.Reason
+pub type Contender = choice.Contender
+pub type Candidate = ranking.Candidate
+pub type Fit = ranking.Fit
+pub type Mismatch = choice.Mismatch

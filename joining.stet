@@ -9,7 +9,14 @@ pub type Piece = List<Part>
 type Side = any_piece | only(Set<Text>)
 
 // The three texts are the literals around the sides, and may be empty.
-pub type Join { before: Text, left: Side, between: Text, right: Side, after: Text }
+pub type Join {
+  pub readonly source: Text,
+  before: Text,
+  left: Side,
+  between: Text,
+  right: Side,
+  after: Text,
+}
 
 pub fn Join.parse(source: Str) -> Join {
   var literals: List<Text> = [""], sides = List<Side>()
@@ -24,18 +31,13 @@ pub fn Join.parse(source: Str) -> Join {
   }
 
   [left, right] = sides else fail NotationError { source, mistake: :not_two_sides }
-  Join { before: literals[0], left, between: literals[1], right, after: literals[2] }
+  Join { source, before: literals[0], left, between: literals[1], right, after: literals[2] }
 }
 
 // Reads `*`, or fields with a `|` between them.
 fn parse_side(written: Str, source: Str) -> Side {
   if written.trim() == "*" { return :any_piece }
   :only(Set.of(written.split('|').map(name => notation.field_name(name, source))))
-}
-
-// The join that fits any two pieces, and puts the separator between them.
-pub fn Join.separating(separator: Str) -> Join {
-  Join { before: "", left: :any_piece, between: separator, right: :any_piece, after: "" }
 }
 
 // Joins pieces until no two fit the sides, and returns how many times it did. The joined piece
@@ -70,6 +72,17 @@ fn Join.find_pair(self, pieces: [Piece]) -> (Int, Int)? {
 fn Side.accepts(self, piece: [Part]) -> Bool {
   :only(fields) = self else return true
   piece.all(part => if part is :slot(slot) { fields.has(slot.field) } else { true })
+}
+
+// Puts the pieces one after another, with the separator between them.
+pub fn separate(pieces: [Piece], separator: Str) -> Piece {
+  var joined = List<Part>()
+  for at, piece in pieces {
+    if at > 0 { add_literal(edit joined, separator) }
+    joined.extend(piece)
+  }
+
+  joined
 }
 
 fn Join.around(self, left: [Part], right: [Part]) -> Piece {

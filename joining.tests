@@ -23,7 +23,8 @@ test "literals may stand around both sides" {
 
 test "a join adds no empty literal" {
   var pieces: List<Piece> = [piece_of("a"), piece_of("b")]
-  expect Join.separating("").apply(edit pieces) == 1
+  expect separate(pieces, "") == piece_of("a b")
+  expect Join.parse(`{*}{*}`).apply(edit pieces) == 1
   expect pieces == [piece_of("a b")]
 }
 

@@ -2,7 +2,7 @@
 import ./notation { NotationError }
 import ./parts { Part, Slot, Width }
 
-pub type Pattern { pub readonly parts: List<Part> }
+pub type Pattern { pub readonly source: Text, pub readonly parts: List<Part> }
 
 pub fn Pattern.parse(source: Str) -> Pattern {
   var parts = List<Part>(), seen = Set<Text>()
@@ -20,7 +20,7 @@ pub fn Pattern.parse(source: Str) -> Pattern {
     }
   }
 
-  Pattern { parts }
+  Pattern { source, parts }
 }
 
 // Reads `field:width`, or `field:width!` for a locked width.
@@ -31,4 +31,17 @@ fn parse_slot(written: Str, source: Str) -> Slot {
   word = marked.trim().trim_suffix("!").trim()
   width = Width.from_name(word) else fail NotationError { source, mistake: :unknown_width(word) }
   Slot { field, width, is_locked: marked.trim().ends_with("!") }
+}
+
+pub fn Pattern.shows(self, field: Str) -> Bool {
+  @parts.any(part => part is :slot(slot) and slot.field == field)
+}
+
+// Returns the parts, with the wanted width in each slot that isn't locked. All of the pattern's
+// fields have to be wanted.
+pub fn Pattern.adjusted(self, wanted: Map<Text, Width>) -> List<Part> {
+  @parts.map(part => match part {
+    :slot(slot) if not slot.is_locked => Part.slot(Slot { ..slot, width: wanted[slot.field] })
+    :slot(_) | :literal(_) => part
+  })
 }

@@ -1,0 +1,88 @@
+// Chooses among a set of patterns, adjusts their widths and joins them.
+import ./choice { Choice, Contender, Mismatch, Reason }
+import ./joining { Join, Piece }
+import ./notation { NotationError }
+import ./parts { Part, Slot, Width }
+import ./pattern { Pattern }
+import ./ranking { Candidate, Penalties }
+
+pub type Catalog {
+  patterns: List<Pattern>,
+  joins: List<Join>,
+  separator: Text,
+  penalties: Penalties,
+}
+
+// Reads the patterns and the joins, and fails at the first that has a mistake. In both lists, an
+// earlier entry takes precedence. The separator goes between pieces that no join fits.
+pub fn Catalog.new(
+  patterns: [Text],
+  joins: [Text] = [],
+  separator: Str = " ",
+  penalties: Penalties = Penalties {},
+) -> Catalog fails NotationError {
+  Catalog {
+    patterns: patterns.map(source => Pattern.parse(source)),
+    joins: joins.map(source => Join.parse(source)),
+    separator,
+    penalties,
+  }
+}
+
+// Returns the literals and slots that show each field that is both requested and available.
+pub fn Catalog.choose(self, requested: Map<Text, Width>, available: Set<Text>) -> Choice {
+  var reasons = List<Reason>()
+  for field, _ in requested {
+    if not available.has(field) { reasons.push(:unavailable(field)) }
+  }
+
+  wanted = requested.filter((field, _) => available.has(field))
+  pieces = @cover(wanted, edit reasons)
+  parts = @join(pieces, edit reasons)
+  Choice { parts, reasons }
+}
+
+// Takes the closest pattern, then the closest for the fields that it left over, and so on. A field
+// that no pattern can show becomes a bare slot.
+fn Catalog.cover(self, wanted: Map<Text, Width>, edit reasons: List<Reason>) -> List<Piece> {
+  var pieces = List<Piece>(), unplaced = copy wanted
+  while ranking.rank(@patterns, unplaced, @penalties) is some(ranked) {
+    pattern = @patterns[ranked.best.pattern]
+    reasons.push(:chose(@contender(ranked.best)))
+    if ranked.runner_up is some(second) { reasons.push(:runner_up(@contender(second))) }
+    reasons.append(mismatches(pattern, unplaced))
+    pieces.push(pattern.adjusted(unplaced))
+    unplaced.retain((field, _) => not pattern.shows(field))
+    if unplaced.is_empty() { break }
+  }
+
+  for field, width in unplaced {
+    reasons.push(:no_pattern(field))
+    pieces.push([:slot(Slot { field, width })])
+  }
+
+  pieces
+}
+
+fn Catalog.contender(self, score: Candidate) -> Contender {
+  Contender { source: @patterns[score.pattern].source, score }
+}
+
+fn mismatches(pattern: Pattern, wanted: Map<Text, Width>) -> List<Reason> {
+  pattern.parts.filter_map(part => {
+    :slot(slot) = part else return none
+    mismatch = Mismatch { field: slot.field, written: slot.width, requested: wanted[slot.field] }
+    if mismatch.written == mismatch.requested { return none }
+    if slot.is_locked { Reason.kept_locked(mismatch) } else { Reason.adjusted(mismatch) }
+  })
+}
+
+// One pass is enough: a piece only gains fields, so a join that no longer fits never will again.
+fn Catalog.join(self, take pieces: List<Piece>, edit reasons: List<Reason>) -> List<Part> {
+  for join in @joins {
+    for _ in 0..join.apply(edit pieces) { reasons.push(:joined(join.source)) }
+  }
+
+  if pieces.size > 1 { reasons.push(:separated) }
+  joining.separate(pieces, @separator)
+}

@@ -1,0 +1,114 @@
+import fieldpatterns { Catalog, Choice, Mismatch, NotationError, Penalties, Width }
+
+fn dates(penalties: Penalties = Penalties {}) -> Catalog {
+  Catalog.new(
+    [
+      `{month:short} {day:numeric}, {year:numeric}`,
+      `{month:numeric}/{day:numeric}/{year:numeric}`,
+      `{month:long} {year:numeric}`,
+      `{hour:numeric}:{minute:padded!}`,
+      `{hour:numeric} o'clock`,
+      "undated",
+    ],
+    joins: [
+      `{hour|minute} ({zone})`,
+      `{weekday}, {year|month|day}`,
+      `{weekday|year|month|day} at {hour|minute|zone}`,
+    ],
+    separator: "; ",
+    penalties: penalties,
+  )
+}
+
+// The request is written as "month:long day:numeric". All of it is available but for `absent`.
+fn choose(catalog: Catalog, request: Str, absent: Str = "") -> Choice {
+  var requested = Map<Text, Width>()
+  for word in request.words() {
+    (field, width) = word.cut(':')
+    requested[field] = Width.from_name(width else "") else panic("the test has a bad width")
+  }
+
+  catalog.choose(requested, Set.of(requested.keys().filter(field => not absent.words().has(field))))
+}
+
+test "an exact pattern is returned as it was written" (penalties: Penalties) {
+  choice = choose(dates(penalties), "year:numeric month:numeric day:numeric")
+  expect choice.text() == `{month:numeric}/{day:numeric}/{year:numeric}`
+  expect choice.reasons is [:chose(best), :runner_up(second)]
+    and best.score.fit == :exact
+    and best.score.pattern == 1
+    and second.score.fit == :near
+}
+
+test "a near match takes the requested widths" {
+  choice = choose(dates(), "year:numeric month:long day:numeric")
+  expect choice.text() == `{month:long} {day:numeric}, {year:numeric}`
+  expect choice.reasons.has(:adjusted(Mismatch {
+    field: "month",
+    written: :short,
+    requested: :long,
+  }))
+}
+
+test "a locked width stays, while its neighbor is adjusted" {
+  choice = choose(dates(), "hour:padded minute:numeric")
+  expect choice.text() == `{hour:padded}:{minute:padded!}`
+  expect choice.reasons.has(:kept_locked(Mismatch {
+    field: "minute",
+    written: :padded,
+    requested: :numeric,
+  }))
+}
+
+test "an absent field changes the wording" {
+  choice = choose(dates(), "year:numeric month:long day:numeric", absent: "day")
+  expect choice.text() == `{month:long} {year:numeric}`
+  expect choice.reasons[0] == :unavailable("day")
+}
+
+test "a field that is available but not requested isn't shown" {
+  choice = dates().choose(Map.of_pairs([("hour", :numeric)]), Set.of(["hour", "minute", "id"]))
+  expect choice.text() == `{hour:numeric} o'clock`
+}
+
+test "leftovers are attached where their joins put them" {
+  choice = choose(
+    dates(),
+    "zone:short minute:padded hour:numeric weekday:long year:numeric month:long day:numeric",
+  )
+  expect choice.text()
+    == `{weekday:long}, {month:long} {day:numeric}, {year:numeric}`
+      + ` at {hour:numeric}:{minute:padded!} ({zone:short})`
+  expect choice.reasons.count(reason => reason is :joined(_)) == 3
+  expect not choice.reasons.has(:separated)
+}
+
+test "what no join fits follows the closest pattern, in the order requested" {
+  choice = choose(dates(), "season:long era:short hour:numeric")
+  expect choice.text() == `{hour:numeric} o'clock; {season:long}; {era:short}`
+  expect choice.reasons is [:chose(_), :no_pattern("season"), :no_pattern("era"), :separated]
+}
+
+test "overlapping patterns don't show a field twice" {
+  catalog = Catalog.new([`{a:long}-{b:long}`, `{b:long}+{c:long}`])
+  expect choose(catalog, "a:long b:long c:long").text() == `{a:long}-{b:long} {c:long}`
+}
+
+test "a low penalty for leftovers prefers small patterns that fit well" {
+  patterns: List<Text> = [`{a:short}-{b:short}`, `<{a:long}>`]
+  request = "a:long b:long c:long"
+  expect choose(Catalog.new(patterns), request).text() == `{a:long}-{b:long} {c:long}`
+  expect choose(Catalog.new(patterns, penalties: Penalties { left_over: 1 }), request).text()
+    == `<{a:long}> {b:long} {c:long}`
+}
+
+test "a pattern without slots is used only when there's nothing to show" {
+  expect choose(dates(), "year:numeric", absent: "year").text() == "undated"
+  expect choose(dates(), "year:numeric").text() == `{year:numeric}`
+  expect choose(Catalog.new([]), "") == Choice { parts: [], reasons: [] }
+}
+
+test "a mistake in a pattern or a join refuses the catalog" {
+  expect Catalog.new([`{day}`]) fails NotationError { source: `{day}`, .. }
+  expect Catalog.new([], joins: [`{*}`]) fails NotationError { source: `{*}`, .. }
+}
