@@ -26,3 +26,43 @@ pub data Mismatch { field: Text, written: Width, requested: Width }
 pub Choice is Shown {
   fn text(self) -> Text { parts.notation_of(@parts) }
 }
+
+// Fills each slot with what `value_of` returns for its field and its width.
+pub fn Choice.render<E>(self, value_of: fn(Str, Width) -> Text fails E) -> Text fails E {
+  var rendered: Text = ""
+  for part in @parts {
+    match part {
+      :literal(words) => rendered.add(words)
+      :slot(slot) => rendered.add(value_of(slot.field, slot.width))
+    }
+  }
+
+  rendered
+}
+
+pub Reason is Shown {
+  fn text(self) -> Text {
+    match self {
+      :unavailable(field) => "{field} was requested, but isn't available"
+      :chose(contender) => "chose {contender.describe()}"
+      :runner_up(contender) => "the runner-up was {contender.describe()}"
+      :adjusted(slot) => "adjusted {slot.field} from {slot.written.name} to {slot.requested.name}"
+      :kept_locked(slot) =>
+        "{slot.field} is locked as {slot.written.name}, so isn't {slot.requested.name}"
+      :no_pattern(field) => "no pattern could show {field}, so it's a bare slot"
+      :joined(source) => "joined two pieces with \"{source}\""
+      :separated => "used the separator where no join fitted"
+    }
+  }
+}
+
+fn Contender.describe(self) -> Text {
+  fit: Text = match @score.fit {
+    :exact => "exact"
+    :near => "near, penalty {@score.penalty}"
+    :partial =>
+      "{@score.left_over.with_noun("field", "fields")} left over, penalty {@score.penalty}"
+  }
+
+  "\"{@source}\" ({fit})"
+}

@@ -112,3 +112,45 @@ test "a mistake in a pattern or a join refuses the catalog" {
   expect Catalog.new([`{day}`]) fails NotationError { source: `{day}`, .. }
   expect Catalog.new([], joins: [`{*}`]) fails NotationError { source: `{*}`, .. }
 }
+
+test "the reasons read as sentences" {
+  request = "year:numeric month:long day:numeric hour:numeric minute:numeric zone:short era:long second:padded"
+  expect choose(dates(), request, absent: "second").reasons.map(reason => "{reason}") == [
+    "second was requested, but isn't available",
+    `chose "{month:short} {day:numeric}, {year:numeric}" (4 fields left over, penalty 401)`,
+    `the runner-up was "{month:numeric}/{day:numeric}/{year:numeric}" (4 fields left over, penalty 424)`,
+    "adjusted month from short to long",
+    `chose "{hour:numeric}:{minute:padded!}" (2 fields left over, penalty 211)`,
+    `the runner-up was "{hour:numeric} o'clock" (3 fields left over, penalty 300)`,
+    "minute is locked as padded, so isn't numeric",
+    "no pattern could show zone, so it's a bare slot",
+    "no pattern could show era, so it's a bare slot",
+    `joined two pieces with "{hour|minute} ({zone})"`,
+    `joined two pieces with "{weekday|year|month|day} at {hour|minute|zone}"`,
+    "used the separator where no join fitted",
+  ]
+}
+
+test "a reason says whether a pattern was exact or near" {
+  expect choose(dates(), "hour:numeric").reasons[0].text()
+    == `chose "{hour:numeric} o'clock" (exact)`
+  expect choose(dates(), "hour:padded").reasons[0].text()
+    == `chose "{hour:numeric} o'clock" (near, penalty 1)`
+}
+
+test "rendering fills the slots, and leaves braces in values alone" {
+  choice = choose(dates(), "hour:padded minute:numeric")
+  expect choice.render((field, width) => "\{{field} {width.name}}")
+    == `{hour padded}:{minute padded}`
+}
+
+data NoValue { field: Text }
+
+test "rendering passes on the caller's failure" {
+  choice = choose(dates(), "hour:padded minute:numeric")
+  expect choice.render((field, _) => if field == "hour" {
+    "09"
+  } else {
+    fail NoValue { field }
+  }) fails NoValue { field: "minute" }
+}
