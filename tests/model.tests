@@ -1,0 +1,185 @@
+// Compares the package with a slow, plain model that shares none of its code. The model works on
+// generated values, which reach the package as text.
+import fieldpatterns { Catalog, Choice, Penalties, Width }
+import random
+
+// There are few fields, so that patterns often overlap.
+type Field = a | b | c | d | e
+
+data Cell { field: Field, width: Width, is_locked: Bool }
+data Wish { field: Field, width: Width, is_available: Bool }
+
+// An empty side stands for `*`.
+data Link { left: List<Field>, right: List<Field> }
+
+data World {
+  patterns: List<List<Cell>>,
+  links: List<Link>,
+  wishes: List<Wish>,
+  penalties: Penalties,
+}
+
+data Fragment { fields: List<Field>, written: Text }
+
+// Drops repeated fields, since a pattern that has one is refused and a request can't hold one.
+fn tidied(world: World) -> World {
+  World {
+    ..world,
+    patterns: world.patterns.map(
+      cells => cells.group_by(cell => cell.field).map((_, same) => same[0])
+    ),
+    wishes: world.wishes.group_by(wish => wish.field).map((_, same) => same[0]),
+  }
+}
+
+fn write_cell(cell: Cell) -> Text {
+  "\{{cell.field.name}:{cell.width.name}{if cell.is_locked { "!" } else { "" }}}"
+}
+
+// Each pattern and join carries its number, so the result shows which ones were used.
+fn write_pattern(number: Int, cells: [Cell]) -> Text {
+  "p{number}({cells.map(write_cell).join("-")})"
+}
+
+fn write_join(number: Int, left: Str, right: Str) -> Text { "j{number}[{left}+{right}]" }
+
+fn write_side(fields: [Field]) -> Text {
+  if fields.is_empty() { `{*}` } else { "\{{fields.map(field => "{field.name}").join("|")}}" }
+}
+
+fn World.real_choice(self) -> Choice {
+  var patterns = List<Text>(), joins = List<Text>()
+  for number, cells in @patterns { patterns.push(write_pattern(number, cells)) }
+  for number, link in @links {
+    joins.push(write_join(number, write_side(link.left), write_side(link.right)))
+  }
+
+  requested = Map.of(@wishes, wish => ("{wish.field.name}", wish.width))
+  available = Set.of(@wishes.filter(wish => wish.is_available).map(wish => "{wish.field.name}"))
+  Catalog.new(patterns, joins, "; ", @penalties).choose(requested, available)
+}
+
+fn wished_width(wishes: [Wish], field: Field) -> Width? {
+  (try wishes.first_where(wish => wish.field == field)).width
+}
+
+table step_of(width: Width) -> Int {
+  :numeric => 1
+  :padded  => 2
+  :narrow  => 3
+  :short   => 4
+  :long    => 5
+}
+
+// The lowest standing wins, and there's none if the pattern can't be used.
+fn standing(cells: [Cell], wishes: [Wish], penalties: Penalties) -> List<Int>? {
+  if cells.is_empty() and not wishes.is_empty() { return none }
+  lacking = wishes.count(wish => not cells.any(cell => cell.field == wish.field))
+  var penalty = lacking * penalties.left_over, differing = 0
+  for cell in cells {
+    from = step_of(cell.width)
+    to = step_of(try wished_width(wishes, cell.field))
+    if from == to { continue }
+    differing += 1
+    for _ in min(from, to)..max(from, to) { penalty += penalties.width_step }
+    if min(from, to) <= 2 and max(from, to) >= 3 { penalty += penalties.number_word }
+    if cell.is_locked { penalty += penalties.locked }
+  }
+
+  is_exact = lacking == 0 and differing == 0
+  [Int(not is_exact), Int(lacking > 0), penalty, lacking, differing]
+}
+
+fn World.fragments(self, wishes: [Wish]) -> List<Fragment> {
+  var standings = List<(List<Int>, Int)>()
+  for number, cells in @patterns {
+    if standing(cells, wishes, @penalties) is some(key) { standings.push((key, number)) }
+  }
+
+  (_, number) = standings.sorted().first() else return wishes.map(wish => Fragment {
+    fields: [wish.field],
+    written: write_cell(Cell { field: wish.field, width: wish.width, is_locked: false }),
+  })
+
+  cells = @patterns[number].map(cell => if cell.is_locked {
+    cell
+  } else {
+    Cell { ..cell, width: wished_width(wishes, cell.field) else panic("it has a standing") }
+  })
+
+  fields = cells.map(cell => cell.field)
+  rest = wishes.filter(wish => not fields.has(wish.field))
+  var found: List<Fragment> = [Fragment { fields, written: write_pattern(number, cells) }]
+  if not rest.is_empty() { found.append(@fragments(rest)) }
+  found
+}
+
+fn fits(side: [Field], fragment: Fragment) -> Bool {
+  side.is_empty() or fragment.fields.all(field => side.has(field))
+}
+
+// Tries every join on every pair, and starts again from the first join after each success.
+fn World.linked(self, fragments: [Fragment]) -> Text {
+  for number, link in @links {
+    for i, left in fragments {
+      for j, right in fragments {
+        if i == j or not fits(link.left, left) or not fits(link.right, right) { continue }
+        var fewer = copy fragments
+        fewer[min(i, j)] = Fragment {
+          fields: left.fields + right.fields,
+          written: write_join(number, left.written, right.written),
+        }
+
+        _ = fewer.remove(max(i, j))
+        return @linked(fewer)
+      }
+    }
+  }
+
+  fragments.map(fragment => fragment.written).join("; ")
+}
+
+fn World.check(self) {
+  choice = @real_choice()
+  wanted = @wishes.filter(wish => wish.is_available)
+  expect choice.text() == @linked(@fragments(wanted))
+
+  // This doesn't rely on the model.
+  shown = choice.parts.filter_map(part => if part is :slot(slot) { copy slot.field } else { none })
+  expect shown.sorted() == wanted.map(wish => "{wish.field.name}").sorted()
+}
+
+test "any catalog and request agree with the model" (world: World) { tidied(world).check() }
+
+fn some_fields(edit rng: random.Rng, most: Int) -> List<Field> {
+  var fields = copy Field.all[..]
+  rng.shuffle(edit fields)
+  fields.first_items(rng.below(most + 1))
+}
+
+fn some_width(edit rng: random.Rng) -> Width { Width.all[rng.below(Width.all.size)] }
+
+// Small patterns, large requests and low penalties make compositions and ties common.
+fn busy_world(edit rng: random.Rng) -> World {
+  World {
+    patterns: List.filled_by(rng.below(9), _ => some_fields(edit rng, 3)
+      .map(field => Cell { field, width: some_width(edit rng), is_locked: rng.below(3) == 0 })),
+    links: List.filled_by(rng.below(5), _ => Link {
+      left: some_fields(edit rng, 4),
+      right: some_fields(edit rng, 4),
+    }),
+    wishes: some_fields(edit rng, 7)
+      .map(field => Wish { field, width: some_width(edit rng), is_available: rng.below(6) > 0 }),
+    penalties: Penalties {
+      width_step: u32(rng.below(3)),
+      number_word: u32(rng.below(4)),
+      locked: u32(rng.below(4)),
+      left_over: u32(rng.below(8)),
+    },
+  }
+}
+
+test "busy catalogs agree with the model" {
+  var rng = random.new(1)
+  for _ in 0..5000 { busy_world(edit rng).check() }
+}
