@@ -1,0 +1,18 @@
+import system { FakeLog, FakeStdout }
+
+test "each record is worded for the fields that it has" {
+  var stdout = FakeStdout.new()
+  code = with Console = edit stdout, Log = FakeLog.new() { main() }
+  printed = stdout.out.utf8_lossy()
+  expect code == 0
+  expect printed.lines().filter(line => not line.starts_with("  - ")) == [
+    "January 2027",
+    "January 8, 2027",
+    "Fri, January 8, 2027 at 9:05",
+    "12 Alder Way Apt 4, Salem, OR 97301",
+    "Alder Way, Salem, OR",
+    "Okafor, A. (1998). Tide Tables. Gull Press.",
+    "Okafor, A. (n.d.). Tide Tables.",
+    "Tide Tables (1998). Gull Press.",
+  ]
+}
