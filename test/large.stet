@@ -1,0 +1,30 @@
+// Chooses from catalogs far larger than any locale's, and checks that each field is shown once.
+import fieldpatterns { Catalog, Width }
+
+data WrongFields { label: Text }
+
+fn check(label: Str, catalog: Catalog, field_count: Size) {
+  requested = Map.of(List.filled_by(field_count, n => n), n => ("f{n}", Width.long))
+  started = Clock.monotonic()
+  choice = catalog.choose(requested, Set.of(requested.keys()))
+  Console.print("{label}: {Clock.monotonic() - started}")
+
+  shown = choice.parts.filter_map(part => if part is :slot(slot) { copy slot.field } else { none })
+  if shown.sorted() != requested.keys().sorted() { fail WrongFields { label } }
+}
+
+fn slot(n: Int) -> Text { "\{f{n}:short}" }
+
+fn main() {
+  pairs = List.filled_by(10_000, n => "{slot(n % 1000)} and {slot((n + 1 + n / 1000) % 1000)}")
+  joins = List.filled_by(1000, n => "\{*} with \{f{n}}")
+  check("10,000 patterns, 6 fields", Catalog.new(pairs, joins), 6)
+  check("10,000 patterns, 1,000 fields", Catalog.new(pairs, joins), 1000)
+  check(
+    "one pattern of 10,000 fields",
+    Catalog.new([List.filled_by(10_000, slot).join(" ")]),
+    10_000,
+  )
+  check("5,000 fields joined one by one", Catalog.new([], [`{*}, {*}`]), 5000)
+  check("100,000 bare fields", Catalog.new([]), 100_000)
+}
