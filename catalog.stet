@@ -1,8 +1,8 @@
 // Chooses among a set of patterns, adjusts their widths and joins them.
 import ./choice { Choice, Contender, Mismatch, Reason }
-import ./joining { Join, Piece }
+import ./joining { Join, Piece, times_in }
 import ./notation { NotationError }
-import ./parts { Part, Slot, Width }
+import ./parts { Part, Slot, Width, times_shown }
 import ./pattern { Pattern }
 import ./ranking { Candidate, Penalties }
 
@@ -31,6 +31,12 @@ pub fn Catalog.new(
 
 // Returns the literals and slots that show each field that is both requested and available.
 pub fn Catalog.choose(self, requested: Map<Text, Width>, available: Set<Text>) -> Choice {
+  // Each field that is requested and available has exactly one slot, and no other field has any.
+  claim every field: Text {
+    times_shown(result.parts, field)
+      == if requested.has(field) and available.has(field) { 1 } else { 0 }
+  }
+
   var reasons = List<Reason>()
   for field, _ in requested {
     if not available.has(field) { reasons.push(:unavailable(field)) }
@@ -45,8 +51,14 @@ pub fn Catalog.choose(self, requested: Map<Text, Width>, available: Set<Text>) -
 // Takes the closest pattern, then the closest for the fields that it left over, and so on. A field
 // that no pattern can show becomes a bare slot.
 fn Catalog.cover(self, wanted: Map<Text, Width>, edit reasons: List<Reason>) -> List<Piece> {
+  claim every field: Text { times_in(result, field) == Int(wanted.has(field)) }
+
   var pieces = List<Piece>(), unplaced = copy wanted
   while ranking.rank(@patterns, unplaced, @penalties) is some(ranked) {
+    invariant every field: Text {
+      times_in(pieces, field) + Int(unplaced.has(field)) == Int(wanted.has(field))
+    }
+
     pattern = @patterns[ranked.best.pattern]
     reasons.push(:chose(@contender(ranked.best)))
     if ranked.runner_up is some(second) { reasons.push(:runner_up(@contender(second))) }
@@ -57,6 +69,10 @@ fn Catalog.cover(self, wanted: Map<Text, Width>, edit reasons: List<Reason>) -> 
   }
 
   for field, width in unplaced {
+    invariant every other: Text {
+      times_in(pieces, other) + Int(_rest.has(other)) == Int(wanted.has(other))
+    }
+
     reasons.push(:no_pattern(field))
     pieces.push([:slot(Slot { field, width })])
   }
@@ -79,7 +95,11 @@ fn mismatches(pattern: Pattern, wanted: Map<Text, Width>) -> List<Reason> {
 
 // One pass is enough: a piece only gains fields, so a join that no longer fits never will again.
 fn Catalog.join(self, take pieces: List<Piece>, edit reasons: List<Reason>) -> List<Part> {
+  claim every field: Text { times_shown(result, field) == times_in(old pieces, field) }
+
   for join in @joins {
+    invariant every field: Text { times_in(pieces, field) == times_in(old pieces, field) }
+
     for _ in 0..join.apply(edit pieces) { reasons.push(:joined(join.source)) }
   }
 

@@ -1,6 +1,6 @@
 // Joining patterns, such as `{month|day} at {hour|minute}`, which put two pieces together.
 import ./notation { NotationError }
-import ./parts { Part }
+import ./parts { Part, times_shown }
 
 // A pattern that has been used, a field that no pattern shows, or several of those once joined.
 pub type Piece = List<Part>
@@ -43,8 +43,12 @@ fn parse_side(written: Str, source: Str) -> Side {
 // Joins pieces until no two fit the sides, and returns how many times it did. The joined piece
 // takes the place of the earlier one.
 pub fn Join.apply(self, edit pieces: List<Piece>) -> Int {
+  claim every field: Text { times_in(pieces, field) == times_in(old pieces, field) }
+
   var times = 0
   while @find_pair(pieces) is some((left, right)) {
+    invariant every field: Text { times_in(pieces, field) == times_in(old pieces, field) }
+
     pieces[min(left, right)] = @around(pieces[left], pieces[right])
     _ = pieces.remove(max(left, right))
     times += 1
@@ -55,6 +59,10 @@ pub fn Join.apply(self, edit pieces: List<Piece>) -> Int {
 
 // Returns the positions of the earliest two pieces that fit the left side and the right side.
 fn Join.find_pair(self, pieces: [Piece]) -> (Int, Int)? {
+  claim if result is some((left, right)) {
+    0 <= left < pieces.size and 0 <= right < pieces.size and left != right
+  }
+
   first_right = try pieces.find_where(piece => @right.accepts(piece))
   for left, piece in pieces {
     if not @left.accepts(piece) { continue }
@@ -76,8 +84,12 @@ fn Side.accepts(self, piece: [Part]) -> Bool {
 
 // Puts the pieces one after another, with the separator between them.
 pub fn separate(pieces: [Piece], separator: Str) -> Piece {
+  claim every field: Text { times_shown(result, field) == times_in(pieces, field) }
+
   var joined = List<Part>()
   for at, piece in pieces {
+    invariant every field: Text { times_shown(joined, field) == times_in(pieces[..at], field) }
+
     if at > 0 { add_literal(edit joined, separator) }
     joined.extend(piece)
   }
@@ -86,6 +98,10 @@ pub fn separate(pieces: [Piece], separator: Str) -> Piece {
 }
 
 fn Join.around(self, left: [Part], right: [Part]) -> Piece {
+  claim every field: Text {
+    times_shown(result, field) == times_shown(left, field) + times_shown(right, field)
+  }
+
   var joined = List<Part>()
   add_literal(edit joined, @before)
   joined.extend(left)
@@ -97,4 +113,9 @@ fn Join.around(self, left: [Part], right: [Part]) -> Piece {
 
 fn add_literal(edit piece: Piece, words: Str) {
   if not words.is_empty() { piece.push(:literal(words)) }
+}
+
+// How many slots all the pieces have for a field.
+pub spec fn times_in(pieces: [Piece], field: Text) -> Int {
+  pieces.sum(piece => times_shown(piece, field))
 }

@@ -25,3 +25,8 @@ pub Part is Shown {
 }
 
 pub fn notation_of(parts: [Part]) -> Text { parts.map(part => part.text()).join("") }
+
+// How many slots there are for a field.
+pub spec fn times_shown(parts: [Part], field: Text) -> Int {
+  parts.count(part => part is :slot(slot) and slot.field == field)
+}

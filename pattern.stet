@@ -1,12 +1,15 @@
 // A display pattern, such as `{month:long} {day:numeric}`.
 import ./notation { NotationError }
-import ./parts { Part, Slot, Width }
+import ./parts { Part, Slot, Width, times_shown }
 
 pub type Pattern { pub readonly source: Text, pub readonly parts: List<Part> }
+  claim every field: Text { times_shown(@parts, field) <= 1 }
 
 pub fn Pattern.parse(source: Str) -> Pattern {
   var parts = List<Part>(), seen = Set<Text>()
   for token in notation.tokens(source) {
+    invariant every field: Text { times_shown(parts, field) == Int(seen.has(field)) }
+
     match token {
       :literal(words) => parts.push(:literal(words))
       :placeholder(written) => {
@@ -40,8 +43,16 @@ pub fn Pattern.shows(self, field: Str) -> Bool {
 // Returns the parts, with the wanted width in each slot that isn't locked. All of the pattern's
 // fields have to be wanted.
 pub fn Pattern.adjusted(self, wanted: Map<Text, Width>) -> List<Part> {
+  claim every field: Text { times_shown(result, field) == times_shown(@parts, field) }
+
   @parts.map(part => match part {
     :slot(slot) if not slot.is_locked => Part.slot(Slot { ..slot, width: wanted[slot.field] })
     :slot(_) | :literal(_) => part
   })
+}
+
+pub spec fn Pattern.shows_only(self, wanted: Map<Text, Width>) -> Bool {
+  every part in @parts {
+    if part is :slot(slot) { wanted.has(slot.field) }
+  }
 }

@@ -26,8 +26,16 @@ pub data Ranking { best: Candidate, runner_up: Candidate? }
 
 // Returns none if no pattern can be used for these fields.
 pub fn rank(patterns: [Pattern], wanted: Map<Text, Width>, penalties: Penalties) -> Ranking? {
+  claim if result is some(ranked) {
+    ranked.best.pattern < patterns.size and patterns[ranked.best.pattern].shows_only(wanted)
+  }
+
   var best: Candidate? = none, runner_up: Candidate? = none
   for position, pattern in patterns {
+    invariant if best is some(found) {
+      found.pattern < position and patterns[found.pattern].shows_only(wanted)
+    }
+
     candidate = score(pattern, position, wanted, penalties) else continue
     if candidate.beats(best) {
       runner_up = best
@@ -55,6 +63,10 @@ fn score(
   wanted: Map<Text, Width>,
   penalties: Penalties,
 ) -> Candidate? {
+  claim if result is some(candidate) {
+    candidate.pattern == position and pattern.shows_only(wanted)
+  }
+
   var shown = 0, mismatches = 0, penalty = 0
   for part in pattern.parts {
     :slot(slot) = part else continue
