@@ -1,6 +1,6 @@
 // Chooses among a set of patterns, adjusts their widths and joins them.
 import ./choice { Choice, Contender, Mismatch, Reason }
-import ./joining { Join, Piece, times_in }
+import ./joining { Join, Piece, has_slot, same_slots, times_in }
 import ./notation { NotationError }
 import ./parts { Part, Slot, Width, times_shown }
 import ./pattern { Pattern }
@@ -37,8 +37,20 @@ pub fn Catalog.choose(self, requested: Map<Text, Width>, available: Set<Text>) -
       == if requested.has(field) and available.has(field) { 1 } else { 0 }
   }
 
+  // The locked slots are those of the chosen patterns, unaltered. The rest have the requested
+  // widths.
+  claim every slot: Slot {
+    if slot.is_locked {
+      result.parts.has(:slot(slot)) == @is_in_a_chosen_pattern(slot, chosen(result.reasons))
+    } else if result.parts.has(:slot(slot)) {
+      requested.get(slot.field) == slot.width
+    }
+  }
+
   var reasons = List<Reason>()
   for field, _ in requested {
+    invariant chosen(reasons).is_empty()
+
     if not available.has(field) { reasons.push(:unavailable(field)) }
   }
 
@@ -51,13 +63,18 @@ pub fn Catalog.choose(self, requested: Map<Text, Width>, available: Set<Text>) -
 // Takes the closest pattern, then the closest for the fields that it left over, and so on. A field
 // that no pattern can show becomes a bare slot.
 fn Catalog.cover(self, wanted: Map<Text, Width>, edit reasons: List<Reason>) -> List<Piece> {
+  proved require chosen(reasons).is_empty()
   claim every field: Text { times_in(result, field) == Int(wanted.has(field)) }
+  claim @has_right_widths(result, wanted, chosen(reasons))
 
   var pieces = List<Piece>(), unplaced = copy wanted
   while ranking.rank(@patterns, unplaced, @penalties) is some(ranked) {
     invariant every field: Text {
       times_in(pieces, field) + Int(unplaced.has(field)) == Int(wanted.has(field))
     }
+
+    invariant every field, width in unplaced { wanted.get(field) == width }
+    invariant @has_right_widths(pieces, wanted, chosen(reasons))
 
     pattern = @patterns[ranked.best.pattern]
     reasons.push(:chose(@contender(ranked.best)))
@@ -73,6 +90,8 @@ fn Catalog.cover(self, wanted: Map<Text, Width>, edit reasons: List<Reason>) -> 
       times_in(pieces, other) + Int(_rest.has(other)) == Int(wanted.has(other))
     }
 
+    invariant @has_right_widths(pieces, wanted, chosen(reasons))
+
     reasons.push(:no_pattern(field))
     pieces.push([:slot(Slot { field, width })])
   }
@@ -85,6 +104,8 @@ fn Catalog.contender(self, score: Candidate) -> Contender {
 }
 
 fn mismatches(pattern: Pattern, wanted: Map<Text, Width>) -> List<Reason> {
+  claim chosen(result).is_empty()
+
   pattern.parts.filter_map(part => {
     :slot(slot) = part else return none
     mismatch = Mismatch { field: slot.field, written: slot.width, requested: wanted[slot.field] }
@@ -96,13 +117,46 @@ fn mismatches(pattern: Pattern, wanted: Map<Text, Width>) -> List<Reason> {
 // One pass is enough: a piece only gains fields, so a join that no longer fits never will again.
 fn Catalog.join(self, take pieces: List<Piece>, edit reasons: List<Reason>) -> List<Part> {
   claim every field: Text { times_shown(result, field) == times_in(old pieces, field) }
+  claim every slot: Slot { result.has(:slot(slot)) == has_slot(old pieces, slot) }
+  claim chosen(reasons) == chosen(old reasons)
 
   for join in @joins {
-    invariant every field: Text { times_in(pieces, field) == times_in(old pieces, field) }
+    invariant same_slots(pieces, old pieces)
+    invariant chosen(reasons) == chosen(old reasons)
 
-    for _ in 0..join.apply(edit pieces) { reasons.push(:joined(join.source)) }
+    for _ in 0..join.apply(edit pieces) {
+      invariant chosen(reasons) == chosen(old reasons)
+
+      reasons.push(:joined(join.source))
+    }
   }
 
   if pieces.size > 1 { reasons.push(:separated) }
   joining.separate(pieces, @separator)
+}
+
+// The reasons that name a chosen pattern.
+spec fn chosen(reasons: [Reason]) -> [Reason] { reasons.filter(reason => reason is :chose(_)) }
+
+spec fn Catalog.is_in_a_chosen_pattern(self, slot: Slot, reasons: [Reason]) -> Bool {
+  any reason in reasons {
+    reason is :chose(contender)
+      and @patterns.get(contender.score.pattern) is some(pattern)
+      and pattern.parts.has(:slot(slot))
+  }
+}
+
+spec fn Catalog.has_right_widths(
+  self,
+  pieces: [Piece],
+  wanted: Map<Text, Width>,
+  reasons: [Reason],
+) -> Bool {
+  every slot: Slot {
+    if slot.is_locked {
+      has_slot(pieces, slot) == @is_in_a_chosen_pattern(slot, reasons)
+    } else if has_slot(pieces, slot) {
+      wanted.get(slot.field) == slot.width
+    }
+  }
 }

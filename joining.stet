@@ -1,6 +1,6 @@
 // Joining patterns, such as `{month|day} at {hour|minute}`, which put two pieces together.
 import ./notation { NotationError }
-import ./parts { Part, times_shown }
+import ./parts { Part, Slot, times_shown }
 
 // A pattern that has been used, a field that no pattern shows, or several of those once joined.
 pub type Piece = List<Part>
@@ -43,11 +43,11 @@ fn parse_side(written: Str, source: Str) -> Side {
 // Joins pieces until no two fit the sides, and returns how many times it did. The joined piece
 // takes the place of the earlier one.
 pub fn Join.apply(self, edit pieces: List<Piece>) -> Int {
-  claim every field: Text { times_in(pieces, field) == times_in(old pieces, field) }
+  claim same_slots(pieces, old pieces)
 
   var times = 0
   while @find_pair(pieces) is some((left, right)) {
-    invariant every field: Text { times_in(pieces, field) == times_in(old pieces, field) }
+    invariant same_slots(pieces, old pieces)
 
     pieces[min(left, right)] = @around(pieces[left], pieces[right])
     _ = pieces.remove(max(left, right))
@@ -85,10 +85,12 @@ fn Side.accepts(self, piece: [Part]) -> Bool {
 // Puts the pieces one after another, with the separator between them.
 pub fn separate(pieces: [Piece], separator: Str) -> Piece {
   claim every field: Text { times_shown(result, field) == times_in(pieces, field) }
+  claim every slot: Slot { result.has(:slot(slot)) == has_slot(pieces, slot) }
 
   var joined = List<Part>()
   for at, piece in pieces {
     invariant every field: Text { times_shown(joined, field) == times_in(pieces[..at], field) }
+    invariant every slot: Slot { joined.has(:slot(slot)) == has_slot(pieces[..at], slot) }
 
     if at > 0 { add_literal(edit joined, separator) }
     joined.extend(piece)
@@ -100,6 +102,10 @@ pub fn separate(pieces: [Piece], separator: Str) -> Piece {
 fn Join.around(self, left: [Part], right: [Part]) -> Piece {
   claim every field: Text {
     times_shown(result, field) == times_shown(left, field) + times_shown(right, field)
+  }
+
+  claim every slot: Slot {
+    result.has(:slot(slot)) == (left.has(:slot(slot)) or right.has(:slot(slot)))
   }
 
   var joined = List<Part>()
@@ -118,4 +124,14 @@ fn add_literal(edit piece: Piece, words: Str) {
 // How many slots all the pieces have for a field.
 pub spec fn times_in(pieces: [Piece], field: Text) -> Int {
   pieces.sum(piece => times_shown(piece, field))
+}
+
+pub spec fn has_slot(pieces: [Piece], slot: Slot) -> Bool {
+  any piece in pieces { piece.has(:slot(slot)) }
+}
+
+// No slot was lost, repeated or changed.
+pub spec fn same_slots(after: [Piece], before: [Piece]) -> Bool {
+  (every field: Text { times_in(after, field) == times_in(before, field) })
+    and every slot: Slot { has_slot(after, slot) == has_slot(before, slot) }
 }

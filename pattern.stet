@@ -44,6 +44,13 @@ pub fn Pattern.shows(self, field: Str) -> Bool {
 // fields have to be wanted.
 pub fn Pattern.adjusted(self, wanted: Map<Text, Width>) -> List<Part> {
   claim every field: Text { times_shown(result, field) == times_shown(@parts, field) }
+  claim every slot: Slot {
+    if slot.is_locked {
+      result.has(:slot(slot)) == @parts.has(:slot(slot))
+    } else if result.has(:slot(slot)) {
+      wanted.get(slot.field) == slot.width
+    }
+  }
 
   @parts.map(part => match part {
     :slot(slot) if not slot.is_locked => Part.slot(Slot { ..slot, width: wanted[slot.field] })
