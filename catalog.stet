@@ -47,6 +47,18 @@ pub fn Catalog.choose(self, requested: Map<Text, Width>, available: Set<Text>) -
     }
   }
 
+  // The first exact pattern is returned as it was written.
+  spec showable = requested.filter((field, _) => available.has(field))
+  claim if @first_exact(showable) is some(at) { result.parts == @patterns[at].parts }
+
+  // Nothing is composed if one pattern covers everything.
+  claim if @can_cover(showable) {
+    any pattern in @patterns {
+      pattern.covers(showable) and result.parts == pattern.adjusted(showable)
+    }
+  }
+
+  proof maps_go_by_entries()
   var reasons = List<Reason>()
   for field, _ in requested {
     invariant chosen(reasons).is_empty()
@@ -55,6 +67,7 @@ pub fn Catalog.choose(self, requested: Map<Text, Width>, available: Set<Text>) -
   }
 
   wanted = requested.filter((field, _) => available.has(field))
+  prove identical(wanted, showable)
   pieces = @cover(wanted, edit reasons)
   parts = @join(pieces, edit reasons)
   Choice { parts, reasons }
@@ -66,12 +79,23 @@ fn Catalog.cover(self, wanted: Map<Text, Width>, edit reasons: List<Reason>) -> 
   proved require chosen(reasons).is_empty()
   claim every field: Text { times_in(result, field) == Int(wanted.has(field)) }
   claim @has_right_widths(result, wanted, chosen(reasons))
+  claim if @first_exact(wanted) is some(at) {
+    result.size == 1 and result[0] == @patterns[at].parts
+  }
+
+  claim if @can_cover(wanted) {
+    result.size == 1 and any pattern in @patterns {
+      pattern.covers(wanted) and result[0] == pattern.adjusted(wanted)
+    }
+  }
 
   var pieces = List<Piece>(), unplaced = copy wanted
   while ranking.rank(@patterns, unplaced, @penalties) is some(ranked) {
     invariant every field: Text {
       times_in(pieces, field) + Int(unplaced.has(field)) == Int(wanted.has(field))
     }
+
+    invariant if @can_cover(wanted) { pieces.is_empty() and identical(unplaced, wanted) }
 
     invariant every field, width in unplaced { wanted.get(field) == width }
     invariant @has_right_widths(pieces, wanted, chosen(reasons))
@@ -119,9 +143,11 @@ fn Catalog.join(self, take pieces: List<Piece>, edit reasons: List<Reason>) -> L
   claim every field: Text { times_shown(result, field) == times_in(old pieces, field) }
   claim every slot: Slot { result.has(:slot(slot)) == has_slot(old pieces, slot) }
   claim chosen(reasons) == chosen(old reasons)
+  claim if (old pieces).size == 1 { result == (old pieces)[0] }
 
   for join in @joins {
     invariant same_slots(pieces, old pieces)
+    invariant if (old pieces).size == 1 { pieces == old pieces }
     invariant chosen(reasons) == chosen(old reasons)
 
     for _ in 0..join.apply(edit pieces) {
@@ -159,4 +185,12 @@ spec fn Catalog.has_right_widths(
       wanted.get(slot.field) == slot.width
     }
   }
+}
+
+spec fn Catalog.first_exact(self, wanted: Map<Text, Width>) -> Int? {
+  @patterns.find_where(pattern => pattern.is_exact(wanted))
+}
+
+spec fn Catalog.can_cover(self, wanted: Map<Text, Width>) -> Bool {
+  any pattern in @patterns { pattern.covers(wanted) }
 }

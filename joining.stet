@@ -44,6 +44,7 @@ fn parse_side(written: Str, source: Str) -> Side {
 // takes the place of the earlier one.
 pub fn Join.apply(self, edit pieces: List<Piece>) -> Int {
   claim same_slots(pieces, old pieces)
+  claim if (old pieces).size == 1 { pieces == old pieces }
 
   var times = 0
   while @find_pair(pieces) is some((left, right)) {
@@ -86,6 +87,7 @@ fn Side.accepts(self, piece: [Part]) -> Bool {
 pub fn separate(pieces: [Piece], separator: Str) -> Piece {
   claim every field: Text { times_shown(result, field) == times_in(pieces, field) }
   claim every slot: Slot { result.has(:slot(slot)) == has_slot(pieces, slot) }
+  claim if pieces.size == 1 { result == pieces[0] }
 
   var joined = List<Part>()
   for at, piece in pieces {

@@ -63,3 +63,54 @@ pub spec fn Pattern.shows_only(self, wanted: Map<Text, Width>) -> Bool {
     if part is :slot(slot) { wanted.has(slot.field) }
   }
 }
+
+// The pattern shows all of the wanted fields, and no others.
+pub spec fn Pattern.covers(self, wanted: Map<Text, Width>) -> Bool {
+  @shows_only(wanted) and every field, _ in wanted { times_shown(@parts, field) > 0 }
+}
+
+pub spec fn Pattern.is_exact(self, wanted: Map<Text, Width>) -> Bool {
+  @covers(wanted) and every part in @parts {
+    if part is :slot(slot) { wanted.get(slot.field) == slot.width }
+  }
+}
+
+// Counting a pattern's slots is enough to tell whether it covers the wanted fields.
+pub proof fn covers_by_count(pattern: Pattern, wanted: Map<Text, Width>) {
+  require pattern.shows_only(wanted)
+  claim pattern.parts.count(part => part is :slot(_)) <= wanted.size
+  claim pattern.covers(wanted) == (pattern.parts.count(part => part is :slot(_)) == wanted.size)
+
+  slots_by_field(pattern.parts, wanted.keys())
+  sum_same(
+    wanted.keys(),
+    field => times_shown(pattern.parts, field),
+    field => Int(times_shown(pattern.parts, field) > 0),
+  )
+  prove wanted.keys().sum(field => times_shown(pattern.parts, field))
+    == wanted.keys().count(field => times_shown(pattern.parts, field) > 0)
+}
+
+proof fn slots_by_field(parts: [Part], fields: [Text]) {
+  require fields.all_distinct(field => field)
+  require every part in parts {
+    if part is :slot(slot) { fields.has(slot.field) }
+  }
+
+  claim parts.count(part => part is :slot(_)) == fields.sum(field => times_shown(parts, field))
+
+  if parts.last() is some(last) {
+    earlier = parts[..parts.size - 1]
+    slots_by_field(earlier, fields)
+    if last is :slot(slot) and fields.find(slot.field) is some(at) {
+      sum_differs_at(
+        fields,
+        at,
+        field => times_shown(parts, field),
+        field => times_shown(earlier, field),
+      )
+    } else {
+      sum_same(fields, field => times_shown(parts, field), field => times_shown(earlier, field))
+    }
+  }
+}

@@ -1,6 +1,6 @@
 // Scores patterns against the wanted fields, and finds the closest.
 import ./parts { Slot, Width }
-import ./pattern { Pattern }
+import ./pattern { Pattern, covers_by_count }
 
 // What each kind of mismatch costs. The penalties only order patterns that have the same Fit.
 pub data Penalties {
@@ -30,10 +30,34 @@ pub fn rank(patterns: [Pattern], wanted: Map<Text, Width>, penalties: Penalties)
     ranked.best.pattern < patterns.size and patterns[ranked.best.pattern].shows_only(wanted)
   }
 
+  claim every pattern in patterns {
+    if pattern.covers(wanted) {
+      result is some(ranked) and patterns[ranked.best.pattern].covers(wanted)
+    }
+  }
+
+  claim every at, pattern in patterns {
+    if pattern.is_exact(wanted) {
+      result is some(ranked)
+        and ranked.best.pattern <= at
+        and patterns[ranked.best.pattern].is_exact(wanted)
+    }
+  }
+
   var best: Candidate? = none, runner_up: Candidate? = none
   for position, pattern in patterns {
     invariant if best is some(found) {
-      found.pattern < position and patterns[found.pattern].shows_only(wanted)
+      found.pattern < position and found.describes(patterns[found.pattern], wanted)
+    }
+
+    invariant every pattern_before in patterns[..position] {
+      if pattern_before.covers(wanted) { best is some(found) and found.fit != :partial }
+    }
+
+    invariant every at in 0..position {
+      if patterns[at].is_exact(wanted) {
+        best is some(found) and found.fit == :exact and found.pattern <= at
+      }
     }
 
     candidate = score(pattern, position, wanted, penalties) else continue
@@ -64,11 +88,20 @@ fn score(
   penalties: Penalties,
 ) -> Candidate? {
   claim if result is some(candidate) {
-    candidate.pattern == position and pattern.shows_only(wanted)
+    candidate.pattern == position and candidate.describes(pattern, wanted)
   }
 
+  claim if pattern.covers(wanted) { result is not none }
+
   var shown = 0, mismatches = 0, penalty = 0
-  for part in pattern.parts {
+  proof if pattern.shows_only(wanted) { covers_by_count(pattern, wanted) }
+  for at, part in pattern.parts {
+    invariant shown == pattern.parts[..at].count(earlier => earlier is :slot(_))
+    invariant mismatches == pattern.parts[..at].count(
+      earlier => earlier is :slot(each) and wanted.get(each.field) != each.width
+    )
+    invariant if mismatches == 0 { penalty == 0 }
+
     :slot(slot) = part else continue
     requested = try wanted.get(slot.field)
     shown += 1
@@ -90,4 +123,12 @@ fn mismatch_penalty(slot: Slot, requested: Width, penalties: Penalties) -> Int {
   if slot.width.is_number != requested.is_number { penalty += penalties.number_word }
   if slot.is_locked { penalty += penalties.locked }
   penalty
+}
+
+// The candidate is a usable pattern's, and has the right fit.
+spec fn Candidate.describes(self, pattern: Pattern, wanted: Map<Text, Width>) -> Bool {
+  pattern.shows_only(wanted)
+    and (@fit != :partial) == pattern.covers(wanted)
+    and (@fit == :exact) == pattern.is_exact(wanted)
+    and if @fit == :exact { @penalty == 0 and @left_over == 0 and @mismatches == 0 }
 }
