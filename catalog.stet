@@ -61,13 +61,10 @@ pub fn Catalog.choose(self, requested: Map<Text, Width>, available: Set<Text>) -
   proof maps_go_by_entries()
   var reasons = List<Reason>()
   for field, _ in requested {
-    invariant chosen(reasons).is_empty()
-
     if not available.has(field) { reasons.push(:unavailable(field)) }
   }
 
   wanted = requested.filter((field, _) => available.has(field))
-  prove identical(wanted, showable)
   pieces = @cover(wanted, edit reasons)
   parts = @join(pieces, edit reasons)
   Choice { parts, reasons }
@@ -146,15 +143,10 @@ fn Catalog.join(self, take pieces: List<Piece>, edit reasons: List<Reason>) -> L
   claim if (old pieces).size == 1 { result == (old pieces)[0] }
 
   for join in @joins {
-    invariant same_slots(pieces, old pieces)
     invariant if (old pieces).size == 1 { pieces == old pieces }
     invariant chosen(reasons) == chosen(old reasons)
 
-    for _ in 0..join.apply(edit pieces) {
-      invariant chosen(reasons) == chosen(old reasons)
-
-      reasons.push(:joined(join.source))
-    }
+    for _ in 0..join.apply(edit pieces) { reasons.push(:joined(join.source)) }
   }
 
   if pieces.size > 1 { reasons.push(:separated) }

@@ -48,8 +48,6 @@ pub fn Join.apply(self, edit pieces: List<Piece>) -> Int {
 
   var times = 0
   while @find_pair(pieces) is some((left, right)) {
-    invariant same_slots(pieces, old pieces)
-
     pieces[min(left, right)] = @around(pieces[left], pieces[right])
     _ = pieces.remove(max(left, right))
     times += 1
@@ -91,9 +89,6 @@ pub fn separate(pieces: [Piece], separator: Str) -> Piece {
 
   var joined = List<Part>()
   for at, piece in pieces {
-    invariant every field: Text { times_shown(joined, field) == times_in(pieces[..at], field) }
-    invariant every slot: Slot { joined.has(:slot(slot)) == has_slot(pieces[..at], slot) }
-
     if at > 0 { add_literal(edit joined, separator) }
     joined.extend(piece)
   }

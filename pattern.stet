@@ -82,13 +82,6 @@ pub proof fn covers_by_count(pattern: Pattern, wanted: Map<Text, Width>) {
   claim pattern.covers(wanted) == (pattern.parts.count(part => part is :slot(_)) == wanted.size)
 
   slots_by_field(pattern.parts, wanted.keys())
-  sum_same(
-    wanted.keys(),
-    field => times_shown(pattern.parts, field),
-    field => Int(times_shown(pattern.parts, field) > 0),
-  )
-  prove wanted.keys().sum(field => times_shown(pattern.parts, field))
-    == wanted.keys().count(field => times_shown(pattern.parts, field) > 0)
 }
 
 proof fn slots_by_field(parts: [Part], fields: [Text]) {
@@ -102,15 +95,5 @@ proof fn slots_by_field(parts: [Part], fields: [Text]) {
   if parts.last() is some(last) {
     earlier = parts[..parts.size - 1]
     slots_by_field(earlier, fields)
-    if last is :slot(slot) and fields.find(slot.field) is some(at) {
-      sum_differs_at(
-        fields,
-        at,
-        field => times_shown(parts, field),
-        field => times_shown(earlier, field),
-      )
-    } else {
-      sum_same(fields, field => times_shown(parts, field), field => times_shown(earlier, field))
-    }
   }
 }

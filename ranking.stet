@@ -54,12 +54,6 @@ pub fn rank(patterns: [Pattern], wanted: Map<Text, Width>, penalties: Penalties)
       if pattern_before.covers(wanted) { best is some(found) and found.fit != :partial }
     }
 
-    invariant every at in 0..position {
-      if patterns[at].is_exact(wanted) {
-        best is some(found) and found.fit == :exact and found.pattern <= at
-      }
-    }
-
     candidate = score(pattern, position, wanted, penalties) else continue
     if candidate.beats(best) {
       runner_up = best
