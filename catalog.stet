@@ -58,6 +58,8 @@ pub fn Catalog.choose(self, requested: Map<Text, Width>, available: Set<Text>) -
     }
   }
 
+  claim terminates
+
   proof maps_go_by_entries()
   var reasons = List<Reason>()
   for field, _ in requested {
@@ -88,6 +90,7 @@ fn Catalog.cover(self, wanted: Map<Text, Width>, edit reasons: List<Reason>) -> 
 
   var pieces = List<Piece>(), unplaced = copy wanted
   while ranking.rank(@patterns, unplaced, @penalties) is some(ranked) {
+    decreases unplaced.size
     invariant every field: Text {
       times_in(pieces, field) + Int(unplaced.has(field)) == Int(wanted.has(field))
     }
@@ -103,6 +106,13 @@ fn Catalog.cover(self, wanted: Map<Text, Width>, edit reasons: List<Reason>) -> 
     reasons.append(mismatches(pattern, unplaced))
     pieces.push(pattern.adjusted(unplaced))
     unplaced.retain((field, _) => not pattern.shows(field))
+
+    // A pattern that covers everything leaves nothing for a second round.
+    prove if @can_cover(wanted) { unplaced.is_empty() } by {
+      prove pattern.covers(wanted)
+      prove every field: Text { not unplaced.has(field) }
+    }
+
     if unplaced.is_empty() { break }
   }
 
@@ -121,10 +131,13 @@ fn Catalog.cover(self, wanted: Map<Text, Width>, edit reasons: List<Reason>) -> 
 }
 
 fn Catalog.contender(self, score: Candidate) -> Contender {
+  proved require score.pattern < @patterns.size
+
   Contender { source: @patterns[score.pattern].source, score }
 }
 
 fn mismatches(pattern: Pattern, wanted: Map<Text, Width>) -> List<Reason> {
+  proved require pattern.shows_only(wanted)
   claim chosen(result).is_empty()
 
   pattern.parts.filter_map(part => {

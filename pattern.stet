@@ -40,9 +40,9 @@ pub fn Pattern.shows(self, field: Str) -> Bool {
   @parts.any(part => part is :slot(slot) and slot.field == field)
 }
 
-// Returns the parts, with the wanted width in each slot that isn't locked. All of the pattern's
-// fields have to be wanted.
+// Returns the parts, with the wanted width in each slot that isn't locked.
 pub fn Pattern.adjusted(self, wanted: Map<Text, Width>) -> List<Part> {
+  proved require @shows_only(wanted)
   claim every field: Text { times_shown(result, field) == times_shown(@parts, field) }
   claim every slot: Slot {
     if slot.is_locked {
@@ -62,6 +62,11 @@ pub spec fn Pattern.shows_only(self, wanted: Map<Text, Width>) -> Bool {
   every part in @parts {
     if part is :slot(slot) { wanted.has(slot.field) }
   }
+}
+
+// Using the pattern places at least one field, if there's any to place.
+pub spec fn Pattern.is_usable(self, wanted: Map<Text, Width>) -> Bool {
+  @shows_only(wanted) and (wanted.is_empty() or any part in @parts { part is :slot(_) })
 }
 
 // The pattern shows all of the wanted fields, and no others.

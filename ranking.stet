@@ -27,7 +27,11 @@ pub data Ranking { best: Candidate, runner_up: Candidate? }
 // Returns none if no pattern can be used for these fields.
 pub fn rank(patterns: [Pattern], wanted: Map<Text, Width>, penalties: Penalties) -> Ranking? {
   claim if result is some(ranked) {
-    ranked.best.pattern < patterns.size and patterns[ranked.best.pattern].shows_only(wanted)
+    ranked.best.pattern < patterns.size and patterns[ranked.best.pattern].is_usable(wanted)
+  }
+
+  claim if result is some(ranked) and ranked.runner_up is some(second) {
+    second.pattern < patterns.size
   }
 
   claim every pattern in patterns {
@@ -121,7 +125,7 @@ fn mismatch_penalty(slot: Slot, requested: Width, penalties: Penalties) -> Int {
 
 // The candidate is a usable pattern's, and has the right fit.
 spec fn Candidate.describes(self, pattern: Pattern, wanted: Map<Text, Width>) -> Bool {
-  pattern.shows_only(wanted)
+  pattern.is_usable(wanted)
     and (@fit != :partial) == pattern.covers(wanted)
     and (@fit == :exact) == pattern.is_exact(wanted)
     and if @fit == :exact { @penalty == 0 and @left_over == 0 and @mismatches == 0 }
