@@ -12,3 +12,12 @@
 4. A width that a pattern locks is never altered.
 5. Every other slot has the width that I requested.
 6. Patterns are composed only when none covers everything, and I get the closest one by my penalties.
+
+## Other rules
+- A field's name is compared exactly, apart from spaces around it in a pattern or a join. There it can't be empty, or hold a brace or any of `:|*!`.
+- Fields aren't declared, so a misspelled one isn't refused. It shows in the reasons as unavailable, or as having no pattern.
+- A lock belongs to its pattern. If that pattern isn't chosen, the lock has no effect.
+- An unlocked slot is adjusted even from a number to a word, so `{month:numeric}/{day:numeric}` can give January/8 if nothing is closer. A lock prevents that.
+- Two joined pieces take the place of the earlier one. If several pairs fit a join, the earliest piece that can be its left side is used, with the earliest other piece that fits its right.
+- A literal in a result is never empty, but two may be next to each other.
+- With nothing to show, and no pattern without slots, the result has no parts.

@@ -1,2 +1,82 @@
 # fieldpatterns
-Chooses the best display pattern for the fields that you want and have. SPEC.md describes it.
+Dates, addresses and citations need different wording depending on which parts are present. Give this package your patterns, the fields that you want and the fields that you have. It picks the closest pattern, adjusts its widths and attaches whatever is missing. You get literals and slots, with the reasons for the choice.
+
+Add it to your program with `stet add PATH/TO/THIS/FOLDER local/fieldpatterns`.
+
+```stet
+import local/fieldpatterns { Catalog, Width }
+
+fn main() {
+  catalog = Catalog.new(
+    [`{month:short} {day:numeric}, {year:numeric}`, `{month:short} {year:numeric}`],
+    joins: [`{weekday}, {*}`],
+  )
+
+  requested = Map<Text, Width>.of_pairs([
+    ("weekday", :long),
+    ("year", :numeric),
+    ("month", :long),
+    ("day", :numeric),
+  ])
+
+  values = Map<Text, Text>.of_pairs([("weekday", "Fridays"), ("month", "May"), ("year", "2027")])
+  choice = catalog.choose(requested, Set.of(values.keys()))
+
+  Console.print(choice.render((field, _width) => values[field]))
+  for reason in choice.reasons { Console.print("- {reason}") }
+}
+```
+```text
+Fridays, May 2027
+- day was requested, but isn't available
+- chose "{month:short} {year:numeric}" (1 field left over, penalty 101)
+- adjusted month from short to long
+- no pattern could show weekday, so it's a bare slot
+- joined two pieces with "{weekday}, {*}"
+```
+demo/main.stet does dates, addresses and citations, and writes its values in each width.
+
+| Call | What it does |
+|-|-|
+| `Catalog.new(patterns, joins, separator, penalties)` | Reads your patterns, or fails with a `NotationError`. The last three are optional. |
+| `catalog.choose(requested, available)` | Returns a `Choice`, for any request. |
+| `choice.parts` | The result, as `:literal(text)` and `:slot(Slot { field, width, is_locked })`. |
+| `choice.reasons` | What was left out, chosen, nearly chosen, adjusted, locked and joined. Print them, or match on them (choice.stet). |
+| `choice.render(value_of)` | Fills the slots by calling `value_of(field, width)`. It escapes nothing. |
+| `choice.text()` | Writes the parts in the notation of patterns. |
+
+## Patterns and joins
+A **pattern** is text with slots, such as `{hour:numeric}:{minute:padded!}`. The fields' names are yours, and a pattern may have each once. A `!` locks a width. Write `{{` and `}}` for literal braces. A pattern with no slots, such as `undated`, is used when there's nothing to show.
+
+The **widths** are `numeric`, `padded`, `narrow`, `short` and `long`, in that order, as in 1, 01, J, Jan and January. The first two are numbers and the rest are words.
+
+A **join** is text with two sides, such as `{year|month|day} at {hour|minute}`. A side takes a piece if it lists all of that piece's fields, and `{*}` takes any piece.
+
+## How it chooses
+1. The *wanted* fields are those that are both requested and available. A pattern that has any other field is passed over.
+2. An exact pattern comes first, then one that has all the wanted fields in other widths, and then one that has only some. Within each kind, the lowest penalty wins. A tie goes to the pattern that leaves fewer fields over, then to the one with fewer mismatched widths, and then to the first listed.
+3. The winner's slots take the requested widths, apart from those that it locks.
+4. Fields that it left over go through the same steps, and each winner makes another piece. A field that no pattern can show becomes a bare slot. A winner is never taken back to suit the leftovers, so list a pattern for any combination whose wording matters.
+5. Each join, in the order listed, is used for as long as two pieces fit it. Pieces that remain are put one after another with the separator, which is a space by default. They keep the order in which they were chosen, with bare slots last in the order requested.
+
+| `Penalties` | Default | Charged |
+|-|-:|-|
+| `width_step` | 1 | for each step between a slot's width and the requested one |
+| `number_word` | 20 | if one of those is a number and the other a word |
+| `locked` | 10 | if they differ and the slot is locked |
+| `left_over` | 100 | for each wanted field that the pattern lacks |
+
+Each piece takes one pass over the patterns. With 10,000 patterns, choosing for 6 fields took under 1 ms, and for 1,000 fields about 80 ms.
+
+## What's proved
+For every catalog and request, by the claims on `Catalog.choose`:
+- Each field that is requested and available has exactly one slot, and no other field has any.
+- If a pattern is exact, the first such pattern is returned unchanged, whatever the penalties.
+- If a pattern has all the wanted fields and no others, the result is one such pattern, with nothing attached.
+- Each locked slot of a pattern that the reasons name as chosen is in the result, unaltered. Every other slot has the requested width.
+- Choosing never loops forever.
+
+## What's only tested
+The penalties and tie-breaks, the literals of an adjusted or composed result, and the order of its pieces are compared with a plain model on generated catalogs (tests/model.tests). Reading the notation, the reasons and `render` are tested by examples, and the notation by generated text too. So the proofs are about your patterns as they were read.
+
+A sum of penalties is checked for overflow at run time. It would take hundreds of millions of fields in one request to cause one.

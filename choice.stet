@@ -4,8 +4,8 @@ import ./ranking { Candidate }
 
 pub data Choice { parts: List<Part>, reasons: List<Reason> }
 
-// Each `chose` is followed by the reasons that concern that pattern. Their Text is a field's name,
-// apart from `joined`, which holds the join as it was written.
+// A runner-up or a mismatch belongs to the `chose` before it. `unavailable` and `no_pattern` hold a
+// field's name, and `joined` holds the join as it was written.
 pub type Reason =
   | unavailable(Text)
   | chose(Contender)
