@@ -48,7 +48,7 @@ pub fn Catalog.choose(self, requested: Map<Text, Width>, available: Set<Text>) -
   }
 
   // The first exact pattern is returned as it was written.
-  spec showable = requested.filter((field, _) => available.has(field))
+  spec showable = wanted_fields(requested, available)
   claim if @first_exact(showable) is some(at) { result.parts == @patterns[at].parts }
 
   // Nothing is composed if one pattern covers everything.
@@ -60,16 +60,26 @@ pub fn Catalog.choose(self, requested: Map<Text, Width>, available: Set<Text>) -
 
   claim terminates
 
-  proof maps_go_by_entries()
   var reasons = List<Reason>()
   for field, _ in requested {
     if not available.has(field) { reasons.push(:unavailable(field)) }
   }
 
-  wanted = requested.filter((field, _) => available.has(field))
-  pieces = @cover(wanted, edit reasons)
+  pieces = @cover(wanted_fields(requested, available), edit reasons)
   parts = @join(pieces, edit reasons)
   Choice { parts, reasons }
+}
+
+fn wanted_fields(requested: Map<Text, Width>, available: Set<Text>) -> Map<Text, Width> {
+  claim every field: Text {
+    if available.has(field) {
+      result.get(field) == requested.get(field)
+    } else {
+      not result.has(field)
+    }
+  }
+
+  requested.filter((field, _) => available.has(field))
 }
 
 // Takes the closest pattern, then the closest for the fields that it left over, and so on. A field
