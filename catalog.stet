@@ -107,7 +107,10 @@ fn Catalog.cover(self, wanted: Map<Text, Width>, edit reasons: List<Reason>) -> 
 
     invariant if @can_cover(wanted) { pieces.is_empty() and identical(unplaced, wanted) }
 
+    // Unplaced fields keep their requested widths, so each new piece gets the right ones too.
     invariant every field, width in unplaced { wanted.get(field) == width }
+
+    // Locked slots come unaltered from the patterns chosen so far.
     invariant @has_right_widths(pieces, wanted, chosen(reasons))
 
     pattern = @patterns[ranked.best.pattern]
