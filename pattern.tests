@@ -45,6 +45,20 @@ test "a failure's message quotes the pattern" {
     == `in "{day}": day has no width`
 }
 
+fn message_for(source: Str) -> Text? {
+  NotationError { source: "…", mistake: try mistake_in(source) }.text()
+}
+
+test "each mistake has its own message" {
+  expect message_for(`{`) == `in "…": a { isn't closed (write {{ for a literal one)`
+  expect message_for(`}`) == `in "…": a } wasn't opened (write }} for a literal one)`
+  expect message_for(`{day!:long}`) == `in "…": "day!" can't be a field's name`
+  expect message_for(`{day:Long}`) == `in "…": "Long" isn't a width`
+  expect message_for(`{day:long}{ day :long}`) == `in "…": day appears twice`
+  expect NotationError { source: "and", mistake: :not_two_sides }.text()
+    == `in "and": a join needs exactly two placeholders`
+}
+
 test "what is written reads back the same" (
   before: Text,
   width: Width,

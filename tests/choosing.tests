@@ -1,4 +1,4 @@
-import fieldpatterns { Catalog, Choice, Mismatch, NotationError, Penalties, Width }
+import fieldpatterns { Catalog, Choice, Mismatch, NotationError, Penalties, Slot, Width }
 
 fn dates(penalties: Penalties = Penalties {}) -> Catalog {
   Catalog.new(
@@ -71,6 +71,35 @@ test "a field that is available but not requested isn't shown" {
   expect choice.text() == `{hour:numeric} o'clock`
 }
 
+test "a field's name is compared exactly" {
+  catalog = Catalog.new([`<{postCode:long}>`, `[{postcode:long}]`], [`{Town} near {postCode}`])
+  expect choose(catalog, "postCode:long").text() == `<{postCode:long}>`
+  expect choose(catalog, "postcode:long").text() == `[{postcode:long}]`
+  expect choose(catalog, "POSTCODE:long").text() == `{POSTCODE:long}`
+  expect choose(catalog, "postCode:long Town:long").text() == `{Town:long} near <{postCode:long}>`
+  expect choose(catalog, "postCode:long town:long").text() == `<{postCode:long}> {town:long}`
+  expect catalog.choose(Map.of_pairs([("postCode", :long)]), Set.of(["postcode", " postCode"]))
+    == Choice { parts: [], reasons: [:unavailable("postCode")] }
+}
+
+test "each unavailable field has a reason, in the order requested" {
+  choice =
+    choose(dates(), "zone:short hour:numeric era:long minute:padded", absent: "era minute zone")
+  expect choice.reasons
+    is [:unavailable("zone"), :unavailable("era"), :unavailable("minute"), :chose(_)]
+}
+
+test "a join has a reason for each time that it's used" {
+  choice = choose(Catalog.new([], [`{*}, {*}`]), "a:long b:long c:long d:long")
+  expect choice.text() == `{a:long}, {b:long}, {c:long}, {d:long}`
+  expect choice.reasons.count(reason => reason == :joined(`{*}, {*}`)) == 3
+}
+
+test "a lock has no effect unless its pattern is chosen" {
+  catalog = Catalog.new([`<{month:narrow!}>`, `[{month:short}]`])
+  expect choose(catalog, "month:long").text() == `[{month:long}]`
+}
+
 test "leftovers are attached where their joins put them" {
   choice = choose(
     dates(),
@@ -113,6 +142,10 @@ test "a mistake in a pattern or a join refuses the catalog" {
   expect Catalog.new([], joins: [`{*}`]) fails NotationError { source: `{*}`, .. }
 }
 
+test "the first mistake is the one that's reported" {
+  expect Catalog.new([`{a:long}`, `{b}`, `{c}`], [`{*}`]) fails NotationError { source: `{b}`, .. }
+}
+
 test "the reasons read as sentences" {
   request = "year:numeric month:long day:numeric hour:numeric minute:numeric zone:short era:long second:padded"
   expect choose(dates(), request, absent: "second").reasons.map(reason => "{reason}") == [
@@ -142,6 +175,18 @@ test "rendering fills the slots, and leaves braces in values alone" {
   choice = choose(dates(), "hour:padded minute:numeric")
   expect choice.render((field, width) => "\{{field} {width.name}}")
     == `{hour padded}:{minute padded}`
+}
+
+test "a literal brace is rendered once, and written in the notation twice" {
+  catalog = Catalog.new([`\cite{{{key:short}}}`], [`{key}{{p. {page}}}`], separator: `}{`)
+  choice = choose(catalog, "key:short page:numeric note:long")
+  expect choice.render((field, _) => field.upper_ascii()) == `\cite{KEY}{p. PAGE}}{NOTE`
+  expect choice.text() == `\cite{{{key:short}}}{{p. {page:numeric}}}}}{{{note:long}`
+}
+
+test "rendering changes no literal and no value" (words: Text, value: Text, slot: Slot) {
+  choice = Choice { parts: [:literal(words), :slot(slot), :literal(words)], reasons: [] }
+  expect choice.render((_, _) => value) == words + value + words
 }
 
 data NoValue { field: Text }
