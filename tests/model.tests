@@ -1,6 +1,8 @@
 // Compares the package with a slow, plain model that shares none of its code. The model works on
 // generated values, which reach the package as text.
-import fieldpatterns { Catalog, Choice, Penalties, Width }
+import fieldpatterns {
+  Candidate, Catalog, Choice, Contender, Fit, Mismatch, Penalties, Reason, Width,
+}
 import random
 
 // There are few fields, so that patterns often overlap.
@@ -47,12 +49,14 @@ fn write_side(fields: [Field]) -> Text {
   if fields.is_empty() { `{*}` } else { "\{{fields.map(field => "{field.name}").join("|")}}" }
 }
 
+fn write_link(number: Int, link: Link) -> Text {
+  write_join(number, write_side(link.left), write_side(link.right))
+}
+
 fn World.real_choice(self) -> Choice {
   var patterns = List<Text>(), joins = List<Text>()
   for number, cells in @patterns { patterns.push(write_pattern(number, cells)) }
-  for number, link in @links {
-    joins.push(write_join(number, write_side(link.left), write_side(link.right)))
-  }
+  for number, link in @links { joins.push(write_link(number, link)) }
 
   requested = Map.of(@wishes, wish => ("{wish.field.name}", wish.width))
   available = Set.of(@wishes.filter(wish => wish.is_available).map(wish => "{wish.field.name}"))
@@ -71,46 +75,76 @@ table step_of(width: Width) -> Int {
   :long    => 5
 }
 
-// The lowest standing wins, and there's none if the pattern can't be used.
-fn standing(cells: [Cell], wishes: [Wish], penalties: Penalties) -> List<Int>? {
+// There's no score if the pattern can't be used.
+fn World.contender(self, number: Size, wishes: [Wish]) -> Contender? {
+  cells = @patterns[number]
   if cells.is_empty() and not wishes.is_empty() { return none }
-  lacking = wishes.count(wish => not cells.any(cell => cell.field == wish.field))
-  var penalty = lacking * penalties.left_over, differing = 0
+  left_over = wishes.count(wish => not cells.any(cell => cell.field == wish.field))
+  var penalty = left_over * @penalties.left_over, mismatches = 0
   for cell in cells {
     from = step_of(cell.width)
     to = step_of(try wished_width(wishes, cell.field))
     if from == to { continue }
-    differing += 1
-    for _ in min(from, to)..max(from, to) { penalty += penalties.width_step }
-    if min(from, to) <= 2 and max(from, to) >= 3 { penalty += penalties.number_word }
-    if cell.is_locked { penalty += penalties.locked }
+    mismatches += 1
+    for _ in min(from, to)..max(from, to) { penalty += @penalties.width_step }
+    if min(from, to) <= 2 and max(from, to) >= 3 { penalty += @penalties.number_word }
+    if cell.is_locked { penalty += @penalties.locked }
   }
 
-  is_exact = lacking == 0 and differing == 0
-  [Int(not is_exact), Int(lacking > 0), penalty, lacking, differing]
+  fit: Fit = match (left_over, mismatches) {
+    (0, 0) => :exact
+    (0, _) => :near
+    else => :partial
+  }
+
+  Contender {
+    source: write_pattern(number, cells),
+    score: Candidate { pattern: number, fit, penalty, left_over, mismatches },
+  }
 }
 
-fn World.fragments(self, wishes: [Wish]) -> List<Fragment> {
-  var standings = List<(List<Int>, Int)>()
-  for number, cells in @patterns {
-    if standing(cells, wishes, @penalties) is some(key) { standings.push((key, number)) }
+// The lowest standing wins.
+fn standing(score: Candidate) -> (Bool, Bool, Int, Int, Int) {
+  (score.fit != :exact, score.fit != :near, score.penalty, score.left_over, score.mismatches)
+}
+
+fn World.fragments(self, wishes: [Wish], edit reasons: List<Reason>) -> List<Fragment> {
+  var contenders = List<Contender>()
+  for number in 0..@patterns.size {
+    if @contender(number, wishes) is some(contender) { contenders.push(contender) }
   }
 
-  (_, number) = standings.sorted().first() else return wishes.map(wish => Fragment {
-    fields: [wish.field],
-    written: write_cell(Cell { field: wish.field, width: wish.width, is_locked: false }),
-  })
+  // The sort is stable, so a tie goes to the first listed.
+  contenders.sort_by(contender => standing(contender.score))
+  winner = contenders.first() else {
+    for wish in wishes { reasons.push(:no_pattern(wish.field.name)) }
+    return wishes.map(wish => Fragment {
+      fields: [wish.field],
+      written: write_cell(Cell { field: wish.field, width: wish.width, is_locked: false }),
+    })
+  }
 
-  cells = @patterns[number].map(cell => if cell.is_locked {
-    cell
-  } else {
-    Cell { ..cell, width: wished_width(wishes, cell.field) else panic("it has a standing") }
-  })
+  reasons.push(:chose(winner))
+  if contenders.get(1) is some(second) { reasons.push(:runner_up(second)) }
+
+  number = winner.score.pattern
+  var cells = copy @patterns[number]
+  for edit cell in cells {
+    requested = wished_width(wishes, cell.field) else panic("it has a score")
+    if cell.width == requested { continue }
+    mismatch = Mismatch { field: cell.field.name, written: cell.width, requested }
+    if cell.is_locked {
+      reasons.push(:kept_locked(mismatch))
+    } else {
+      reasons.push(:adjusted(mismatch))
+      cell.width = requested
+    }
+  }
 
   fields = cells.map(cell => cell.field)
   rest = wishes.filter(wish => not fields.has(wish.field))
   var found: List<Fragment> = [Fragment { fields, written: write_pattern(number, cells) }]
-  if not rest.is_empty() { found.append(@fragments(rest)) }
+  if not rest.is_empty() { found.append(@fragments(rest, edit reasons)) }
   found
 }
 
@@ -119,7 +153,7 @@ fn fits(side: [Field], fragment: Fragment) -> Bool {
 }
 
 // Tries every join on every pair, and starts again from the first join after each success.
-fn World.linked(self, fragments: [Fragment]) -> Text {
+fn World.linked(self, fragments: [Fragment], edit reasons: List<Reason>) -> Text {
   for number, link in @links {
     for i, left in fragments {
       for j, right in fragments {
@@ -131,18 +165,25 @@ fn World.linked(self, fragments: [Fragment]) -> Text {
         }
 
         _ = fewer.remove(max(i, j))
-        return @linked(fewer)
+        reasons.push(:joined(write_link(number, link)))
+        return @linked(fewer, edit reasons)
       }
     }
   }
 
+  if fragments.size > 1 { reasons.push(:separated) }
   fragments.map(fragment => fragment.written).join("; ")
 }
 
 fn World.check(self) {
   choice = @real_choice()
   wanted = @wishes.filter(wish => wish.is_available)
-  expect choice.text() == @linked(@fragments(wanted))
+  var reasons =
+    @wishes.filter(wish => not wish.is_available).map(wish => Reason.unavailable(wish.field.name))
+  fragments = @fragments(wanted, edit reasons)
+  written = @linked(fragments, edit reasons)
+  expect choice.text() == written
+  expect choice.reasons == reasons
 
   // This doesn't rely on the model.
   shown = choice.parts.filter_map(part => if part is :slot(slot) { copy slot.field } else { none })
