@@ -5,8 +5,14 @@ import fieldpatterns {
 }
 import random
 
-// There are few fields, so that patterns often overlap.
-type Field = a | b | c | d | e
+// There are few fields, so that patterns often overlap. Most of the names are easy to mix up.
+table Field | written: Str {
+  a         | "postCode"
+  b         | "postcode"
+  c         | "post code"
+  d         | "post"
+  e         | "年"
+}
 
 data Cell { field: Field, width: Width, is_locked: Bool }
 data Wish { field: Field, width: Width, is_available: Bool }
@@ -18,6 +24,9 @@ data World {
   patterns: List<List<Cell>>,
   links: List<Link>,
   wishes: List<Wish>,
+  // These are available too, unless a wish says otherwise.
+  spare: List<Field>,
+  separator: Text,
   penalties: Penalties,
 }
 
@@ -35,7 +44,7 @@ fn tidied(world: World) -> World {
 }
 
 fn write_cell(cell: Cell) -> Text {
-  "\{{cell.field.name}:{cell.width.name}{if cell.is_locked { "!" } else { "" }}}"
+  "\{{cell.field.written}:{cell.width.name}{if cell.is_locked { "!" } else { "" }}}"
 }
 
 // Each pattern and join carries its number, so the result shows which ones were used.
@@ -46,7 +55,7 @@ fn write_pattern(number: Int, cells: [Cell]) -> Text {
 fn write_join(number: Int, left: Str, right: Str) -> Text { "j{number}[{left}+{right}]" }
 
 fn write_side(fields: [Field]) -> Text {
-  if fields.is_empty() { `{*}` } else { "\{{fields.map(field => "{field.name}").join("|")}}" }
+  if fields.is_empty() { `{*}` } else { "\{{fields.map(field => "{field.written}").join("|")}}" }
 }
 
 fn write_link(number: Int, link: Link) -> Text {
@@ -58,9 +67,14 @@ fn World.real_choice(self) -> Choice {
   for number, cells in @patterns { patterns.push(write_pattern(number, cells)) }
   for number, link in @links { joins.push(write_link(number, link)) }
 
-  requested = Map.of(@wishes, wish => ("{wish.field.name}", wish.width))
-  available = Set.of(@wishes.filter(wish => wish.is_available).map(wish => "{wish.field.name}"))
-  Catalog.new(patterns, joins, "; ", @penalties).choose(requested, available)
+  requested = Map.of(@wishes, wish => ("{wish.field.written}", wish.width))
+  var available =
+    Set.of(@wishes.filter(wish => wish.is_available).map(wish => "{wish.field.written}"))
+  for field in @spare {
+    if not requested.has(field.written) { available.add(field.written) }
+  }
+
+  Catalog.new(patterns, joins, @separator, @penalties).choose(requested, available)
 }
 
 fn wished_width(wishes: [Wish], field: Field) -> Width? {
@@ -117,7 +131,7 @@ fn World.fragments(self, wishes: [Wish], edit reasons: List<Reason>) -> List<Fra
   // The sort is stable, so a tie goes to the first listed.
   contenders.sort_by(contender => standing(contender.score))
   winner = contenders.first() else {
-    for wish in wishes { reasons.push(:no_pattern(wish.field.name)) }
+    for wish in wishes { reasons.push(:no_pattern(wish.field.written)) }
     return wishes.map(wish => Fragment {
       fields: [wish.field],
       written: write_cell(Cell { field: wish.field, width: wish.width, is_locked: false }),
@@ -132,7 +146,7 @@ fn World.fragments(self, wishes: [Wish], edit reasons: List<Reason>) -> List<Fra
   for edit cell in cells {
     requested = wished_width(wishes, cell.field) else panic("it has a score")
     if cell.width == requested { continue }
-    mismatch = Mismatch { field: cell.field.name, written: cell.width, requested }
+    mismatch = Mismatch { field: cell.field.written, written: cell.width, requested }
     if cell.is_locked {
       reasons.push(:kept_locked(mismatch))
     } else {
@@ -172,22 +186,24 @@ fn World.linked(self, fragments: [Fragment], edit reasons: List<Reason>) -> Text
   }
 
   if fragments.size > 1 { reasons.push(:separated) }
-  fragments.map(fragment => fragment.written).join("; ")
+  fragments.map(fragment => fragment.written).join(@separator.replace(`{`, `{{`).replace(`}`, `}}`))
 }
 
 fn World.check(self) {
   choice = @real_choice()
   wanted = @wishes.filter(wish => wish.is_available)
-  var reasons =
-    @wishes.filter(wish => not wish.is_available).map(wish => Reason.unavailable(wish.field.name))
+  var reasons = @wishes
+    .filter(wish => not wish.is_available)
+    .map(wish => Reason.unavailable(wish.field.written))
   fragments = @fragments(wanted, edit reasons)
   written = @linked(fragments, edit reasons)
   expect choice.text() == written
   expect choice.reasons == reasons
 
-  // This doesn't rely on the model.
+  // These don't rely on the model.
+  expect not choice.parts.has(:literal(""))
   shown = choice.parts.filter_map(part => if part is :slot(slot) { copy slot.field } else { none })
-  expect shown.sorted() == wanted.map(wish => "{wish.field.name}").sorted()
+  expect shown.sorted() == wanted.map(wish => "{wish.field.written}").sorted()
 }
 
 test "any catalog and request agree with the model" (world: World) { tidied(world).check() }
@@ -211,6 +227,8 @@ fn busy_world(edit rng: random.Rng) -> World {
     }),
     wishes: some_fields(edit rng, 7)
       .map(field => Wish { field, width: some_width(edit rng), is_available: rng.below(6) > 0 }),
+    spare: some_fields(edit rng, 5),
+    separator: ["; ", "", `}{`][rng.below(3)],
     penalties: Penalties {
       width_step: u32(rng.below(3)),
       number_word: u32(rng.below(4)),
