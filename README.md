@@ -74,9 +74,7 @@ For every catalog and request, by the claims on `Catalog.choose`:
 - If a pattern is exact, the first such pattern is returned unchanged, whatever the penalties.
 - If a pattern has all the wanted fields and no others, the result is one such pattern, with nothing attached.
 - Each locked slot of a pattern that the reasons name as chosen is in the result, unaltered. Every other slot has the requested width.
-- Choosing never loops forever.
+- Nothing in the package panics, and choosing never loops forever.
 
 ## What's only tested
 The penalties and tie-breaks, the literals of an adjusted or composed result, and the order of its pieces are compared with a plain model on generated catalogs (tests/model.tests). Reading the notation, the reasons and `render` are tested by examples, and the notation by generated text too. So the proofs are about your patterns as they were read.
-
-A sum of penalties is checked for overflow at run time. It would take hundreds of millions of fields in one request to cause one.

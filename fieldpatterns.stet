@@ -3,6 +3,9 @@
 
 pub module
 
+// No pattern, request or penalty may crash a caller. This covers every module below.
+must not panic
+
 import ./catalog
 import ./choice
 import ./notation

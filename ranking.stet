@@ -19,8 +19,9 @@ pub data Penalties {
 pub type Fit = exact | near | partial
 
 // A pattern that could be used. `pattern` is its position in the list, and the last two fields
-// count the wanted fields that it lacks and its slots whose widths aren't the requested ones.
-pub data Candidate { pattern: Size, fit: Fit, penalty: Int, left_over: Int, mismatches: Int }
+// count the wanted fields that it lacks and its slots whose widths aren't the requested ones. The
+// penalty is an i128 since the largest request times the largest penalty doesn't fit in an Int.
+pub data Candidate { pattern: Size, fit: Fit, penalty: i128, left_over: Int, mismatches: Int }
 
 pub data Ranking { best: Candidate, runner_up: Candidate? }
 
@@ -91,7 +92,7 @@ fn score(
 
   claim if pattern.covers(wanted) { result is not none }
 
-  var shown = 0, mismatches = 0, penalty = 0
+  var shown = 0, mismatches = 0, penalty: i128 = 0
   proof if pattern.shows_only(wanted) { covers_by_count(pattern, wanted) }
   for at, part in pattern.parts {
     invariant shown == pattern.parts[..at].count(earlier => earlier is :slot(_))
@@ -111,7 +112,7 @@ fn score(
 
   left_over = wanted.size - shown
   if shown == 0 and left_over > 0 { return none }
-  penalty += left_over * penalties.left_over
+  penalty += i128(left_over) * penalties.left_over
   fit: Fit = if left_over > 0 { :partial } else if mismatches > 0 { :near } else { :exact }
   Candidate { pattern: position, fit, penalty, left_over, mismatches }
 }

@@ -10,7 +10,7 @@ fn winner(sources: [Str], penalties: Penalties = Penalties {}) -> Int? {
   (try ranked(sources, penalties)).best.pattern
 }
 
-fn penalty_of(source: Str) -> Int? { (try ranked([source])).best.penalty }
+fn penalty_of(source: Str) -> i128? { (try ranked([source])).best.penalty }
 
 test "each mismatch adds its penalty" {
   expect penalty_of(`{month:long!} {day:numeric}`) == 0

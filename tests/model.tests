@@ -118,7 +118,7 @@ fn World.contender(self, number: Size, wishes: [Wish]) -> Contender? {
 }
 
 // The lowest standing wins.
-fn standing(score: Candidate) -> (Bool, Bool, Int, Int, Int) {
+fn standing(score: Candidate) -> (Bool, Bool, i128, Int, Int) {
   (score.fit != :exact, score.fit != :near, score.penalty, score.left_over, score.mismatches)
 }
 
