@@ -21,6 +21,28 @@ pub fn Catalog.new(
   separator: Str = " ",
   penalties: Penalties = Penalties {},
 ) -> Catalog fails NotationError {
+  // It's refused only if a pattern or a join can't be read.
+  claim succeeds
+    == ((every source in patterns { Pattern.parse(source) succeeds })
+      and every source in joins { Join.parse(source) succeeds })
+
+  // The catalog holds just what it was given, in the same order.
+  claim if succeeds {
+    result.patterns.size == patterns.size and every at, source in patterns {
+      result.patterns[at].source == source and result.patterns[at] == Pattern.parse(source)
+    }
+  }
+
+  claim if succeeds {
+    result.joins.size == joins.size and every at, source in joins {
+      result.joins[at].source == source and identical(result.joins[at], Join.parse(source))
+    }
+  }
+
+  claim if succeeds {
+    result.separator == separator and result.penalties == penalties
+  }
+
   Catalog {
     patterns: patterns.map(source => Pattern.parse(source)),
     joins: joins.map(source => Join.parse(source)),
