@@ -80,11 +80,13 @@ pub spec fn Pattern.is_exact(self, wanted: Map<Text, Width>) -> Bool {
   }
 }
 
-// Counting a pattern's slots is enough to tell whether it covers the wanted fields.
+// Counting a pattern's slots is enough to tell how many of the wanted fields it lacks.
 pub proof fn covers_by_count(pattern: Pattern, wanted: Map<Text, Width>) {
   require pattern.shows_only(wanted)
   claim pattern.parts.count(part => part is :slot(_)) <= wanted.size
   claim pattern.covers(wanted) == (pattern.parts.count(part => part is :slot(_)) == wanted.size)
+  claim wanted.keys().count(field => times_shown(pattern.parts, field) == 0)
+    == wanted.size - pattern.parts.count(part => part is :slot(_))
 
   slots_by_field(pattern.parts, wanted.keys())
 }

@@ -1,4 +1,5 @@
 // Scores patterns against the wanted fields, and finds the closest.
+import ./closeness { charge, is_closest, is_score_of, standing }
 import ./parts { Slot, Width }
 import ./pattern { Pattern, covers_by_count }
 
@@ -28,7 +29,10 @@ pub data Ranking { best: Candidate, runner_up: Candidate? }
 // Returns none if no pattern can be used for these fields.
 pub fn rank(patterns: [Pattern], wanted: Map<Text, Width>, penalties: Penalties) -> Ranking? {
   claim if result is some(ranked) {
-    ranked.best.pattern < patterns.size and patterns[ranked.best.pattern].is_usable(wanted)
+    is_closest(ranked.best.pattern, patterns, wanted, penalties)
+      and is_score_of(ranked.best, patterns[ranked.best.pattern], wanted, penalties)
+  } else {
+    every pattern in patterns { not pattern.is_usable(wanted) }
   }
 
   claim if result is some(ranked) and ranked.runner_up is some(second) {
@@ -52,7 +56,13 @@ pub fn rank(patterns: [Pattern], wanted: Map<Text, Width>, penalties: Penalties)
   var best: Candidate? = none, runner_up: Candidate? = none
   for position, pattern in patterns {
     invariant if best is some(found) {
-      found.pattern < position and found.describes(patterns[found.pattern], wanted)
+      found.pattern < position and found.describes(patterns[found.pattern], wanted, penalties)
+    }
+
+    invariant every at in 0..position {
+      if patterns[at].is_usable(wanted) {
+        best is some(found) and found.key() <= standing(patterns[at], at, wanted, penalties)
+      }
     }
 
     invariant every pattern_before in patterns[..position] {
@@ -87,9 +97,10 @@ fn score(
   penalties: Penalties,
 ) -> Candidate? {
   claim if result is some(candidate) {
-    candidate.pattern == position and candidate.describes(pattern, wanted)
+    candidate.pattern == position and candidate.describes(pattern, wanted, penalties)
   }
 
+  claim (result is not none) == pattern.is_usable(wanted)
   claim if pattern.covers(wanted) { result is not none }
 
   var shown = 0, mismatches = 0, penalty: i128 = 0
@@ -99,6 +110,7 @@ fn score(
     invariant mismatches == pattern.parts[..at].count(
       earlier => earlier is :slot(each) and wanted.get(each.field) != each.width
     )
+    invariant penalty == pattern.parts[..at].sum(earlier => charge(earlier, wanted, penalties))
     invariant if mismatches == 0 { penalty == 0 }
 
     :slot(slot) = part else continue
@@ -124,10 +136,18 @@ fn mismatch_penalty(slot: Slot, requested: Width, penalties: Penalties) -> Int {
   penalty
 }
 
-// The candidate is a usable pattern's, and has the right fit.
-spec fn Candidate.describes(self, pattern: Pattern, wanted: Map<Text, Width>) -> Bool {
-  pattern.is_usable(wanted)
-    and (@fit != :partial) == pattern.covers(wanted)
-    and (@fit == :exact) == pattern.is_exact(wanted)
+spec fn Candidate.key(self) -> (Int, Int, Int, Int, Int) {
+  (Int(@fit), Int(@penalty), @left_over, @mismatches, Int(@pattern))
+}
+
+// The candidate has the pattern's true score, so comparing candidates compares their patterns.
+spec fn Candidate.describes(
+  self,
+  pattern: Pattern,
+  wanted: Map<Text, Width>,
+  penalties: Penalties,
+) -> Bool {
+  is_score_of(self, pattern, wanted, penalties)
+    and @key() == standing(pattern, @pattern, wanted, penalties)
     and if @fit == :exact { @penalty == 0 and @left_over == 0 and @mismatches == 0 }
 }
