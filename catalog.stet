@@ -1,10 +1,11 @@
 // Chooses among a set of patterns, adjusts their widths and joins them.
 import ./choice { Choice, Contender, Mismatch, Reason }
+import ./closeness { is_closest, is_score_of }
 import ./joining { Join, Piece, has_slot, same_slots, times_in }
 import ./notation { NotationError }
 import ./parts { Part, Slot, Width, times_shown }
 import ./pattern { Pattern }
-import ./ranking { Candidate, Penalties }
+import ./ranking { Candidate, Penalties, Ranking }
 
 pub type Catalog {
   patterns: List<Pattern>,
@@ -59,6 +60,15 @@ pub fn Catalog.choose(self, requested: Map<Text, Width>, available: Set<Text>) -
       == if requested.has(field) and available.has(field) { 1 } else { 0 }
   }
 
+  // The reasons name the closest pattern, then the closest for what it left over, and so on until
+  // no field or no usable pattern is left. Only one list does that, so the claims below can rely on
+  // it to have every pattern that was used.
+  spec showable = wanted_fields(requested, available)
+  claim any bare: Map<Text, Width> {
+    @win_in_turn(chosen(result.reasons), showable, bare)
+      and @is_finished(chosen(result.reasons), bare)
+  }
+
   // The locked slots are those of the chosen patterns, unaltered. The rest have the requested
   // widths.
   claim every slot: Slot {
@@ -70,13 +80,14 @@ pub fn Catalog.choose(self, requested: Map<Text, Width>, available: Set<Text>) -
   }
 
   // The first exact pattern is returned as it was written.
-  spec showable = wanted_fields(requested, available)
   claim if @first_exact(showable) is some(at) { result.parts == @patterns[at].parts }
 
-  // Nothing is composed if one pattern covers everything.
+  // If any pattern covers everything, the closest one is used, and nothing is composed.
   claim if @can_cover(showable) {
-    any pattern in @patterns {
-      pattern.covers(showable) and result.parts == pattern.adjusted(showable)
+    any at, pattern in @patterns {
+      is_closest(at, @patterns, showable, @penalties)
+        and pattern.covers(showable)
+        and result.parts == pattern.adjusted(showable)
     }
   }
 
@@ -109,14 +120,20 @@ fn wanted_fields(requested: Map<Text, Width>, available: Set<Text>) -> Map<Text,
 fn Catalog.cover(self, wanted: Map<Text, Width>, edit reasons: List<Reason>) -> List<Piece> {
   proved require chosen(reasons).is_empty()
   claim every field: Text { times_in(result, field) == Int(wanted.has(field)) }
+  claim any bare: Map<Text, Width> {
+    @win_in_turn(chosen(reasons), wanted, bare) and @is_finished(chosen(reasons), bare)
+  }
+
   claim @has_right_widths(result, wanted, chosen(reasons))
   claim if @first_exact(wanted) is some(at) {
     result.size == 1 and result[0] == @patterns[at].parts
   }
 
   claim if @can_cover(wanted) {
-    result.size == 1 and any pattern in @patterns {
-      pattern.covers(wanted) and result[0] == pattern.adjusted(wanted)
+    result.size == 1 and any at, pattern in @patterns {
+      is_closest(at, @patterns, wanted, @penalties)
+        and pattern.covers(wanted)
+        and result[0] == pattern.adjusted(wanted)
     }
   }
 
@@ -127,6 +144,8 @@ fn Catalog.cover(self, wanted: Map<Text, Width>, edit reasons: List<Reason>) -> 
       times_in(pieces, field) + Int(unplaced.has(field)) == Int(wanted.has(field))
     }
 
+    invariant @win_in_turn(chosen(reasons), wanted, unplaced)
+    invariant chosen(reasons).is_empty() or not unplaced.is_empty()
     invariant if @can_cover(wanted) { pieces.is_empty() and identical(unplaced, wanted) }
 
     // Unplaced fields keep their requested widths, so each new piece gets the right ones too.
@@ -136,11 +155,15 @@ fn Catalog.cover(self, wanted: Map<Text, Width>, edit reasons: List<Reason>) -> 
     invariant @has_right_widths(pieces, wanted, chosen(reasons))
 
     pattern = @patterns[ranked.best.pattern]
-    reasons.push(:chose(@contender(ranked.best)))
-    if ranked.runner_up is some(second) { reasons.push(:runner_up(@contender(second))) }
-    reasons.append(mismatches(pattern, unplaced))
+    spec earlier = chosen(reasons)
+    spec before = unplaced
+    spec winner = Contender { source: pattern.source, score: ranked.best }
+    @explain(ranked, unplaced, edit reasons)
+    prove chosen(reasons) == earlier + [winner]
+    prove @parts_of(winner) == pattern.parts
     pieces.push(pattern.adjusted(unplaced))
     unplaced.retain((field, _) => not pattern.shows(field))
+    proof one_more_round(self, earlier, winner, wanted, before, unplaced)
 
     // A pattern that covers everything leaves nothing for a second round.
     prove if @can_cover(wanted) { unplaced.is_empty() } by {
@@ -151,18 +174,35 @@ fn Catalog.cover(self, wanted: Map<Text, Width>, edit reasons: List<Reason>) -> 
     if unplaced.is_empty() { break }
   }
 
+  spec winners = chosen(reasons)
+  prove @win_in_turn(winners, wanted, unplaced) and @is_finished(winners, unplaced)
   for field, width in unplaced {
+    invariant chosen(reasons) == winners
     invariant every other: Text {
       times_in(pieces, other) + Int(_rest.has(other)) == Int(wanted.has(other))
     }
 
-    invariant @has_right_widths(pieces, wanted, chosen(reasons))
+    invariant @has_right_widths(pieces, wanted, winners)
 
     reasons.push(:no_pattern(field))
     pieces.push([:slot(Slot { field, width })])
   }
 
   pieces
+}
+
+// Adds the reasons for one round.
+fn Catalog.explain(self, ranked: Ranking, wanted: Map<Text, Width>, edit reasons: List<Reason>) {
+  proved require ranked.best.pattern < @patterns.size
+  proved require @patterns[ranked.best.pattern].shows_only(wanted)
+  proved require if ranked.runner_up is some(second) { second.pattern < @patterns.size }
+  claim chosen(reasons)
+    == chosen(old reasons)
+      + [Contender { source: @patterns[ranked.best.pattern].source, score: ranked.best }]
+
+  reasons.push(:chose(@contender(ranked.best)))
+  if ranked.runner_up is some(second) { reasons.push(:runner_up(@contender(second))) }
+  reasons.append(mismatches(@patterns[ranked.best.pattern], wanted))
 }
 
 fn Catalog.contender(self, score: Candidate) -> Contender {
@@ -201,26 +241,75 @@ fn Catalog.join(self, take pieces: List<Piece>, edit reasons: List<Reason>) -> L
   joining.separate(pieces, @separator)
 }
 
-// The reasons that name a chosen pattern.
-spec fn chosen(reasons: [Reason]) -> [Reason] { reasons.filter(reason => reason is :chose(_)) }
+// The patterns that the reasons name as chosen, in order.
+spec fn chosen(reasons: [Reason]) -> [Contender] {
+  reasons.filter_map(reason => if reason is :chose(winner) { winner } else { none })
+}
 
-spec fn Catalog.is_in_a_chosen_pattern(self, slot: Slot, reasons: [Reason]) -> Bool {
-  any reason in reasons {
-    reason is :chose(contender)
-      and @patterns.get(contender.score.pattern) is some(pattern)
-      and pattern.parts.has(:slot(slot))
+// Each winner is the closest pattern for the fields that those before it left over, and the last
+// one leaves `unplaced`.
+spec fn Catalog.win_in_turn(
+  self,
+  winners: [Contender],
+  wanted: Map<Text, Width>,
+  unplaced: Map<Text, Width>,
+) -> Bool {
+  opaque
+
+  decreases winners.size
+
+  last = winners.last() else return identical(unplaced, wanted)
+  earlier = winners[..winners.size - 1]
+  any before: Map<Text, Width> {
+    @win_in_turn(earlier, wanted, before)
+      and (earlier.is_empty() or not before.is_empty())
+      and @wins(last, before)
+      and leaves(@parts_of(last), before, unplaced)
   }
+}
+
+// `after` has just the fields that the parts don't show, in the same widths.
+spec fn leaves(parts: [Part], before: Map<Text, Width>, after: Map<Text, Width>) -> Bool {
+  every field: Text {
+    if times_shown(parts, field) > 0 {
+      not after.has(field)
+    } else {
+      after.get(field) == before.get(field)
+    }
+  }
+}
+
+// The winner is the closest pattern, and is quoted and scored correctly.
+spec fn Catalog.wins(self, winner: Contender, wanted: Map<Text, Width>) -> Bool {
+  @patterns.get(winner.score.pattern) is some(pattern)
+    and is_closest(winner.score.pattern, @patterns, wanted, @penalties)
+    and is_score_of(winner.score, pattern, wanted, @penalties)
+    and winner.source == pattern.source
+}
+
+// There's always a first round, since a pattern without slots can win when nothing is wanted.
+spec fn Catalog.is_finished(self, winners: [Contender], unplaced: Map<Text, Width>) -> Bool {
+  (unplaced.is_empty() and not winners.is_empty())
+    or every pattern in @patterns { not pattern.is_usable(unplaced) }
+}
+
+spec fn Catalog.parts_of(self, winner: Contender) -> [Part] {
+  if @patterns.get(winner.score.pattern) is some(pattern) { pattern.parts } else { [] }
+}
+
+spec fn Catalog.is_in_a_chosen_pattern(self, slot: Slot, winners: [Contender]) -> Bool {
+  any winner in winners { @parts_of(winner).has(:slot(slot)) }
 }
 
 spec fn Catalog.has_right_widths(
   self,
   pieces: [Piece],
   wanted: Map<Text, Width>,
-  reasons: [Reason],
+  winners: [Contender],
 ) -> Bool {
   every slot: Slot {
     if slot.is_locked {
-      has_slot(pieces, slot) == @is_in_a_chosen_pattern(slot, reasons)
+      has_slot(pieces, slot) == @is_in_a_chosen_pattern(slot, winners)
     } else if has_slot(pieces, slot) {
       wanted.get(slot.field) == slot.width
     }
@@ -233,4 +322,21 @@ spec fn Catalog.first_exact(self, wanted: Map<Text, Width>) -> Int? {
 
 spec fn Catalog.can_cover(self, wanted: Map<Text, Width>) -> Bool {
   any pattern in @patterns { pattern.covers(wanted) }
+}
+
+proof fn one_more_round(
+  catalog: Catalog,
+  earlier: [Contender],
+  last: Contender,
+  wanted: Map<Text, Width>,
+  before: Map<Text, Width>,
+  after: Map<Text, Width>,
+) {
+  require catalog.win_in_turn(earlier, wanted, before)
+  require earlier.is_empty() or not before.is_empty()
+  require catalog.wins(last, before)
+  require leaves(catalog.parts_of(last), before, after)
+  claim catalog.win_in_turn(earlier + [last], wanted, after)
+
+  prove (earlier + [last])[..earlier.size] == earlier
 }
