@@ -1,9 +1,9 @@
 // Chooses among a set of patterns, adjusts their widths and joins them.
 import ./choice { Choice, Contender, Mismatch, Reason }
 import ./closeness { is_closest, is_score_of }
-import ./joining { Join, Piece, has_slot, same_slots, times_in }
+import ./joining { Join, Piece, any_has_run, has_slot, keeps_runs, times_in }
 import ./notation { NotationError }
-import ./parts { Part, Slot, Width, times_shown }
+import ./parts { Part, Slot, Width, has_itself, has_run, in_widths, times_shown }
 import ./pattern { Pattern }
 import ./ranking { Candidate, Penalties, Ranking }
 
@@ -69,6 +69,11 @@ pub fn Catalog.choose(self, requested: Map<Text, Width>, available: Set<Text>) -
       and @is_finished(chosen(result.reasons), bare)
   }
 
+  // Each chosen pattern is in the result, whole and unbroken. Only its unlocked widths may differ.
+  claim every winner in chosen(result.reasons) {
+    has_run(result.parts, in_widths(@parts_of(winner), showable))
+  }
+
   // The locked slots are those of the chosen patterns, unaltered. The rest have the requested
   // widths.
   claim every slot: Slot {
@@ -87,7 +92,7 @@ pub fn Catalog.choose(self, requested: Map<Text, Width>, available: Set<Text>) -
     any at, pattern in @patterns {
       is_closest(at, @patterns, showable, @penalties)
         and pattern.covers(showable)
-        and result.parts == pattern.adjusted(showable)
+        and result.parts == in_widths(pattern.parts, showable)
     }
   }
 
@@ -124,6 +129,7 @@ fn Catalog.cover(self, wanted: Map<Text, Width>, edit reasons: List<Reason>) -> 
     @win_in_turn(chosen(reasons), wanted, bare) and @is_finished(chosen(reasons), bare)
   }
 
+  claim @has_winners(result, wanted, chosen(reasons))
   claim @has_right_widths(result, wanted, chosen(reasons))
   claim if @first_exact(wanted) is some(at) {
     result.size == 1 and result[0] == @patterns[at].parts
@@ -133,7 +139,7 @@ fn Catalog.cover(self, wanted: Map<Text, Width>, edit reasons: List<Reason>) -> 
     result.size == 1 and any at, pattern in @patterns {
       is_closest(at, @patterns, wanted, @penalties)
         and pattern.covers(wanted)
-        and result[0] == pattern.adjusted(wanted)
+        and result[0] == in_widths(pattern.parts, wanted)
     }
   }
 
@@ -148,6 +154,8 @@ fn Catalog.cover(self, wanted: Map<Text, Width>, edit reasons: List<Reason>) -> 
     invariant chosen(reasons).is_empty() or not unplaced.is_empty()
     invariant if @can_cover(wanted) { pieces.is_empty() and identical(unplaced, wanted) }
 
+    invariant @has_winners(pieces, wanted, chosen(reasons))
+
     // Unplaced fields keep their requested widths, so each new piece gets the right ones too.
     invariant every field, width in unplaced { wanted.get(field) == width }
 
@@ -161,6 +169,7 @@ fn Catalog.cover(self, wanted: Map<Text, Width>, edit reasons: List<Reason>) -> 
     @explain(ranked, unplaced, edit reasons)
     prove chosen(reasons) == earlier + [winner]
     prove @parts_of(winner) == pattern.parts
+    prove in_widths(pattern.parts, unplaced) == in_widths(pattern.parts, wanted)
     pieces.push(pattern.adjusted(unplaced))
     unplaced.retain((field, _) => not pattern.shows(field))
     proof one_more_round(self, earlier, winner, wanted, before, unplaced)
@@ -178,6 +187,7 @@ fn Catalog.cover(self, wanted: Map<Text, Width>, edit reasons: List<Reason>) -> 
   prove @win_in_turn(winners, wanted, unplaced) and @is_finished(winners, unplaced)
   for field, width in unplaced {
     invariant chosen(reasons) == winners
+    invariant @has_winners(pieces, wanted, winners)
     invariant every other: Text {
       times_in(pieces, other) + Int(_rest.has(other)) == Int(wanted.has(other))
     }
@@ -227,10 +237,13 @@ fn mismatches(pattern: Pattern, wanted: Map<Text, Width>) -> List<Reason> {
 fn Catalog.join(self, take pieces: List<Piece>, edit reasons: List<Reason>) -> List<Part> {
   claim every field: Text { times_shown(result, field) == times_in(old pieces, field) }
   claim every slot: Slot { result.has(:slot(slot)) == has_slot(old pieces, slot) }
+  claim every piece in old pieces { has_run(result, piece) }
   claim chosen(reasons) == chosen(old reasons)
   claim if (old pieces).size == 1 { result == (old pieces)[0] }
 
+  prove every piece in pieces { any_has_run(pieces, piece) } by { has_itself(piece) }
   for join in @joins {
+    invariant keeps_runs(pieces, old pieces)
     invariant if (old pieces).size == 1 { pieces == old pieces }
     invariant chosen(reasons) == chosen(old reasons)
 
@@ -295,6 +308,17 @@ spec fn Catalog.is_finished(self, winners: [Contender], unplaced: Map<Text, Widt
 
 spec fn Catalog.parts_of(self, winner: Contender) -> [Part] {
   if @patterns.get(winner.score.pattern) is some(pattern) { pattern.parts } else { [] }
+}
+
+spec fn Catalog.has_winners(
+  self,
+  pieces: [Piece],
+  wanted: Map<Text, Width>,
+  winners: [Contender],
+) -> Bool {
+  every winner in winners {
+    any piece in pieces { piece == in_widths(@parts_of(winner), wanted) }
+  }
 }
 
 spec fn Catalog.is_in_a_chosen_pattern(self, slot: Slot, winners: [Contender]) -> Bool {

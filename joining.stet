@@ -1,6 +1,6 @@
 // Joining patterns, such as `{month|day} at {hour|minute}`, which put two pieces together.
 import ./notation { NotationError }
-import ./parts { Part, Slot, times_shown }
+import ./parts { Part, Slot, has_run, runs_survive, times_shown }
 
 // A pattern that has been used, a field that no pattern shows, or several of those once joined.
 pub type Piece = List<Part>
@@ -44,6 +44,7 @@ fn parse_side(written: Str, source: Str) -> Side {
 // takes the place of the earlier one.
 pub fn Join.apply(self, edit pieces: List<Piece>) -> Int {
   claim same_slots(pieces, old pieces)
+  claim keeps_runs(pieces, old pieces)
   claim if (old pieces).size == 1 { pieces == old pieces }
 
   var times = 0
@@ -85,11 +86,22 @@ fn Side.accepts(self, piece: [Part]) -> Bool {
 pub fn separate(pieces: [Piece], separator: Str) -> Piece {
   claim every field: Text { times_shown(result, field) == times_in(pieces, field) }
   claim every slot: Slot { result.has(:slot(slot)) == has_slot(pieces, slot) }
+  claim every run: Piece {
+    if any_has_run(pieces, run) { has_run(result, run) }
+  }
+
   claim if pieces.size == 1 { result == pieces[0] }
 
   var joined = List<Part>()
   for at, piece in pieces {
+    invariant every run: Piece {
+      if any_has_run(pieces[..at], run) { has_run(joined, run) }
+    }
+
+    proof runs_survive([], joined, as_literal(separator))
     if at > 0 { add_literal(edit joined, separator) }
+    proof runs_survive([], joined, piece)
+    proof runs_survive(joined, piece, [])
     joined.extend(piece)
   }
 
@@ -105,17 +117,29 @@ fn Join.around(self, left: [Part], right: [Part]) -> Piece {
     result.has(:slot(slot)) == (left.has(:slot(slot)) or right.has(:slot(slot)))
   }
 
+  claim result == as_literal(@before) + left + as_literal(@between) + right + as_literal(@after)
+  claim every run: Piece {
+    if has_run(left, run) or has_run(right, run) { has_run(result, run) }
+  }
+
   var joined = List<Part>()
   add_literal(edit joined, @before)
   joined.extend(left)
   add_literal(edit joined, @between)
   joined.extend(right)
   add_literal(edit joined, @after)
+  proof runs_survive(as_literal(@before), left, as_literal(@between) + right + as_literal(@after))
+  proof runs_survive(as_literal(@before) + left + as_literal(@between), right, as_literal(@after))
+  prove joined == as_literal(@before) + left + (as_literal(@between) + right + as_literal(@after))
   joined
 }
 
 fn add_literal(edit piece: Piece, words: Str) {
   if not words.is_empty() { piece.push(:literal(words)) }
+}
+
+spec fn as_literal(words: Str) -> [Part] {
+  if words.is_empty() { [] } else { [Part.literal(words)] }
 }
 
 // How many slots all the pieces have for a field.
@@ -131,4 +155,15 @@ pub spec fn has_slot(pieces: [Piece], slot: Slot) -> Bool {
 pub spec fn same_slots(after: [Piece], before: [Piece]) -> Bool {
   (every field: Text { times_in(after, field) == times_in(before, field) })
     and every slot: Slot { has_slot(after, slot) == has_slot(before, slot) }
+}
+
+pub spec fn any_has_run(pieces: [Piece], run: [Part]) -> Bool {
+  any piece in pieces { has_run(piece, run) }
+}
+
+// No piece was split, reordered or reworded.
+pub spec fn keeps_runs(after: [Piece], before: [Piece]) -> Bool {
+  every run: Piece {
+    if any_has_run(before, run) { any_has_run(after, run) }
+  }
 }

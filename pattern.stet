@@ -1,6 +1,6 @@
 // A display pattern, such as `{month:long} {day:numeric}`.
 import ./notation { NotationError }
-import ./parts { Part, Slot, Width, times_shown }
+import ./parts { Part, Slot, Width, in_widths, times_shown }
 
 pub type Pattern { pub readonly source: Text, pub readonly parts: List<Part> }
   claim every field: Text { times_shown(@parts, field) <= 1 }
@@ -43,6 +43,7 @@ pub fn Pattern.shows(self, field: Str) -> Bool {
 // Returns the parts, with the wanted width in each slot that isn't locked.
 pub fn Pattern.adjusted(self, wanted: Map<Text, Width>) -> List<Part> {
   proved require @shows_only(wanted)
+  claim result == in_widths(@parts, wanted)
   claim every field: Text { times_shown(result, field) == times_shown(@parts, field) }
   claim every slot: Slot {
     if slot.is_locked {
