@@ -1,7 +1,7 @@
 // Chooses among a set of patterns, adjusts their widths and joins them.
 import ./choice { Choice, Contender, Mismatch, Reason }
 import ./closeness { is_closest, is_score_of }
-import ./joining { Join, Piece, any_has_run, has_slot, keeps_runs, times_in }
+import ./joining { Join, Piece, any_has_run, has_literal, has_slot, keeps_runs, times_in }
 import ./notation { NotationError }
 import ./parts { Part, Slot, Width, has_itself, has_run, in_widths, times_shown }
 import ./pattern { Pattern }
@@ -74,11 +74,19 @@ pub fn Catalog.choose(self, requested: Map<Text, Width>, available: Set<Text>) -
     has_run(result.parts, in_widths(@parts_of(winner), showable))
   }
 
+  // Any other literal comes from a join that the reasons name, or is the separator.
+  claim every words: Text {
+    if result.parts.has(:literal(words)) {
+      @is_in_a_chosen_pattern(:literal(words), chosen(result.reasons))
+        or @is_from_joining(words, result.reasons)
+    }
+  }
+
   // The locked slots are those of the chosen patterns, unaltered. The rest have the requested
   // widths.
   claim every slot: Slot {
     if slot.is_locked {
-      result.parts.has(:slot(slot)) == @is_in_a_chosen_pattern(slot, chosen(result.reasons))
+      result.parts.has(:slot(slot)) == @is_in_a_chosen_pattern(:slot(slot), chosen(result.reasons))
     } else if result.parts.has(:slot(slot)) {
       requested.get(slot.field) == slot.width
     }
@@ -129,6 +137,10 @@ fn Catalog.cover(self, wanted: Map<Text, Width>, edit reasons: List<Reason>) -> 
     @win_in_turn(chosen(reasons), wanted, bare) and @is_finished(chosen(reasons), bare)
   }
 
+  claim every words: Text {
+    if has_literal(result, words) { @is_in_a_chosen_pattern(:literal(words), chosen(reasons)) }
+  }
+
   claim @has_winners(result, wanted, chosen(reasons))
   claim @has_right_widths(result, wanted, chosen(reasons))
   claim if @first_exact(wanted) is some(at) {
@@ -155,6 +167,10 @@ fn Catalog.cover(self, wanted: Map<Text, Width>, edit reasons: List<Reason>) -> 
     invariant if @can_cover(wanted) { pieces.is_empty() and identical(unplaced, wanted) }
 
     invariant @has_winners(pieces, wanted, chosen(reasons))
+
+    invariant every words: Text {
+      if has_literal(pieces, words) { @is_in_a_chosen_pattern(:literal(words), chosen(reasons)) }
+    }
 
     // Unplaced fields keep their requested widths, so each new piece gets the right ones too.
     invariant every field, width in unplaced { wanted.get(field) == width }
@@ -187,6 +203,10 @@ fn Catalog.cover(self, wanted: Map<Text, Width>, edit reasons: List<Reason>) -> 
   prove @win_in_turn(winners, wanted, unplaced) and @is_finished(winners, unplaced)
   for field, width in unplaced {
     invariant chosen(reasons) == winners
+    invariant every words: Text {
+      if has_literal(pieces, words) { @is_in_a_chosen_pattern(:literal(words), winners) }
+    }
+
     invariant @has_winners(pieces, wanted, winners)
     invariant every other: Text {
       times_in(pieces, other) + Int(_rest.has(other)) == Int(wanted.has(other))
@@ -238,11 +258,23 @@ fn Catalog.join(self, take pieces: List<Piece>, edit reasons: List<Reason>) -> L
   claim every field: Text { times_shown(result, field) == times_in(old pieces, field) }
   claim every slot: Slot { result.has(:slot(slot)) == has_slot(old pieces, slot) }
   claim every piece in old pieces { has_run(result, piece) }
+  claim every words: Text {
+    if result.has(:literal(words)) {
+      has_literal(old pieces, words) or @is_from_joining(words, reasons)
+    }
+  }
+
   claim chosen(reasons) == chosen(old reasons)
   claim if (old pieces).size == 1 { result == (old pieces)[0] }
 
   prove every piece in pieces { any_has_run(pieces, piece) } by { has_itself(piece) }
   for join in @joins {
+    invariant every words: Text {
+      if has_literal(pieces, words) {
+        has_literal(old pieces, words) or @is_from_joining(words, reasons)
+      }
+    }
+
     invariant keeps_runs(pieces, old pieces)
     invariant if (old pieces).size == 1 { pieces == old pieces }
     invariant chosen(reasons) == chosen(old reasons)
@@ -321,8 +353,14 @@ spec fn Catalog.has_winners(
   }
 }
 
-spec fn Catalog.is_in_a_chosen_pattern(self, slot: Slot, winners: [Contender]) -> Bool {
-  any winner in winners { @parts_of(winner).has(:slot(slot)) }
+spec fn Catalog.is_in_a_chosen_pattern(self, part: Part, winners: [Contender]) -> Bool {
+  any winner in winners { @parts_of(winner).has(part) }
+}
+
+spec fn Catalog.is_from_joining(self, words: Text, reasons: [Reason]) -> Bool {
+  (words == @separator and reasons.has(:separated)) or any join in @joins {
+    join.has_literal(words) and reasons.has(:joined(join.source))
+  }
 }
 
 spec fn Catalog.has_right_widths(
@@ -333,7 +371,7 @@ spec fn Catalog.has_right_widths(
 ) -> Bool {
   every slot: Slot {
     if slot.is_locked {
-      has_slot(pieces, slot) == @is_in_a_chosen_pattern(slot, winners)
+      has_slot(pieces, slot) == @is_in_a_chosen_pattern(:slot(slot), winners)
     } else if has_slot(pieces, slot) {
       wanted.get(slot.field) == slot.width
     }

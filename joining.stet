@@ -45,6 +45,13 @@ fn parse_side(written: Str, source: Str) -> Side {
 pub fn Join.apply(self, edit pieces: List<Piece>) -> Int {
   claim same_slots(pieces, old pieces)
   claim keeps_runs(pieces, old pieces)
+  claim result == (old pieces).size - pieces.size
+  claim every words: Text {
+    if has_literal(pieces, words) {
+      has_literal(old pieces, words) or (result > 0 and @has_literal(words))
+    }
+  }
+
   claim if (old pieces).size == 1 { pieces == old pieces }
 
   var times = 0
@@ -88,6 +95,12 @@ pub fn separate(pieces: [Piece], separator: Str) -> Piece {
   claim every slot: Slot { result.has(:slot(slot)) == has_slot(pieces, slot) }
   claim every run: Piece {
     if any_has_run(pieces, run) { has_run(result, run) }
+  }
+
+  claim every words: Text {
+    if result.has(:literal(words)) {
+      has_literal(pieces, words) or (pieces.size > 1 and words == separator)
+    }
   }
 
   claim if pieces.size == 1 { result == pieces[0] }
@@ -149,6 +162,14 @@ pub spec fn times_in(pieces: [Piece], field: Text) -> Int {
 
 pub spec fn has_slot(pieces: [Piece], slot: Slot) -> Bool {
   any piece in pieces { piece.has(:slot(slot)) }
+}
+
+pub spec fn has_literal(pieces: [Piece], words: Text) -> Bool {
+  any piece in pieces { piece.has(:literal(words)) }
+}
+
+pub spec fn Join.has_literal(self, words: Text) -> Bool {
+  words == @before or words == @between or words == @after
 }
 
 // No slot was lost, repeated or changed.
