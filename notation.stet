@@ -35,9 +35,23 @@ const reserved = ascii_set(":|*!")
 
 // Splits the source into literals and placeholders. A doubled brace is a literal one.
 pub fn tokens(source: Str) -> List<Token> {
+  // Nothing is lost, added or reordered, and no brace is hidden in a placeholder.
+  claim if succeeds { result.flat_map(token => spelling(token)) == source.bytes }
+  claim if succeeds {
+    every token in result {
+      if token is :placeholder(inside) { has_no_brace(inside) }
+    }
+  }
+
   var found = List<Token>(), literal: Text = "", rest = source
   while rest.find_in(braces) is some(at) {
+    invariant found.flat_map(token => spelling(token)) + escaped(literal) + rest.bytes
+      == source.bytes
+
+    proof plain_text_is_itself(literal, rest[..at])
     literal.add(rest[..at])
+    prove found.flat_map(token => spelling(token)) + escaped(literal) + rest.bytes[at..]
+      == source.bytes
     brace = rest[at]
     rest = rest[at + 1..]
     if rest.get(0) == brace {
@@ -54,6 +68,7 @@ pub fn tokens(source: Str) -> List<Token> {
     rest = rest[end + 1..]
   }
 
+  proof plain_text_is_itself(literal, rest)
   literal.add(rest)
   if not literal.is_empty() { found.push(:literal(literal)) }
   found
@@ -62,10 +77,33 @@ pub fn tokens(source: Str) -> List<Token> {
 // Reads a field's name from part of a placeholder. A name with the notation's own punctuation is
 // refused, since it would otherwise make a pattern or a join that silently never applies.
 pub fn field_name(written: Str, source: Str) -> Text {
+  claim if succeeds { result == written.trim() }
+
   name = written.trim()
   if name.is_empty() or name.find_in(reserved) is not none {
     fail NotationError { source, mistake: :bad_field_name(name) }
   }
 
   name
+}
+
+// How a token is written.
+spec fn spelling(token: Token) -> [u8] {
+  match token {
+    :literal(words) => escaped(words)
+    :placeholder(inside) => ['{'] + inside.bytes + ['}']
+  }
+}
+
+spec fn escaped(words: [u8]) -> [u8] {
+  words.flat_map(byte => if byte == '{' or byte == '}' { [byte, byte] } else { [byte] })
+}
+
+spec fn has_no_brace(words: [u8]) -> Bool {
+  every byte in words { byte != '{' and byte != '}' }
+}
+
+proof fn plain_text_is_itself(earlier: [u8], words: [u8]) {
+  require has_no_brace(words)
+  claim escaped(earlier + words) == escaped(earlier) + words
 }

@@ -1,11 +1,18 @@
 // A display pattern, such as `{month:long} {day:numeric}`.
-import ./notation { NotationError }
+import ./notation { NotationError, Token }
 import ./parts { Part, Slot, Width, in_widths, times_shown }
 
 pub type Pattern { pub readonly source: Text, pub readonly parts: List<Part> }
   claim every field: Text { times_shown(@parts, field) <= 1 }
 
 pub fn Pattern.parse(source: Str) -> Pattern {
+  // Each literal and each placeholder becomes one part, in order.
+  claim if succeeds {
+    notation.tokens(source) returns tokens
+      and result.parts.size == tokens.size
+      and every at, token in tokens { is_read_as(token, result.parts[at]) }
+  }
+
   var parts = List<Part>(), seen = Set<Text>()
   for token in notation.tokens(source) {
     invariant every field: Text { times_shown(parts, field) == Int(seen.has(field)) }
@@ -28,6 +35,8 @@ pub fn Pattern.parse(source: Str) -> Pattern {
 
 // Reads `field:width`, or `field:width!` for a locked width.
 fn parse_slot(written: Str, source: Str) -> Slot {
+  claim if succeeds { is_slot_for(written, result) }
+
   (before_colon, after_colon) = written.cut(':')
   field = notation.field_name(before_colon, source)
   marked = after_colon else fail NotationError { source, mistake: :missing_width(field) }
@@ -57,6 +66,26 @@ pub fn Pattern.adjusted(self, wanted: Map<Text, Width>) -> List<Part> {
     :slot(slot) if not slot.is_locked => Part.slot(Slot { ..slot, width: wanted[slot.field] })
     :slot(_) | :literal(_) => part
   })
+}
+
+spec fn is_read_as(token: Token, part: Part) -> Bool {
+  match token {
+    :literal(words) => part == :literal(words)
+    :placeholder(written) => part is :slot(slot) and is_slot_for(written, slot)
+  }
+}
+
+// Apart from spaces, the placeholder is the field, a colon, the width, and a `!` if it's locked.
+spec fn is_slot_for(written: Str, slot: Slot) -> Bool {
+  (name, after_colon) = written.cut(':')
+  rest = after_colon else return false
+  marked = rest.trim()
+  name.trim() == slot.field
+    and if slot.is_locked {
+      marked.strip_suffix("!") is some(word) and word.trim() == slot.width.name
+    } else {
+      marked == slot.width.name
+    }
 }
 
 pub spec fn Pattern.shows_only(self, wanted: Map<Text, Width>) -> Bool {
