@@ -19,6 +19,8 @@ pub type Join {
 }
 
 pub fn Join.parse(source: Str) -> Join {
+  claim if succeeds { result.source == source }
+
   var literals: List<Text> = [""], sides = List<Side>()
   for token in notation.tokens(source) {
     match token {

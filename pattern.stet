@@ -6,6 +6,8 @@ pub type Pattern { pub readonly source: Text, pub readonly parts: List<Part> }
   claim every field: Text { times_shown(@parts, field) <= 1 }
 
 pub fn Pattern.parse(source: Str) -> Pattern {
+  claim if succeeds { result.source == source }
+
   // Each literal and each placeholder becomes one part, in order.
   claim if succeeds {
     notation.tokens(source) returns tokens
