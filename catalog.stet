@@ -3,7 +3,7 @@ import ./choice { Choice, Contender, Mismatch, Reason }
 import ./closeness { is_closest, is_score_of }
 import ./joining { Join, Piece, any_has_run, has_literal, has_slot, keeps_runs, times_in }
 import ./notation { NotationError }
-import ./parts { Part, Slot, Width, has_itself, has_run, in_widths, times_shown }
+import ./parts { Part, Slot, Width, has_run, in_widths, times_shown }
 import ./pattern { Pattern }
 import ./ranking { Candidate, Penalties, Ranking }
 
@@ -179,6 +179,8 @@ fn Catalog.cover(self, wanted: Map<Text, Width>, edit reasons: List<Reason>) -> 
     invariant @has_right_widths(pieces, wanted, chosen(reasons))
 
     pattern = @patterns[ranked.best.pattern]
+
+    // The proof adds this round's winner to those before it.
     spec earlier = chosen(reasons)
     spec before = unplaced
     spec winner = Contender { source: pattern.source, score: ranked.best }
@@ -199,6 +201,7 @@ fn Catalog.cover(self, wanted: Map<Text, Width>, edit reasons: List<Reason>) -> 
     if unplaced.is_empty() { break }
   }
 
+  // Bare slots add no winner, so the list is complete here.
   spec winners = chosen(reasons)
   prove @win_in_turn(winners, wanted, unplaced) and @is_finished(winners, unplaced)
   for field, width in unplaced {
@@ -267,17 +270,14 @@ fn Catalog.join(self, take pieces: List<Piece>, edit reasons: List<Reason>) -> L
   claim chosen(reasons) == chosen(old reasons)
   claim if (old pieces).size == 1 { result == (old pieces)[0] }
 
-  prove every piece in pieces { any_has_run(pieces, piece) } by { has_itself(piece) }
   for join in @joins {
+    // A piece stays whole inside whatever it's joined into.
+    invariant keeps_runs(pieces, old pieces)
     invariant every words: Text {
       if has_literal(pieces, words) {
         has_literal(old pieces, words) or @is_from_joining(words, reasons)
       }
     }
-
-    invariant keeps_runs(pieces, old pieces)
-    invariant if (old pieces).size == 1 { pieces == old pieces }
-    invariant chosen(reasons) == chosen(old reasons)
 
     for _ in 0..join.apply(edit pieces) { reasons.push(:joined(join.source)) }
   }
@@ -399,6 +399,4 @@ proof fn one_more_round(
   require catalog.wins(last, before)
   require leaves(catalog.parts_of(last), before, after)
   claim catalog.win_in_turn(earlier + [last], wanted, after)
-
-  prove (earlier + [last])[..earlier.size] == earlier
 }

@@ -109,13 +109,7 @@ pub fn separate(pieces: [Piece], separator: Str) -> Piece {
 
   var joined = List<Part>()
   for at, piece in pieces {
-    invariant every run: Piece {
-      if any_has_run(pieces[..at], run) { has_run(joined, run) }
-    }
-
-    proof runs_survive([], joined, as_literal(separator))
     if at > 0 { add_literal(edit joined, separator) }
-    proof runs_survive([], joined, piece)
     proof runs_survive(joined, piece, [])
     joined.extend(piece)
   }
@@ -145,7 +139,6 @@ fn Join.around(self, left: [Part], right: [Part]) -> Piece {
   add_literal(edit joined, @after)
   proof runs_survive(as_literal(@before), left, as_literal(@between) + right + as_literal(@after))
   proof runs_survive(as_literal(@before) + left + as_literal(@between), right, as_literal(@after))
-  prove joined == as_literal(@before) + left + (as_literal(@between) + right + as_literal(@after))
   joined
 }
 

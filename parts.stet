@@ -51,12 +51,6 @@ pub spec fn has_run(parts: [Part], run: [Part]) -> Bool {
   any at in 0..=parts.size - run.size { parts[at..at + run.size] == run }
 }
 
-pub proof fn has_itself(parts: [Part]) {
-  claim has_run(parts, parts)
-
-  run_at(parts, parts, 0)
-}
-
 // Adding parts on either side breaks no run.
 pub proof fn runs_survive(before: [Part], parts: [Part], after: [Part]) {
   claim every run: List<Part> {
