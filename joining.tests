@@ -21,6 +21,25 @@ test "literals may stand around both sides" {
   expect applied(`<{a}|{b}>`, ["a", "b"]) == [`<{a}|{b}>`]
 }
 
+test "a join's literals are kept just as they were written" (
+  before: Text,
+  between: Text,
+  after: Text,
+) {
+  for gap in ["", " "] {
+    literals = [before, between, after].map(words => Part.literal("{gap}{words}{gap}"))
+    join = Join.parse("{literals[0]}\{a}{literals[1]}\{b}{literals[2]}")
+    var pieces: List<Piece> = [piece_of("a"), piece_of("b")]
+    whole: Piece = [literals[0], pieces[0][0], literals[1], pieces[1][0], literals[2]]
+    expect join.apply(edit pieces) == 1
+    expect pieces == [whole.filter(part => part != :literal(""))]
+  }
+}
+
+test "spaces around a side's names are ignored" {
+  expect applied(`{ month | day } at { hour }`, ["hour", "month day"]) == [`{month}{day} at {hour}`]
+}
+
 test "a join adds no empty literal" {
   var pieces: List<Piece> = [piece_of("a"), piece_of("b")]
   expect separate(pieces, "") == piece_of("a b")

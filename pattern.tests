@@ -1,7 +1,11 @@
 import ./notation { Mistake }
 
 fn mistake_in(source: Str) -> Mistake? {
-  _ = Pattern.parse(source) catch e { return e.mistake }
+  _ = Pattern.parse(source) catch e {
+    expect e.source == source
+    return e.mistake
+  }
+
   none
 }
 
@@ -16,6 +20,17 @@ test "a pattern is read as literals and slots" {
 test "names and literals may be in any script" {
   expect Pattern.parse(`{年:numeric}年`).parts
     == [:slot(Slot { field: "年", width: :numeric }), :literal("年")]
+}
+
+test "a name may hold anything but the notation's punctuation" {
+  byte = u8(each(0..128))
+  field = "A{Char(byte)}z"
+  source = "\{{field}:long}"
+  if `{}:|*!`.has(byte) {
+    expect mistake_in(source) is not none
+  } else {
+    expect Pattern.parse(source).parts == [:slot(Slot { field, width: :long })]
+  }
 }
 
 test "spaces in a placeholder are ignored" {

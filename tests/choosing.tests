@@ -164,11 +164,13 @@ test "the reasons read as sentences" {
   ]
 }
 
-test "a reason says whether a pattern was exact or near" {
+test "a reason says whether a pattern was exact, near or partial" {
   expect choose(dates(), "hour:numeric").reasons[0].text()
     == `chose "{hour:numeric} o'clock" (exact)`
   expect choose(dates(), "hour:padded").reasons[0].text()
     == `chose "{hour:numeric} o'clock" (near, penalty 1)`
+  expect choose(dates(), "hour:padded era:long").reasons[0].text()
+    == `chose "{hour:numeric} o'clock" (1 field left over, penalty 101)`
 }
 
 test "rendering fills the slots, and leaves braces in values alone" {
@@ -187,6 +189,16 @@ test "a literal brace is rendered once, and written in the notation twice" {
 test "rendering changes no literal and no value" (words: Text, value: Text, slot: Slot) {
   choice = Choice { parts: [:literal(words), :slot(slot), :literal(words)], reasons: [] }
   expect choice.render((_, _) => value) == words + value + words
+}
+
+test "rendering asks for each slot's own field and width" (slot: Slot) {
+  choice = Choice {
+    parts: [:slot(Slot { field: "postCode", width: :short }), :slot(slot)],
+    reasons: [],
+  }
+
+  expect choice.render((field, width) => "<{field} {width.name}>")
+    == "<postCode short><{slot.field} {slot.width.name}>"
 }
 
 data NoValue { field: Text }
