@@ -12,6 +12,9 @@
 4. A width that a pattern locks is never altered.
 5. Every other slot has the width that I requested.
 6. Patterns are composed only when none covers everything, and I get the closest one by my penalties.
+7. A pattern that is used keeps its wording: its literals and slots stay together, in their order.
+8. The reasons name every pattern that was used, each use of a join, and each requested field that I don't have.
+9. No pattern, request or penalty makes the package panic or loop forever.
 
 ## Other rules
 - A field's name is compared exactly, apart from spaces around it in a pattern or a join. There it can't be empty, or hold a brace or any of `:|*!`.

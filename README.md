@@ -69,12 +69,29 @@ A **join** is text with two sides, such as `{year|month|day} at {hour|minute}`. 
 Each piece takes one pass over the patterns. With 10,000 patterns, choosing for 6 fields took under 1 ms, and for 1,000 fields about 80 ms.
 
 ## What's proved
-For every catalog and request, by the claims on `Catalog.choose`:
+**Choosing,** for every catalog and request (the claims on `Catalog.choose`):
 - Each field that is requested and available has exactly one slot, and no other field has any.
 - If a pattern is exact, the first such pattern is returned unchanged, whatever the penalties.
-- If a pattern has all the wanted fields and no others, the result is one such pattern, with nothing attached.
-- Each locked slot of a pattern that the reasons name as chosen is in the result, unaltered. Every other slot has the requested width.
-- Nothing in the package panics, and choosing never loops forever.
+- If a pattern has all the wanted fields and no others, the result is the closest such pattern, with nothing attached.
+- Each chosen pattern is the closest for the fields that were still left, by the penalties and tie-breaks above (closeness.stet). A field is left bare only when no pattern can be used for what's left.
+- The `chose` reasons name exactly those patterns, in order, each with its text and its true score.
+- Each chosen pattern is in the result unbroken, with its literals and slots in the order that you wrote them. Its locked slots are unaltered, and every other slot has the requested width.
+- Any other literal belongs to a join that the reasons name, or is the separator.
+- It never loops forever. `stet add` still lists one loop, since it doesn't run the proofs. A program that says `must terminate` can use the package.
+
+**Making a catalog** (the claims on `Catalog.new`, `Pattern.parse` and `tokens`):
+- It holds the patterns and joins that you gave, in your order, with your separator and penalties. It's refused just when one of those texts is.
+- If a pattern is accepted, its literals, fields, widths and locks are those that its text spells, in order.
+
+**Nothing in the package panics,** whatever the texts, the request and the penalties are. That leaves out running out of memory, and your own `value_of`. A score's `penalty` is an `i128`, so that no sum can overflow.
 
 ## What's only tested
-The penalties and tie-breaks, the literals of an adjusted or composed result, and the order of its pieces are compared with a plain model on generated catalogs (tests/model.tests). Reading the notation, the reasons and `render` are tested by examples, and the notation by generated text too. So the proofs are about your patterns as they were read.
+These are compared with a plain model, on generated catalogs (tests/model.tests):
+- Which join is used for which pieces, the order of the pieces, and where the separator goes.
+- Every reason other than `chose`, including the runner-up, and the order of the reasons.
+
+These are tested by examples, and most by generated text too:
+- Which texts are refused, and with which mistake.
+- Reading a join's sides and literals from its text.
+- The default penalties and separator.
+- `render`, `text`, and the wording of reasons and errors.
