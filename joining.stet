@@ -45,6 +45,7 @@ fn parse_side(written: Str, source: Str) -> Side {
 // Joins pieces until no two fit the sides, and returns how many times it did. The joined piece
 // takes the place of the earlier one.
 pub fn Join.apply(self, edit pieces: List<Piece>) -> Int {
+  claim not @fits_a_pair(pieces)
   claim same_slots(pieces, old pieces)
   claim keeps_runs(pieces, old pieces)
   claim result == (old pieces).size - pieces.size
@@ -69,7 +70,13 @@ pub fn Join.apply(self, edit pieces: List<Piece>) -> Int {
 // Returns the positions of the earliest two pieces that fit the left side and the right side.
 fn Join.find_pair(self, pieces: [Piece]) -> (Int, Int)? {
   claim if result is some((left, right)) {
-    0 <= left < pieces.size and 0 <= right < pieces.size and left != right
+    0 <= left < pieces.size
+      and 0 <= right < pieces.size
+      and left != right
+      and @left.accepts(pieces[left])
+      and @right.accepts(pieces[right])
+  } else {
+    not @fits_a_pair(pieces)
   }
 
   first_right = try pieces.find_where(piece => @right.accepts(piece))
@@ -144,6 +151,12 @@ fn Join.around(self, left: [Part], right: [Part]) -> Piece {
 
 fn add_literal(edit piece: Piece, words: Str) {
   if not words.is_empty() { piece.push(:literal(words)) }
+}
+
+spec fn Join.fits_a_pair(self, pieces: [Piece]) -> Bool {
+  any i, left in pieces {
+    any j, right in pieces { i != j and @left.accepts(left) and @right.accepts(right) }
+  }
 }
 
 spec fn as_literal(words: Str) -> [Part] {
