@@ -82,6 +82,23 @@ test "a field's name is compared exactly" {
     == Choice { parts: [], reasons: [:unavailable("postCode")] }
 }
 
+// French puts a no-break space before a colon, and a Japanese keyboard types U+3000.
+test "any script's spaces are ignored in a placeholder, and kept in a literal" {
+  space = each(" ", "\t", "\u{a0}", "\u{202f}", "\u{3000}")
+  catalog = Catalog.new(
+    [`{_hour_:_numeric_}_h_{_minute_:_padded_!_}`.replace("_", space)],
+    [`{_*_}_à_{_hour_|_minute_}`.replace("_", space)],
+  )
+
+  expect choose(catalog, "day:long hour:numeric minute:numeric").text()
+    == `{day:long}_à_{hour:numeric}_h_{minute:padded!}`.replace("_", space)
+  expect Catalog.new(["\{{space}:long}"]) fails NotationError { mistake: :bad_field_name(""), .. }
+}
+
+test "a no-break space before the colon doesn't hide an exact pattern" {
+  expect choose(Catalog.new(["le \{jour\u{a0}:long}"]), "jour:long").text() == `le {jour:long}`
+}
+
 test "each unavailable field has a reason, in the order requested" {
   choice =
     choose(dates(), "zone:short hour:numeric era:long minute:padded", absent: "era minute zone")
