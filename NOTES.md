@@ -17,7 +17,7 @@
 9. No pattern, request or penalty makes the package panic or loop forever.
 
 ## Other rules
-- A field's name is compared exactly, apart from spaces around it in a pattern or a join. There it can't be empty, or hold a brace or any of `:|*!`.
+- A field's name is compared exactly, apart from spaces of any script around it in a pattern or a join. There it can't be empty, or hold a brace or any of `:|*!`.
 - Fields aren't declared, so a misspelled one isn't refused. It shows in the reasons as unavailable, or as having no pattern.
 - A lock belongs to its pattern. If that pattern isn't chosen, the lock has no effect.
 - An unlocked slot is adjusted even from a number to a word, so `{month:numeric}/{day:numeric}` can give January/8 if nothing is closer. A lock prevents that.

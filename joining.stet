@@ -1,4 +1,5 @@
 // Joining patterns, such as `{month|day} at {hour|minute}`, which put two pieces together.
+import unicode
 import ./notation { NotationError }
 import ./parts { Part, Slot, has_run, runs_survive, times_shown }
 
@@ -38,7 +39,7 @@ pub fn Join.parse(source: Str) -> Join {
 
 // Reads `*`, or fields with a `|` between them.
 fn parse_side(written: Str, source: Str) -> Side {
-  if written.trim() == "*" { return :any_piece }
+  if unicode.trim(written) == "*" { return :any_piece }
   :only(Set.of(written.split('|').map(name => notation.field_name(name, source))))
 }
 

@@ -1,4 +1,5 @@
 // The notation that patterns and joins share: literal text, with placeholders in braces.
+import unicode
 
 pub type Token = literal(Text) | placeholder(Text)
 
@@ -77,9 +78,9 @@ pub fn tokens(source: Str) -> List<Token> {
 // Reads a field's name from part of a placeholder. A name with the notation's own punctuation is
 // refused, since it would otherwise make a pattern or a join that silently never applies.
 pub fn field_name(written: Str, source: Str) -> Text {
-  claim if succeeds { result == written.trim() }
+  claim if succeeds { result == unicode.trim(written) }
 
-  name = written.trim()
+  name = unicode.trim(written)
   if name.is_empty() or name.find_in(reserved) is not none {
     fail NotationError { source, mistake: :bad_field_name(name) }
   }

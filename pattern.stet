@@ -1,4 +1,5 @@
 // A display pattern, such as `{month:long} {day:numeric}`.
+import unicode
 import ./notation { NotationError, Token }
 import ./parts { Part, Slot, Width, in_widths, times_shown }
 
@@ -41,10 +42,11 @@ fn parse_slot(written: Str, source: Str) -> Slot {
 
   (before_colon, after_colon) = written.cut(':')
   field = notation.field_name(before_colon, source)
-  marked = after_colon else fail NotationError { source, mistake: :missing_width(field) }
-  word = marked.trim().trim_suffix("!").trim()
+  rest = after_colon else fail NotationError { source, mistake: :missing_width(field) }
+  marked = unicode.trim(rest)
+  word = unicode.trim(marked.trim_suffix("!"))
   width = Width.from_name(word) else fail NotationError { source, mistake: :unknown_width(word) }
-  Slot { field, width, is_locked: marked.trim().ends_with("!") }
+  Slot { field, width, is_locked: marked.ends_with("!") }
 }
 
 pub fn Pattern.shows(self, field: Str) -> Bool {
@@ -81,10 +83,10 @@ spec fn is_read_as(token: Token, part: Part) -> Bool {
 spec fn is_slot_for(written: Str, slot: Slot) -> Bool {
   (name, after_colon) = written.cut(':')
   rest = after_colon else return false
-  marked = rest.trim()
-  name.trim() == slot.field
+  marked = unicode.trim(rest)
+  unicode.trim(name) == slot.field
     and if slot.is_locked {
-      marked.strip_suffix("!") is some(word) and word.trim() == slot.width.name
+      marked.strip_suffix("!") is some(word) and unicode.trim(word) == slot.width.name
     } else {
       marked == slot.width.name
     }
