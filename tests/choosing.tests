@@ -203,6 +203,13 @@ test "a literal brace is rendered once, and written in the notation twice" {
   expect choice.text() == `\cite{{{key:short}}}{{p. {page:numeric}}}}}{{{note:long}`
 }
 
+test "a requested name can't add a slot to the text" {
+  field: Text = `town:long} {street`
+  choice = Catalog.new([]).choose(Map.of_pairs([(field, :long)]), Set.of([field]))
+  expect choice.parts == [:slot(Slot { field, width: :long })]
+  expect not choice.text().contains(`{street:long}`)
+}
+
 test "rendering changes no literal and no value" (words: Text, value: Text, slot: Slot) {
   choice = Choice { parts: [:literal(words), :slot(slot), :literal(words)], reasons: [] }
   expect choice.render((_, _) => value) == words + value + words
