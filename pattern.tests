@@ -104,3 +104,21 @@ test "any text is either refused or read without loss" (scraps: List<Scrap>) {
   pattern = Pattern.parse(source) catch _ { return }
   expect parts.notation_of(pattern.parts) == source
 }
+
+// A request can name any field, so a bare slot may have a name that no pattern can hold.
+test "a written slot is never read as anything else" (
+  scraps: List<Scrap>,
+  words: Text,
+  width: Width,
+) {
+  name = each(scraps.map(scrap => scrap.written).join(""), words)
+  field = each("", " ", "\u{a0}", `{`, `a:long}{`) + name + each("", "\u{3000}")
+  slot = Part.slot(Slot { field, width })
+  expect slot.text().count(`{`) == 1 and slot.text().count(`}`) == 1
+  pattern = Pattern.parse(slot.text()) catch e {
+    expect e.mistake is :bad_field_name(_)
+    return
+  }
+
+  expect pattern.parts == [slot]
+}
