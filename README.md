@@ -43,7 +43,7 @@ demo/main.stet does dates, addresses and citations, and writes its values in eac
 | `choice.parts` | The result, as `:literal(text)` and `:slot(Slot { field, width, is_locked })`. |
 | `choice.reasons` | What was left out, chosen, nearly chosen, adjusted, locked and joined. Print them, or match on them (choice.stet). |
 | `choice.render(value_of)` | Fills the slots by calling `value_of(field, width)`. It escapes nothing. |
-| `choice.text()` | Writes the parts in the notation of patterns. |
+| `choice.text()` | Writes the parts in the notation of patterns. A requested name that no pattern can hold is percent-encoded after a `!`, as in `{!dc%3Atitle:long}`, and that text is refused as a pattern. |
 
 ## Patterns and joins
 A **pattern** is text with slots, such as `{hour:numeric}:{minute:padded!}`. The fields' names are yours, and a pattern may have each once. A `!` locks a width. Write `{{` and `}}` for literal braces. A pattern with no slots, such as `undated`, is used when there's nothing to show.

@@ -32,7 +32,7 @@ NotationError is Shown {
 }
 
 const braces = ascii_set(`{}`)
-const reserved = ascii_set(":|*!")
+const reserved = ascii_set(`{}:|*!`)
 
 // Splits the source into literals and placeholders. A doubled brace is a literal one.
 pub fn tokens(source: Str) -> List<Token> {
@@ -81,11 +81,21 @@ pub fn field_name(written: Str, source: Str) -> Text {
   claim if succeeds { result == unicode.trim(written) }
 
   name = unicode.trim(written)
-  if name.is_empty() or name.find_in(reserved) is not none {
+  if not is_field_name(name) {
     fail NotationError { source, mistake: :bad_field_name(name) }
   }
 
   name
+}
+
+// A request may name a field that the notation can't. Such a name is encoded, so that it stays
+// inside its placeholder, and marked with a `!`, so that it can't be read as another field's.
+pub fn write_field_name(name: Str) -> Text {
+  if is_field_name(name) { name } else { "!{name.percent_encode()}" }
+}
+
+fn is_field_name(name: Str) -> Bool {
+  not name.is_empty() and name == unicode.trim(name) and name.find_in(reserved) is none
 }
 
 // How a token is written.

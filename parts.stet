@@ -1,4 +1,5 @@
 // Literals and slots, which both patterns and results are made of.
+import ./notation
 
 // How fully a field is written. January is 1, 01, J, Jan or January, in this order.
 pub table Width | is_number: Bool {
@@ -19,7 +20,10 @@ pub Part is Shown {
   fn text(self) -> Text {
     match self {
       :literal(words) => words.replace(`{`, `{{`).replace(`}`, `}}`)
-      :slot(slot) => "\{{slot.field}:{slot.width.name}{if slot.is_locked { "!" } else { "" }}}"
+      :slot(slot) => {
+        lock = if slot.is_locked { "!" } else { "" }
+        "\{{notation.write_field_name(slot.field)}:{slot.width.name}{lock}}"
+      }
     }
   }
 }

@@ -207,7 +207,8 @@ test "a requested name can't add a slot to the text" {
   field: Text = `town:long} {street`
   choice = Catalog.new([]).choose(Map.of_pairs([(field, :long)]), Set.of([field]))
   expect choice.parts == [:slot(Slot { field, width: :long })]
-  expect not choice.text().contains(`{street:long}`)
+  expect choice.text() == `{!town%3Along%7D%20%7Bstreet:long}`
+  expect choice.render((name, _) => name) == field
 }
 
 test "rendering changes no literal and no value" (words: Text, value: Text, slot: Slot) {
