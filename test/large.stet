@@ -1,13 +1,20 @@
-// Chooses from catalogs far larger than any locale's, and checks that each field is shown once.
+// Chooses from catalogs far larger than any locale's, and checks that each field is shown once,
+// and in good time.
 import fieldpatterns { Catalog, Width }
 
+// This is over ten times what any case needs, so that a slow machine passes too.
+const time_limit = 10s
+
 data WrongFields { label: Text }
+data TooSlow { label: Text }
 
 fn check(label: Str, catalog: Catalog, field_count: Size) {
   requested = Map.of(List.filled_by(field_count, n => n), n => ("f{n}", Width.long))
   started = Clock.monotonic()
   choice = catalog.choose(requested, Set.of(requested.keys()))
-  Console.print("{label}: {Clock.monotonic() - started}")
+  elapsed = Clock.monotonic() - started
+  Console.print("{label}: {elapsed}")
+  if elapsed > time_limit { fail TooSlow { label } }
 
   shown = choice.parts.filter_map(part => if part is :slot(slot) { copy slot.field } else { none })
   if shown.sorted() != requested.keys().sorted() { fail WrongFields { label } }
@@ -25,6 +32,6 @@ fn main() {
     Catalog.new([List.filled_by(10_000, slot).join(" ")]),
     10_000,
   )
-  check("5,000 fields joined one by one", Catalog.new([], [`{*}, {*}`]), 5000)
+  check("30,000 fields joined one by one", Catalog.new([], [`{*}, {*}`]), 30_000)
   check("100,000 bare fields", Catalog.new([]), 100_000)
 }
