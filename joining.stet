@@ -60,8 +60,11 @@ pub fn Join.apply(self, edit pieces: List<Piece>) -> Int {
 
   var times = 0
   while @find_pair(pieces) is some((left, right)) {
-    pieces[min(left, right)] = @around(pieces[left], pieces[right])
-    _ = pieces.remove(max(left, right))
+    // The pieces are moved, since it would be slow to copy a growing one each time.
+    later = pieces.remove(max(left, right))
+    at = min(left, right)
+    earlier = replace(edit pieces[at], [])
+    pieces[at] = if left < right { @around(earlier, later) } else { @around(later, earlier) }
     times += 1
   }
 
@@ -125,7 +128,7 @@ pub fn separate(pieces: [Piece], separator: Str) -> Piece {
   joined
 }
 
-fn Join.around(self, left: [Part], right: [Part]) -> Piece {
+fn Join.around(self, take left: Piece, take right: Piece) -> Piece {
   claim every field: Text {
     times_shown(result, field) == times_shown(left, field) + times_shown(right, field)
   }
@@ -139,14 +142,13 @@ fn Join.around(self, left: [Part], right: [Part]) -> Piece {
     if has_run(left, run) or has_run(right, run) { has_run(result, run) }
   }
 
-  var joined = List<Part>()
-  add_literal(edit joined, @before)
-  joined.extend(left)
-  add_literal(edit joined, @between)
-  joined.extend(right)
-  add_literal(edit joined, @after)
   proof runs_survive(as_literal(@before), left, as_literal(@between) + right + as_literal(@after))
   proof runs_survive(as_literal(@before) + left + as_literal(@between), right, as_literal(@after))
+  var joined = left
+  if not @before.is_empty() { joined.insert(0, :literal(@before)) }
+  add_literal(edit joined, @between)
+  joined.append(right)
+  add_literal(edit joined, @after)
   joined
 }
 
