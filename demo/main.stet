@@ -23,8 +23,8 @@ fn without(record: Record, gaps: [Text]) -> Record {
   record.filter((field, _) => not gaps.has(field))
 }
 
-fn show_dates() {
-  catalog = Catalog.new(
+fn dates() -> Catalog {
+  Catalog.new(
     [
       `{month:short} {day:numeric}, {year:numeric}`,
       `{month:long} {year:numeric}`,
@@ -32,7 +32,10 @@ fn show_dates() {
     ],
     joins: [`{weekday}, {month|day|year}`, `{weekday|month|day|year} at {hour|minute}`],
   )
+}
 
+fn show_dates() {
+  catalog = dates()
   requested = Map<Text, Width>.of_pairs([
     ("weekday", :short),
     ("year", :numeric),
@@ -93,8 +96,8 @@ fn show_addresses() {
   show(catalog, requested, without(home, ["number", "unit", "zip"]))
 }
 
-fn show_citations() {
-  catalog = Catalog.new(
+fn citations() -> Catalog {
+  Catalog.new(
     [
       `{family:long}, {given:narrow!} ({year:numeric}). {title:long}.`,
       `{family:long}, {given:narrow!} (n.d.). {title:long}.`,
@@ -102,7 +105,10 @@ fn show_citations() {
     ],
     joins: [`{*} {publisher}.`],
   )
+}
 
+fn show_citations() {
+  catalog = citations()
   requested = Map<Text, Width>.of_pairs([
     ("family", :long),
     ("given", :long),

@@ -16,3 +16,18 @@ test "each record is worded for the fields that it has" {
     "Tide Tables (1998). Gull Press.",
   ]
 }
+
+// Shows each of the fields by its name.
+fn worded(catalog: Catalog, fields: [Text]) -> Text {
+  requested = Map.of(fields, field => (copy field, Width.long))
+  catalog.choose(requested, Set.of(fields)).render((field, _) => field)
+}
+
+test "a date without a year isn't split by the time" {
+  expect worded(dates(), ["weekday", "month", "day", "hour", "minute"])
+    == "weekday, month day at hour:minute"
+}
+
+test "a publisher doesn't come between the author and the title" {
+  expect worded(citations(), ["family", "title", "publisher"]) == "family. title publisher."
+}
