@@ -62,8 +62,8 @@ fn show_dates() {
   }
 }
 
-fn show_addresses() {
-  catalog = Catalog.new(
+fn addresses() -> Catalog {
+  Catalog.new(
     [
       `{number:numeric} {street:long}`,
       `{city:long}, {state:short!} {zip:numeric}`,
@@ -73,7 +73,10 @@ fn show_addresses() {
     joins: [`{number|street} {unit}`, `{number|street|unit}, {city|state|zip}`],
     separator: ", ",
   )
+}
 
+fn show_addresses() {
+  catalog = addresses()
   home: Record = Map.of_pairs([
     ("number", "12"),
     ("street", "Alder Way"),

@@ -17,10 +17,13 @@ test "each record is worded for the fields that it has" {
   ]
 }
 
+fn choice_for(catalog: Catalog, fields: [Text]) -> fieldpatterns.Choice {
+  catalog.choose(Map.of(fields, field => (copy field, Width.long)), Set.of(fields))
+}
+
 // Shows each of the fields by its name.
 fn worded(catalog: Catalog, fields: [Text]) -> Text {
-  requested = Map.of(fields, field => (copy field, Width.long))
-  catalog.choose(requested, Set.of(fields)).render((field, _) => field)
+  choice_for(catalog, fields).render((field, _) => field)
 }
 
 test "a date without a year isn't split by the time" {
@@ -30,4 +33,27 @@ test "a date without a year isn't split by the time" {
 
 test "a publisher doesn't come between the author and the title" {
   expect worded(citations(), ["family", "title", "publisher"]) == "family. title publisher."
+}
+
+// A test that calls this runs once for each subset.
+fn each_subset(fields: [Text]) -> List<Text> { fields.filter(_ => each(true, false)) }
+
+fn shown_in_order(catalog: Catalog, fields: [Text]) -> List<Text> {
+  choice_for(catalog, fields).parts
+    .filter_map(part => if part is :slot(slot) { copy slot.field } else { none })
+}
+
+test "a date stays in order, whatever is missing" {
+  fields = each_subset(["weekday", "month", "day", "year", "hour", "minute"])
+  expect shown_in_order(dates(), fields) == fields
+}
+
+test "an address stays in order, whatever is missing" {
+  fields = each_subset(["number", "street", "unit", "city", "state", "zip"])
+  expect shown_in_order(addresses(), fields) == fields
+}
+
+test "a publisher comes last, whatever is missing" {
+  fields = each_subset(["family", "given", "year", "title"]) + ["publisher"]
+  expect shown_in_order(citations(), fields).last() == "publisher"
 }
