@@ -30,7 +30,13 @@ fn dates() -> Catalog {
       `{month:long} {year:numeric}`,
       `{hour:numeric}:{minute:padded!}`,
     ],
-    joins: [`{weekday}, {month|day|year}`, `{weekday|month|day|year} at {hour|minute}`],
+    // A side takes just one piece, so the first joins gather a date that no pattern covers.
+    joins: [
+      `{month} {day}`,
+      `{day}, {year}`,
+      `{weekday}, {month|day|year}`,
+      `{weekday|month|day|year} at {hour|minute}`,
+    ],
   )
 }
 
@@ -106,7 +112,7 @@ fn citations() -> Catalog {
       `{family:long}, {given:narrow!} (n.d.). {title:long}.`,
       `{title:long} ({year:numeric}).`,
     ],
-    joins: [`{*} {publisher}.`],
+    joins: [`{family}, {given}`, `{family|given}. {year|title}`, `{*} {publisher}.`],
   )
 }
 
