@@ -73,3 +73,20 @@ test "a side lists only names" {
   source = each(`{a:long} {b}`, `{a|} {b}`, `{a|*} {b}`)
   expect Join.parse(source) fails NotationError { mistake: :bad_field_name(_), .. }
 }
+
+fn refusal_of(source: Str) -> NotationError? {
+  _ = Join.parse(source) catch e { return e }
+  none
+}
+
+test "a side is a lone star or good names, and its first bad name is reported" {
+  names: List<Text> =
+    List.filled_by(each(1..=3), _ => each("a", "", "*", "*a", "a*", "a!", "a:long"))
+  side = "\{ {names.join(" | ")} }"
+  source = each("{side} and \{b}", "\{b} and {side}")
+  if names != ["*"] and names.first_where(name => name != "a") is some(bad) {
+    expect refusal_of(source) == NotationError { source, mistake: :bad_field_name(bad) }
+  } else {
+    expect applied(source, ["a", "b"]) == [source.replace(side, `{a}`)]
+  }
+}

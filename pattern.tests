@@ -89,6 +89,13 @@ test "what is written reads back the same" (
     == written.filter(part => part != :literal(""))
 }
 
+test "a pattern may be empty, and its slots may touch and have long names" {
+  name = "é".repeat(each(1, 1000))
+  slots =
+    List.filled_by(each(0, 1, 2, 100), n => Part.slot(Slot { field: "{name}{n}", width: :long }))
+  expect Pattern.parse(parts.notation_of(slots)).parts == slots
+}
+
 table Scrap | written: Str {
   open      | `{`
   close     | `}`
