@@ -4,6 +4,10 @@
 - **May a pattern show a field that is available but wasn't requested?** The spec only rules out absent fields. Here it may not, since a caller who leaves out the street of an address doesn't expect to see it. Such a pattern is passed over, and never trimmed, as nothing says which of its words belong to the field.
 - **Is a pattern still in the running when it locks a width other than the requested one?** Here it is, at a penalty, and the reasons say that the lock held.
 - **Can a cheap composition beat a costly pattern that covers everything?** Here it can't, because the spec composes only "when none covers everything".
+- **Should a side of a join take every piece that fits it?** Here it takes one, so `{year|month|day} at {hour|minute}` with a bare month and day gives "January at 9:05 8", unless an earlier join gathers them. Gathering them with the separator would mend that, but `{*}, {*}` would need another meaning.
+- **Should a composition be the best as a whole?** Here each round takes the closest pattern. So `{weekday:long} {hour:numeric}h` can beat `{hour:numeric}:{minute:padded!}`, and leave the minute bare and unpadded, even if another pattern could have shown the weekday. Searching all combinations would avoid that, but can take exponential time.
+- **Should a request be refused if it names a field that no pattern can, such as `dc:title`?** Here that field gets a bare slot, since every requested and available field has to appear.
+- **How large can a request be?** There's no limit here, and it's built for tens or hundreds of fields. README.md gives the cost of thousands. Lowering that would take an index of the patterns, and reasons that give a position in place of a text.
 
 ## Rules that must always hold
 1. Every field that I request and have appears exactly once.

@@ -50,7 +50,7 @@ A **pattern** is text with slots, such as `{hour:numeric}:{minute:padded!}`. The
 
 The **widths** are `numeric`, `padded`, `narrow`, `short` and `long`, in that order, as in 1, 01, J, Jan and January. The first two are numbers and the rest are words.
 
-A **join** is text with two sides, such as `{year|month|day} at {hour|minute}`. A side takes a piece if it lists all of that piece's fields, and `{*}` takes any piece.
+A **join** is text with two sides, such as `{year|month|day} at {hour|minute}`. A side takes a piece if it lists all of that piece's fields, and `{*}` takes any piece. It takes only one, so if no pattern has put the month and the day together, that join gives "January at 9:05 8". List `{month} {day}` before it to gather them.
 
 ## How it chooses
 1. The *wanted* fields are those that are both requested and available. A pattern that has any other field is passed over.
@@ -66,7 +66,7 @@ A **join** is text with two sides, such as `{year|month|day} at {hour|minute}`. 
 | `locked` | 10 | if they differ and the slot is locked |
 | `left_over` | 100 | for each wanted field that the pattern lacks |
 
-Each piece takes one pass over the patterns. With 10,000 patterns, choosing for 6 fields took under 1 ms, and for 1,000 fields about 80 ms.
+With 10,000 patterns, choosing for 6 fields took under 1 ms, and for 1,000 fields about 0.15 s. The time can grow as the number of fields times the size of the catalog, and as the square of the number of fields. Each reason holds its own copy of the text that it quotes, so a join that listed 16,000 fields, and was used for them all, took 6 s and 3 GB. Limit the size of requests and catalogs that come from strangers.
 
 ## What's proved
 **Choosing,** for every catalog and request (the claims on `Catalog.choose`):
@@ -76,7 +76,7 @@ Each piece takes one pass over the patterns. With 10,000 patterns, choosing for 
 - Each chosen pattern is the closest for the fields that were still left, by the penalties and tie-breaks above (closeness.stet). A field is left bare only when no pattern can be used for what's left.
 - The `chose` reasons name exactly those patterns, in order, each with its text and its true score.
 - Each chosen pattern is in the result unbroken, with its literals and slots in the order that you wrote them. Its locked slots are unaltered, and every other slot has the requested width.
-- Any other literal belongs to a join that the reasons name, or is the separator.
+- Every literal has the words of one in a chosen pattern, of one in a join that the reasons name, or of the separator.
 - It never loops forever. `stet add` still lists one loop, since it doesn't run the proofs. A program that says `must terminate` can use the package.
 
 **Making a catalog** (the claims on `Catalog.new`, `Pattern.parse` and `tokens`):
@@ -88,6 +88,7 @@ Each piece takes one pass over the patterns. With 10,000 patterns, choosing for 
 ## What's only tested
 These are compared with a plain model, on generated catalogs (tests/model.tests):
 - Which join is used for which pieces, the order of the pieces, and where the separator goes.
+- That a join's literals and the separator appear as often as they should, and that no literal is repeated.
 - Every reason other than `chose`, including the runner-up, and the order of the reasons.
 
 These are tested by examples, and most by generated text too:

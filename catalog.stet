@@ -74,7 +74,7 @@ pub fn Catalog.choose(self, requested: Map<Text, Width>, available: Set<Text>) -
     has_run(result.parts, in_widths(@parts_of(winner), showable))
   }
 
-  // Any other literal comes from a join that the reasons name, or is the separator.
+  // Every literal has the words of a chosen pattern's, of a named join's or of the separator.
   claim every words: Text {
     if result.parts.has(:literal(words)) {
       @is_in_a_chosen_pattern(:literal(words), chosen(result.reasons))
