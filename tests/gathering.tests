@@ -1,0 +1,154 @@
+// Joins whose sides list fields and share none, so that each side takes every piece that fits it.
+import fieldpatterns { Catalog, Choice, Reason, Width }
+
+const time = `{hour:numeric}:{minute:padded!}`
+const date_at_time = `{month|day|year} at {hour|minute}`
+
+// Each field's value, and the width that it's requested in.
+table example(field: Str) -> (Str, Width) {
+  "year"      => ("2027", :numeric)
+  "month"     => ("January", :long)
+  "day"       => ("8", :numeric)
+  "hour"      => ("9", :numeric)
+  "minute"    => ("05", :padded)
+  "zone"      => ("UTC", :short)
+  "street"    => ("Alder Way", :long)
+  "unit"      => ("4", :numeric)
+  "city"      => ("Salem", :long)
+  "state"     => ("OR", :short)
+  "zip"       => ("97301", :numeric)
+  "title"     => ("Tide Tables", :long)
+  "place"     => ("Leith", :long)
+  "publisher" => ("Gull Press", :long)
+  "a"         => ("A", :long)
+  "b"         => ("B", :long)
+  "c"         => ("C", :long)
+  else        => ("?", :long)
+}
+
+// The fields are requested in the order written, and all are available.
+fn choose(catalog: Catalog, fields: Str) -> Choice {
+  requested = Map.of(fields.words().list(), field => ("{field}", example(field).1))
+  catalog.choose(requested, Set.of(requested.keys()))
+}
+
+fn worded(choice: Choice) -> Text { choice.render((field, _) => example(field).0) }
+
+fn joins_named(choice: Choice) -> List<Text> {
+  choice.reasons.filter_map(reason => if reason is :joined(source) { copy source } else { none })
+}
+
+test "a join leaves no part of a date stranded" {
+  choice = choose(Catalog.new([time], [date_at_time]), "month day hour minute")
+  expect worded(choice) == "January 8 at 9:05"
+  expect choice.reasons[0] is :chose(winner) and winner.source == time
+  expect choice.reasons[1..]
+    == [:no_pattern("month"), :no_pattern("day"), :joined(date_at_time), :separated]
+}
+
+test "a side's pieces go in the order that it lists" {
+  catalog = Catalog.new([time], [`{day|month|year} at {hour|minute}`])
+  expect worded(choose(catalog, "month day hour minute")) == "8 January at 9:05"
+}
+
+test "both sides gather, and the join and the separator are each named once" {
+  choice = choose(Catalog.new([], [date_at_time]), "month day hour minute")
+  expect worded(choice) == "January 8 at 9 05"
+  expect choice.reasons.filter(reason => reason is not :no_pattern(_))
+    == [:joined(date_at_time), :separated]
+}
+
+test "patterns and bare slots are gathered alike, with the catalog's separator" {
+  catalog = Catalog.new(
+    [`Apt {unit:numeric}`, `{city:long}, {state:short!}`],
+    [`{street|unit} / {city|state|zip}`],
+    separator: ", ",
+  )
+
+  expect worded(choose(catalog, "zip street unit city state"))
+    == "Alder Way, Apt 4 / Salem, OR, 97301"
+}
+
+test "a later join takes what was gathered as one piece" {
+  choice = choose(Catalog.new([time], [date_at_time, `{*} ({zone})`]), "zone month day hour minute")
+  expect worded(choice) == "January 8 at 9:05 (UTC)"
+  expect choice.reasons.last_items(3)
+    == [:joined(date_at_time), :joined(`{*} ({zone})`), :separated]
+}
+
+test "what was gathered takes the place of its earliest piece" {
+  choice = choose(Catalog.new([], [date_at_time]), "day zone hour month")
+  expect worded(choice) == "January 8 at 9 UTC"
+  expect choice.reasons.count(reason => reason == :separated) == 1
+}
+
+test "a join gathers nothing unless both sides have a piece" {
+  choice = choose(Catalog.new([], [date_at_time]), "day month")
+  expect worded(choice) == "8 January"
+  expect joins_named(choice).is_empty()
+}
+
+test "a join with a star takes one piece at a time" {
+  join = `{*}, {place|publisher}`
+  choice = choose(Catalog.new([], [join]), "title place publisher")
+  expect worded(choice) == "Tide Tables, Leith, Gull Press"
+  expect joins_named(choice) == [join, join]
+}
+
+test "a join with a field on both sides takes one piece at a time" {
+  join = `{a|b|c}, {a|b|c}`
+  choice = choose(Catalog.new([], [join]), "a b c")
+  expect worded(choice) == "A, B, C"
+  expect joins_named(choice) == [join, join]
+}
+
+test "a piece of several fields goes by the one that's listed first, and isn't reordered" {
+  catalog = Catalog.new([`{year:numeric}-{month:long}`], [date_at_time])
+  expect worded(choose(catalog, "day year month hour")) == "2027-January 8 at 9"
+}
+
+test "a name that's listed twice counts at its first place" {
+  catalog = Catalog.new([], [`{day|month|day} at {hour}`])
+  expect worded(choose(catalog, "month day hour")) == "8 January at 9"
+}
+
+test "an empty separator adds no literal to a side, but still gives its reason" {
+  choice = choose(Catalog.new([], [date_at_time], separator: ""), "month day hour")
+  expect choice.parts is [:slot(_), :slot(_), :literal(" at "), :slot(_)]
+  expect choice.reasons.last() == :separated
+}
+
+test "an inner join is used only if it comes before the one that gathers" {
+  inner = `{month}/{day}`
+  fields = "month day hour"
+  expect worded(choose(Catalog.new([], [inner, date_at_time]), fields)) == "January/8 at 9"
+  expect worded(choose(Catalog.new([], [date_at_time, inner]), fields)) == "January 8 at 9"
+}
+
+test "a pattern without slots isn't joined to itself" {
+  choice = choose(Catalog.new(["undated"], [date_at_time]), "")
+  expect worded(choice) == "undated"
+  expect choice.reasons is [:chose(_)]
+}
+
+test "one join keeps a date before its time, whatever is missing" {
+  catalog = Catalog.new(
+    [`{month:short} {day:numeric}, {year:numeric}`, `{month:long} {year:numeric}`, time],
+    [date_at_time],
+  )
+
+  (date_fields, date) = each(
+    ("", ""),
+    ("year", "2027"),
+    ("month", "January"),
+    ("day", "8"),
+    ("year month", "January 2027"),
+    ("year day", "8 2027"),
+    ("month day", "January 8"),
+    ("year month day", "January 8, 2027"),
+  )
+
+  (time_fields, clock) = each(("hour", "9"), ("minute", "05"), ("hour minute", "9:05"))
+  expect worded(choose(catalog, "{date_fields} {time_fields}"))
+    == if date.is_empty() { clock } else { "{date} at {clock}" }
+}
