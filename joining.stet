@@ -46,6 +46,11 @@ fn parse_side(written: Str, source: Str) -> Side {
 // Joins pieces until no two fit the sides, and returns how many times it did. The joined piece
 // takes the place of the earlier one.
 pub fn Join.apply(self, edit pieces: List<Piece>) -> Int {
+  // If the sides list fields and share none, each gets every piece that fits it, and none is left.
+  claim if are_apart(@left, @right) and result > 0 {
+    result == 1 and @has_gathered(pieces, old pieces)
+  }
+
   claim not @fits_a_pair(pieces)
   claim same_slots(pieces, old pieces)
   claim keeps_runs(pieces, old pieces)
@@ -137,7 +142,7 @@ fn Join.around(self, take left: Piece, take right: Piece) -> Piece {
     result.has(:slot(slot)) == (left.has(:slot(slot)) or right.has(:slot(slot)))
   }
 
-  claim result == as_literal(@before) + left + as_literal(@between) + right + as_literal(@after)
+  claim result == @wording(left, right)
   claim every run: Piece {
     if has_run(left, run) or has_run(right, run) { has_run(result, run) }
   }
@@ -160,6 +165,36 @@ spec fn Join.fits_a_pair(self, pieces: [Piece]) -> Bool {
   any i, left in pieces {
     any j, right in pieces { i != j and @left.accepts(left) and @right.accepts(right) }
   }
+}
+
+// Both sides list fields, and they share none.
+spec fn are_apart(left: Side, right: Side) -> Bool {
+  left is :only(left_fields)
+    and right is :only(right_fields)
+    and every field in left_fields { not right_fields.has(field) }
+}
+
+// One piece is the join's text around two sides, and each side holds every piece that fitted it.
+// No piece that fits a side remains.
+spec fn Join.has_gathered(self, after: [Piece], before: [Piece]) -> Bool {
+  (every piece in after { not @left.accepts(piece) and not @right.accepts(piece) })
+    and any left: Piece {
+      any right: Piece {
+        @left.is_gathered_in(left, before)
+          and @right.is_gathered_in(right, before)
+          and any piece in after { piece == @wording(left, right) }
+      }
+    }
+}
+
+spec fn Side.is_gathered_in(self, gathered: [Part], pieces: [Piece]) -> Bool {
+  every piece in pieces {
+    if @accepts(piece) { has_run(gathered, piece) }
+  }
+}
+
+spec fn Join.wording(self, left: [Part], right: [Part]) -> [Part] {
+  as_literal(@before) + left + as_literal(@between) + right + as_literal(@after)
 }
 
 spec fn as_literal(words: Str) -> [Part] {

@@ -166,27 +166,74 @@ fn fits(side: [Field], fragment: Fragment) -> Bool {
   side.is_empty() or fragment.fields.all(field => side.has(field))
 }
 
-// Tries every join on every pair, and starts again from the first join after each success.
-fn World.linked(self, fragments: [Fragment], edit reasons: List<Reason>) -> Text {
-  for number, link in @links {
-    for i, left in fragments {
-      for j, right in fragments {
-        if i == j or not fits(link.left, left) or not fits(link.right, right) { continue }
-        var fewer = copy fragments
-        fewer[min(i, j)] = Fragment {
-          fields: left.fields + right.fields,
-          written: write_join(number, left.written, right.written),
-        }
+fn Link.gathers(self) -> Bool {
+  not @left.is_empty() and not @right.is_empty() and not @left.any(field => @right.has(field))
+}
 
-        _ = fewer.remove(max(i, j))
-        reasons.push(:joined(write_link(number, link)))
-        return @linked(fewer, edit reasons)
-      }
+// Goes through the side's names, and takes each fragment that fits when it first meets one of its
+// fields.
+fn gathered(side: [Field], fragments: [Fragment]) -> List<Fragment> {
+  var found = List<Fragment>()
+  for field in side {
+    for fragment in fragments {
+      if fits(side, fragment) and fragment.fields.has(field) { found.push_unique(fragment) }
     }
   }
 
-  if fragments.size > 1 { reasons.push(:separated) }
+  found
+}
+
+// The fragments that a join would put on its two sides, if it can be used.
+fn Link.sides(self, fragments: [Fragment]) -> (List<Fragment>, List<Fragment>)? {
+  if @gathers() {
+    left = gathered(@left, fragments)
+    right = gathered(@right, fragments)
+    return if left.is_empty() or right.is_empty() { none } else { (left, right) }
+  }
+
+  for i, left in fragments {
+    for j, right in fragments {
+      if i != j and fits(@left, left) and fits(@right, right) { return ([left], [right]) }
+    }
+  }
+
+  none
+}
+
+fn World.separated(self, fragments: [Fragment], edit used_separator: Bool) -> Text {
+  if fragments.size > 1 { used_separator = true }
   fragments.map(fragment => fragment.written).join(@separator.replace(`{`, `{{`).replace(`}`, `}}`))
+}
+
+// Tries every join, and starts again from the first after each success.
+fn World.linked(
+  self,
+  fragments: [Fragment],
+  edit reasons: List<Reason>,
+  edit used_separator: Bool,
+) -> Text {
+  for number, link in @links {
+    (left, right) = link.sides(fragments) else continue
+    taken = left + right
+    whole = Fragment {
+      fields: taken.flat_map(fragment => copy fragment.fields),
+      written: write_join(
+        number,
+        @separated(left, edit used_separator),
+        @separated(right, edit used_separator),
+      ),
+    }
+
+    var fewer = List<Fragment>()
+    for fragment in fragments {
+      fewer.push_unique(if taken.has(fragment) { whole } else { fragment })
+    }
+
+    reasons.push(:joined(write_link(number, link)))
+    return @linked(fewer, edit reasons, edit used_separator)
+  }
+
+  @separated(fragments, edit used_separator)
 }
 
 fn World.check(self) {
@@ -196,7 +243,9 @@ fn World.check(self) {
     .filter(wish => not wish.is_available)
     .map(wish => Reason.unavailable(wish.field.written))
   fragments = @fragments(wanted, edit reasons)
-  written = @linked(fragments, edit reasons)
+  var used_separator = false
+  written = @linked(fragments, edit reasons, edit used_separator)
+  if used_separator { reasons.push(:separated) }
   expect choice.text() == written
   expect choice.reasons == reasons
 
@@ -241,4 +290,30 @@ fn busy_world(edit rng: random.Rng) -> World {
 test "busy catalogs agree with the model" {
   var rng = random.new(1)
   for _ in 0..5000 { busy_world(edit rng).check() }
+}
+
+// Deals some fields to two sides that share none, and may list a name more than once.
+fn gathering_link(edit rng: random.Rng) -> Link {
+  var fields = copy Field.all[..]
+  rng.shuffle(edit fields)
+  cut = 1 + rng.below(fields.size - 1)
+  Link {
+    left: List.filled_by(1 + rng.below(6), _ => fields[rng.below(cut)]),
+    right: List.filled_by(1 + rng.below(6), _ => fields[cut + rng.below(fields.size - cut)]),
+  }
+}
+
+// Two sides that are drawn separately seldom share no field and have several pieces to take.
+test "joins that gather agree with the model, among other joins" {
+  var rng = random.new(2)
+  for _ in 0..5000 {
+    var world = busy_world(edit rng)
+    world.patterns.truncate(rng.below(4))
+    world.links.truncate(rng.below(3))
+    for _ in 0..=rng.below(3) {
+      world.links.insert(rng.below(world.links.size + 1), gathering_link(edit rng))
+    }
+
+    world.check()
+  }
 }
