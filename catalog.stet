@@ -15,7 +15,8 @@ pub type Catalog {
 }
 
 // Reads the patterns and the joins, and fails at the first that has a mistake. In both lists, an
-// earlier entry takes precedence. The separator goes between pieces that no join fits.
+// earlier entry takes precedence. The separator goes between pieces that no join fits, and between
+// those that one side of a join gathers.
 pub fn Catalog.new(
   patterns: [Text],
   joins: [Text] = [],
@@ -270,19 +271,24 @@ fn Catalog.join(self, take pieces: List<Piece>, edit reasons: List<Reason>) -> L
   claim chosen(reasons) == chosen(old reasons)
   claim if (old pieces).size == 1 { result == (old pieces)[0] }
 
+  var has_separator = false
   for join in @joins {
     // A piece stays whole inside whatever it's joined into.
     invariant keeps_runs(pieces, old pieces)
     invariant every words: Text {
       if has_literal(pieces, words) {
-        has_literal(old pieces, words) or @is_from_joining(words, reasons)
+        has_literal(old pieces, words)
+          or @is_from_joining(words, reasons)
+          or (has_separator and words == @separator)
       }
     }
 
-    for _ in 0..join.apply(edit pieces) { reasons.push(:joined(join.source)) }
+    usage = join.apply(edit pieces, @separator)
+    for _ in 0..usage.times { reasons.push(:joined(join.source)) }
+    if usage.has_separator { has_separator = true }
   }
 
-  if pieces.size > 1 { reasons.push(:separated) }
+  if has_separator or pieces.size > 1 { reasons.push(:separated) }
   joining.separate(pieces, @separator)
 }
 

@@ -3,8 +3,8 @@ import ./parts { Slot }
 // Applies a join to pieces that are written as their fields, and writes out what's left.
 fn applied(source: Str, written: [Str]) -> List<Text> {
   var pieces = written.map(fields => piece_of(fields))
-  times = Join.parse(source).apply(edit pieces)
-  expect times == written.size - pieces.size
+  usage = Join.parse(source).apply(edit pieces, "; ")
+  expect usage == Usage { times: written.size - pieces.size }
   pieces.map(piece => parts.notation_of(piece).replace(":long", ""))
 }
 
@@ -31,7 +31,7 @@ test "a join's literals are kept just as they were written" (
     join = Join.parse("{literals[0]}\{a}{literals[1]}\{b}{literals[2]}")
     var pieces: List<Piece> = [piece_of("a"), piece_of("b")]
     whole: Piece = [literals[0], pieces[0][0], literals[1], pieces[1][0], literals[2]]
-    expect join.apply(edit pieces) == 1
+    expect join.apply(edit pieces, "; ") == Usage { times: 1 }
     expect pieces == [whole.filter(part => part != :literal(""))]
   }
 }
@@ -43,7 +43,7 @@ test "spaces around a side's names are ignored" {
 test "a join adds no empty literal" {
   var pieces: List<Piece> = [piece_of("a"), piece_of("b")]
   expect separate(pieces, "") == piece_of("a b")
-  expect Join.parse(`{*}{*}`).apply(edit pieces) == 1
+  expect Join.parse(`{*}{*}`).apply(edit pieces, "; ") == Usage { times: 1 }
   expect pieces == [piece_of("a b")]
 }
 

@@ -30,7 +30,7 @@ fn dates() -> Catalog {
       `{month:long} {year:numeric}`,
       `{hour:numeric}:{minute:padded!}`,
     ],
-    // A side takes just one piece, so the first joins gather a date that no pattern covers.
+    // The inner joins come first, or the later ones would gather their pieces with the separator.
     joins: [
       `{month} {day}`,
       `{day}, {year}`,

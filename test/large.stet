@@ -22,6 +22,11 @@ fn check(label: Str, catalog: Catalog, field_count: Size) {
 
 fn slot(n: Int) -> Text { "\{f{n}:short}" }
 
+// Lists the fields in reverse, so that the side's pieces have to be sorted.
+fn side(from: Size, count: Size) -> Text {
+  "\{{List.filled_by(count, n => "f{from + n}").reversed().join("|")}}"
+}
+
 fn main() {
   pairs = List.filled_by(10_000, n => "{slot(n % 1000)} and {slot((n + 1 + n / 1000) % 1000)}")
   joins = List.filled_by(1000, n => "\{*} with \{f{n}}")
@@ -33,5 +38,10 @@ fn main() {
     10_000,
   )
   check("30,000 fields joined one by one", Catalog.new([], [`{*}, {*}`]), 30_000)
+  check(
+    "100,000 fields gathered by one join",
+    Catalog.new([], ["{side(0, 50_000)} at {side(50_000, 50_000)}"]),
+    100_000,
+  )
   check("100,000 bare fields", Catalog.new([]), 100_000)
 }

@@ -131,12 +131,18 @@ test "a pattern without slots isn't joined to itself" {
   expect choice.reasons is [:chose(_)]
 }
 
-test "one join keeps a date before its time, whatever is missing" {
-  catalog = Catalog.new(
+fn dates() -> Catalog {
+  Catalog.new(
     [`{month:short} {day:numeric}, {year:numeric}`, `{month:long} {year:numeric}`, time],
     [date_at_time],
   )
+}
 
+test "without a time the join isn't used, so a bare year and day stay as requested" {
+  expect worded(choose(dates(), "year day")) == "2027 8"
+}
+
+test "one join keeps a date before its time, whatever is missing" {
   (date_fields, date) = each(
     ("", ""),
     ("year", "2027"),
@@ -149,6 +155,6 @@ test "one join keeps a date before its time, whatever is missing" {
   )
 
   (time_fields, clock) = each(("hour", "9"), ("minute", "05"), ("hour minute", "9:05"))
-  expect worded(choose(catalog, "{date_fields} {time_fields}"))
+  expect worded(choose(dates(), "{date_fields} {time_fields}"))
     == if date.is_empty() { clock } else { "{date} at {clock}" }
 }
