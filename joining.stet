@@ -394,10 +394,6 @@ proof fn is_ruled_out(side: Side, other: Side, inner: Piece, whole: Piece) {
   }
 
   claim not side.accepts(whole)
-
-  if inner.first_where(part => part is :slot(_)) is some(:slot(slot)) {
-    prove whole.has(:slot(slot))
-  }
 }
 
 // Whatever is in a list of pieces is in one of the lists that they were shared out among.
