@@ -50,14 +50,19 @@ A **pattern** is text with slots, such as `{hour:numeric}:{minute:padded!}`. The
 
 The **widths** are `numeric`, `padded`, `narrow`, `short` and `long`, in that order, as in 1, 01, J, Jan and January. The first two are numbers and the rest are words.
 
-A **join** is text with two sides, such as `{year|month|day} at {hour|minute}`. A side takes a piece if it lists all of that piece's fields, and `{*}` takes any piece. It takes only one, so if no pattern has put the month and the day together, that join gives "January at 9:05 8". List `{month} {day}` before it to gather them.
+A **join** is text with two sides, such as `{month|day|year} at {hour|minute}`. A piece fits a side that lists all of its fields, and any piece fits `{*}`. A join is used only if each side has a piece of its own. What it makes is one piece, in the place of the earliest that went into it.
+
+- **If both sides list fields and share none,** each side gathers every piece that fits it, so the join is used once at most. A side's pieces go in the order that it lists their fields, with the separator between them, so a bare month and day give "January 8 at 9:05". A piece of several fields goes by whichever is listed first, and is never split or reordered. A name that's listed twice counts at its first place.
+- **With `{*}` on either side, or a field on both,** each side takes one piece, and the join is repeated for as long as two fit. So `{*}, {*}` gives "A, B, C".
+
+An inner join such as `{month}/{day}` belongs before the join that would gather its pieces. After it, they're already part of a larger piece.
 
 ## How it chooses
 1. The *wanted* fields are those that are both requested and available. A pattern that has any other field is passed over.
 2. An exact pattern comes first, then one that has all the wanted fields in other widths, and then one that has only some. Within each kind, the lowest penalty wins. A tie goes to the pattern that leaves fewer fields over, then to the one with fewer mismatched widths, and then to the first listed.
 3. The winner's slots take the requested widths, apart from those that it locks.
 4. Fields that it left over go through the same steps, and each winner makes another piece. A field that no pattern can show becomes a bare slot. A winner is never taken back to suit the leftovers, so list a pattern for any combination whose wording matters.
-5. Each join, in the order listed, is used for as long as two pieces fit it. Pieces that remain are put one after another with the separator, which is a space by default. They keep the order in which they were chosen, with bare slots last in the order requested.
+5. Each join, in the order listed, is used as described above. Pieces that remain are put one after another with the separator, which is a space by default. They keep the order in which they were chosen, with bare slots last in the order requested. If the separator was used there or within a side, the last reason says so, even if it's empty.
 
 | `Penalties` | Default | Charged |
 |-|-:|-|
@@ -66,7 +71,7 @@ A **join** is text with two sides, such as `{year|month|day} at {hour|minute}`. 
 | `locked` | 10 | if they differ and the slot is locked |
 | `left_over` | 100 | for each wanted field that the pattern lacks |
 
-With 10,000 patterns, choosing for 6 fields took under 1 ms, and for 1,000 fields about 0.15 s. The time can grow as the number of fields times the size of the catalog, and as the square of the number of fields. Each reason holds its own copy of the text that it quotes, so a join that listed 16,000 fields, and was used for them all, took 6 s and 3 GB. Limit the size of requests and catalogs that come from strangers.
+With 10,000 patterns, choosing for 6 fields took under 1 ms, and for 1,000 fields about 0.15 s. The time can grow as the number of fields times the size of the catalog, and as the square of the number of fields. Each reason holds its own copy of the text that it quotes, so a join that listed 16,000 fields, and was used once for each, took 6 s and 3 GB. One that gathered a million fields took about 1 s. Limit the size of requests and catalogs that come from strangers.
 
 ## What's proved
 **Choosing,** for every catalog and request (the claims on `Catalog.choose`):
@@ -79,6 +84,10 @@ With 10,000 patterns, choosing for 6 fields took under 1 ms, and for 1,000 field
 - Every literal has the words of one in a chosen pattern, of one in a join that the reasons name, or of the separator.
 - It never loops forever. `stet add` still lists one loop, since it doesn't run the proofs. A program that says `must terminate` can use the package.
 
+**Using a join,** for every list of pieces (the claims on `Join.apply`):
+- It's used just when each side has a piece of its own that fits.
+- If its sides list fields and share none, it's used once at most. Each side then holds every piece that fitted it, unbroken, and no piece that fits is left outside.
+
 **Making a catalog** (the claims on `Catalog.new`, `Pattern.parse` and `tokens`):
 - It holds the patterns and joins that you gave, in your order, with your separator and penalties. It's refused just when one of those texts is.
 - If a pattern is accepted, its literals, fields, widths and locks are those that its text spells, in order.
@@ -87,7 +96,8 @@ With 10,000 patterns, choosing for 6 fields took under 1 ms, and for 1,000 field
 
 ## What's only tested
 These are compared with a plain model, on generated catalogs (tests/model.tests):
-- Which join is used for which pieces, the order of the pieces, and where the separator goes.
+- Whether a piece fits a side, that each join gets its turn in order, and which pieces a join takes if it doesn't gather.
+- The order of the pieces, within a side and in the result, and where the separator goes.
 - That a join's literals and the separator appear as often as they should, and that no literal is repeated.
 - Every reason other than `chose`, including the runner-up, and the order of the reasons.
 
