@@ -2,12 +2,6 @@
 
 ## Open questions
 - **Should a join order one side's pieces when its other side has none?** Here it does nothing. So with `{month|day|year} at {hour|minute}`, a request for a bare year and day gives "8 2027 at 9" if there's an hour, and "2027 8" if there isn't. Requesting the fields in the order of display avoids that, as does a join such as `{day}, {year}`.
-- **May a pattern show a field that is available but wasn't requested?** The spec only rules out absent fields. Here it may not, since a caller who leaves out the street of an address doesn't expect to see it. Such a pattern is passed over, and never trimmed, as nothing says which of its words belong to the field.
-- **Is a pattern still in the running when it locks a width other than the requested one?** Here it is, at a penalty, and the reasons say that the lock held.
-- **Can a cheap composition beat a costly pattern that covers everything?** Here it can't, because the spec composes only "when none covers everything".
-- **Should a composition be the best as a whole?** Here each round takes the closest pattern. So `{weekday:long} {hour:numeric}h` can beat `{hour:numeric}:{minute:padded!}`, and leave the minute bare and unpadded, even if another pattern could have shown the weekday. Searching all combinations would avoid that, but can take exponential time.
-- **Should a request be refused if it names a field that no pattern can, such as `dc:title`?** Here that field gets a bare slot, since every requested and available field has to appear.
-- **How large can a request be?** There's no limit here, and it's built for tens or hundreds of fields. README.md gives the cost of thousands. Lowering that would take an index of the patterns, and reasons that give a position in place of a text.
 
 ## Rules that must always hold
 1. Every field that I request and have appears exactly once.
@@ -24,6 +18,8 @@
 ## Other rules
 - A field's name is compared exactly, apart from spaces of any script around it in a pattern or a join. There it can't be empty, or hold a brace or any of `:|*!`.
 - Fields aren't declared, so a misspelled one isn't refused. It shows in the reasons as unavailable, or as having no pattern.
+- A requested name that no pattern can hold, such as `dc:title`, gets a bare slot and isn't refused.
+- There's no limit on the size of a request or a catalog.
 - A lock belongs to its pattern. If that pattern isn't chosen, the lock has no effect.
 - An unlocked slot is adjusted even from a number to a word, so `{month:numeric}/{day:numeric}` can give January/8 if nothing is closer. A lock prevents that.
 - If several pairs fit a join that takes one piece for each side, the earliest piece that can be its left side is used, with the earliest other piece that fits its right.
