@@ -1,28 +1,38 @@
 # Notes
 
 ## Open questions
-- **Should a join order one side's pieces when its other side has none?** Here it does nothing. So with `{month|day|year} at {hour|minute}`, a request for a bare year and day gives "8 2027 at 9" if there's an hour, and "2027 8" if there isn't. Requesting the fields in the order of display avoids that, as does a join such as `{day}, {year}`.
+None.
 
 ## Rules that must always hold
+In these, a pattern is what's left of it once it's trimmed for the fields that are still to be placed.
+
 1. Every field that I request and have appears exactly once.
 2. No slot refers to a field that I don't have, or didn't request.
-3. If one of my patterns is exact, I get it as I wrote it, whatever the penalties are.
+3. If one of my patterns is exact, I get an exact one with nothing adjusted or attached, whatever the penalties are.
 4. A width that a pattern locks is never altered.
 5. Every other slot has the width that I requested.
 6. Patterns are composed only when none covers everything, and I get the closest one by my penalties.
 7. A pattern that is used keeps its wording: its literals and slots stay together, in their order.
-8. The reasons name every pattern that was used, each use of a join, and each requested field that I don't have.
+8. The reasons name every pattern that was used, each outermost section that it dropped, each use of a join, and each requested field that I don't have.
 9. When a join whose sides list fields and share none is used, no piece that fits a side is left outside that side.
-10. No pattern, request or penalty makes the package panic or loop forever.
+10. No pattern, request or penalty makes the package panic or loop forever, however deep its sections nest.
+11. A section is kept or dropped whole. It's kept just when its own fields are all still to be placed, and any section around it is kept.
+12. A fallback never appears in a result that shows any of its section's fields, or when I requested none of them.
+13. A catalog without sections gives the parts and reasons that it gave before there were sections.
 
 ## Other rules
 - A field's name is compared exactly, apart from spaces of any script around it in a pattern or a join. There it can't be empty, or hold a brace or any of `:|*!`.
 - Fields aren't declared, so a misspelled one isn't refused. It shows in the reasons as unavailable, or as having no pattern.
 - A requested name that no pattern can hold, such as `dc:title`, gets a bare slot and isn't refused.
 - There's no limit on the size of a request or a catalog.
+- A mark is alone in its braces, apart from spaces of any script. So `{[:long}` is a slot for a field named `[`, and in a join `{[}` is a side that lists it.
+- A fallback of only spaces isn't empty.
+- If a pattern has several mistakes, one with its braces is reported first, and otherwise the first that's met from the left. A section's lack of a slot, and then an empty fallback, are met at its `{]}`.
+- Each chosen pattern shows its own fallbacks, so a result that's made of two patterns can say "n.d." twice.
+- Showing a fallback counts as dropping a section in the tie-break, and it doesn't matter how many were dropped.
 - A lock belongs to its pattern. If that pattern isn't chosen, the lock has no effect.
 - An unlocked slot is adjusted even from a number to a word, so `{month:numeric}/{day:numeric}` can give January/8 if nothing is closer. A lock prevents that.
 - If several pairs fit a join that takes one piece for each side, the earliest piece that can be its left side is used, with the earliest other piece that fits its right.
 - A join's reason reads "joined two pieces", however many each side gathered. The separator's reads "where no join fitted", within a side too.
-- A literal in a result is never empty, but two may be next to each other.
-- With nothing to show, and no pattern without slots, the result has no parts.
+- A literal in a result is never empty, but two may be next to each other, as where a mark stood between them.
+- With nothing to show, and no pattern that's left without slots, the result has no parts. A pattern that's trimmed to nothing at all can be chosen then, and gives no parts either.
