@@ -11,6 +11,14 @@ pub type Mistake =
   | unknown_width(Text)
   | repeated_field(Text)
   | not_two_sides
+  | unclosed_section
+  | unopened_section
+  | section_without_slot
+  | fallback_outside_section
+  | empty_fallback
+  | slot_in_fallback
+  | section_in_fallback
+  | second_fallback
 
 // A pattern or a join that can't be read. The source is all of its text.
 pub data NotationError { source: Text, mistake: Mistake }
@@ -25,6 +33,14 @@ NotationError is Shown {
       :unknown_width(word) => "\"{word}\" isn't a width"
       :repeated_field(field) => "{field} appears twice"
       :not_two_sides => "a join needs exactly two placeholders"
+      :unclosed_section => `a section isn't closed with {]}`
+      :unopened_section => `a {]} closes no section`
+      :section_without_slot => "a section has no slot of its own"
+      :fallback_outside_section => `a {|} is outside any section`
+      :empty_fallback => "a fallback is empty"
+      :slot_in_fallback => "a fallback can't hold a slot"
+      :section_in_fallback => "a fallback can't hold a section"
+      :second_fallback => `a fallback can't hold another {|}`
     }
 
     "in \"{@source}\": {problem}"

@@ -1,39 +1,100 @@
-// A display pattern, such as `{month:long} {day:numeric}`.
+// A display pattern, such as `{month:long}{[} {day:numeric}{]}`.
 import unicode
-import ./notation { NotationError, Token }
+import ./notation { Mistake, NotationError, Token }
 import ./parts { Part, Slot, Width, in_widths, times_shown }
 
-pub type Pattern { pub readonly source: Text, pub readonly parts: List<Part> }
+// The parts are those that the pattern has if it keeps every section. The sections are in the order
+// that they open. They're a flat list, so that no depth of nesting can overflow the stack.
+pub type Pattern {
+  pub readonly source: Text,
+  pub readonly parts: List<Part>,
+  pub readonly sections: List<Section>,
+}
   claim every field: Text { times_shown(@parts, field) <= 1 }
+  claim every section in @sections { section.start < section.end <= @parts.size }
+
+// An optional section, which is `parts[start..end]` of its pattern. Its own fields are those
+// outside its inner sections, in the order written.
+pub data Section { start: Size, end: Size, own_fields: List<Text> = [], fallback: Text? = none }
 
 pub fn Pattern.parse(source: Str) -> Pattern {
   claim if succeeds { result.source == source }
 
-  // Each literal and each placeholder becomes one part, in order.
+  // Apart from the marks and the fallbacks, each literal and each placeholder becomes one part, in
+  // order. Each `{[}` makes one section.
   claim if succeeds {
     notation.tokens(source) returns tokens
-      and result.parts.size == tokens.size
-      and every at, token in tokens { is_read_as(token, result.parts[at]) }
+      and result.parts.size == wording(tokens).size
+      and (every at, token in wording(tokens) { is_read_as(token, result.parts[at]) })
+      and result.sections.size == tokens.count(token => is_mark(token, "["))
   }
 
-  var parts = List<Part>(), seen = Set<Text>()
+  var draft = Draft { source }
   for token in notation.tokens(source) {
-    invariant every field: Text { times_shown(parts, field) == Int(seen.has(field)) }
-
     match token {
-      :literal(words) => parts.push(:literal(words))
-      :placeholder(written) => {
-        slot = parse_slot(written, source)
-        if not seen.add(slot.field) {
-          fail NotationError { source, mistake: :repeated_field(slot.field) }
-        }
-
-        parts.push(:slot(slot))
+      :literal(words) => draft.add_literal(words)
+      :placeholder(written) => match unicode.trim(written) {
+        "[" => draft.open_section()
+        "|" => draft.start_fallback()
+        "]" => draft.close_section()
+        else => draft.add_slot(parse_slot(written, source))
       }
     }
   }
 
-  Pattern { source, parts }
+  if not draft.open.is_empty() { fail draft.error(:unclosed_section) }
+  Pattern { source, parts: draft.parts, sections: draft.sections }
+}
+
+// A pattern that's being read.
+type Draft {
+  source: Str,
+  parts: List<Part> = [],
+  fields: Set<Text> = Set(),
+  sections: List<Section> = [],
+  // The positions of the sections that aren't closed yet, outermost first.
+  open: List<Size> = [],
+  // What has followed a `{|}`, until its section closes.
+  fallback: Text? = none,
+}
+
+// A section that's still open holds whatever comes next.
+const no_end = Size.largest()
+
+fn Draft.add_literal(edit self, words: Str) {
+  if @fallback is none { @parts.push(:literal(words)) } else { @fallback = words }
+}
+
+fn Draft.add_slot(edit self, take slot: Slot) {
+  if @fallback is not none { fail @error(:slot_in_fallback) }
+  if not @fields.add(slot.field) { fail @error(:repeated_field(slot.field)) }
+  if @open.last() is some(innermost) { @sections[innermost].own_fields.push(slot.field) }
+  @parts.push(:slot(slot))
+}
+
+fn Draft.open_section(edit self) {
+  if @fallback is not none { fail @error(:section_in_fallback) }
+  @open.push(@sections.size)
+  @sections.push(Section { start: @parts.size, end: no_end })
+}
+
+fn Draft.start_fallback(edit self) {
+  if @open.is_empty() { fail @error(:fallback_outside_section) }
+  if @fallback is not none { fail @error(:second_fallback) }
+  @fallback = ""
+}
+
+fn Draft.close_section(edit self) {
+  innermost = @open.last() else fail @error(:unopened_section)
+  if @sections[innermost].own_fields.is_empty() { fail @error(:section_without_slot) }
+  if @fallback == "" { fail @error(:empty_fallback) }
+  @sections[innermost].end = @parts.size
+  @sections[innermost].fallback = @fallback.take()
+  _ = @open.pop()
+}
+
+fn Draft.error(self, take mistake: Mistake) -> NotationError {
+  NotationError { source: @source, mistake }
 }
 
 // Reads `field:width`, or `field:width!` for a locked width.
@@ -70,6 +131,21 @@ pub fn Pattern.adjusted(self, wanted: Map<Text, Width>) -> List<Part> {
     :slot(slot) if not slot.is_locked => Part.slot(Slot { ..slot, width: wanted[slot.field] })
     :slot(_) | :literal(_) => part
   })
+}
+
+// The tokens that are neither a mark nor the text after a `{|}`.
+spec fn wording(tokens: [Token]) -> [Token] {
+  last = tokens.last() else return []
+  earlier = tokens[..tokens.size - 1]
+  is_left_out = is_mark(last, "[")
+    or is_mark(last, "|")
+    or is_mark(last, "]")
+    or (earlier.last() is some(previous) and is_mark(previous, "|"))
+  if is_left_out { wording(earlier) } else { wording(earlier) + [last] }
+}
+
+spec fn is_mark(token: Token, mark: Str) -> Bool {
+  token is :placeholder(written) and unicode.trim(written) == mark
 }
 
 spec fn is_read_as(token: Token, part: Part) -> Bool {
