@@ -60,6 +60,15 @@ pub fn tokens(source: Str) -> List<Token> {
     }
   }
 
+  // A literal is never empty, and runs on to the next placeholder.
+  claim if succeeds {
+    every at, token in result {
+      if token is :literal(words) {
+        not words.is_empty() and (at == 0 or result[at - 1] is :placeholder(_))
+      }
+    }
+  }
+
   var found = List<Token>(), literal: Text = "", rest = source
   while rest.find_in(braces) is some(at) {
     invariant found.flat_map(token => spelling(token)) + escaped(literal) + rest.bytes

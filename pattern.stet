@@ -12,6 +12,8 @@ pub type Pattern {
 }
   claim every field: Text { times_shown(@parts, field) <= 1 }
   claim every section in @sections { section.start < section.end <= @parts.size }
+  claim are_nested(@sections)
+  claim list_own_fields(@sections, @parts)
 
 // An optional section, which is `parts[start..end]` of its pattern. Its own fields are those
 // outside its inner sections, in the order written.
@@ -24,13 +26,26 @@ pub fn Pattern.parse(source: Str) -> Pattern {
   // order. Each `{[}` makes one section.
   claim if succeeds {
     notation.tokens(source) returns tokens
-      and result.parts.size == wording(tokens).size
-      and (every at, token in wording(tokens) { is_read_as(token, result.parts[at]) })
+      and are_read_as(wording(tokens), result.parts)
       and result.sections.size == tokens.count(token => is_mark(token, "["))
   }
 
   var draft = Draft { source }
-  for token in notation.tokens(source) {
+  tokens = notation.tokens(source)
+  for next, token in tokens {
+    invariant are_read_as(wording(tokens[..next]), draft.parts)
+    invariant draft.sections.size == tokens[..next].count(earlier => is_mark(earlier, "["))
+    invariant if draft.fallback is some(words) {
+      next > 0
+        and if words.is_empty() {
+          is_mark(tokens[next - 1], "|")
+        } else {
+          tokens[next - 1] is :literal(_)
+        }
+    } else {
+      next == 0 or not is_mark(tokens[next - 1], "|")
+    }
+
     match token {
       :literal(words) => draft.add_literal(words)
       :placeholder(written) => match unicode.trim(written) {
@@ -57,6 +72,19 @@ type Draft {
   // What has followed a `{|}`, until its section closes.
   fallback: Text? = none,
 }
+  claim every field: Text { times_shown(@parts, field) == Int(@fields.has(field)) }
+  claim are_nested(@sections)
+  claim list_own_fields(@sections, @parts)
+  claim every at, position in @open {
+    position < @sections.size
+      and @sections[position].end == no_end
+      and every earlier in @open[..at] { earlier < position }
+  }
+
+  claim every position, section in @sections {
+    section.start <= @parts.size
+      and (@open.has(position) or section.start < section.end <= @parts.size)
+  }
 
 // A section that's still open holds whatever comes next.
 const no_end = Size.largest()
@@ -133,6 +161,43 @@ pub fn Pattern.adjusted(self, wanted: Map<Text, Width>) -> List<Part> {
   })
 }
 
+pub spec fn Section.holds(self, at: Int) -> Bool { @start <= at < @end }
+
+// Each section is inside any earlier one, or else after it.
+spec fn are_nested(sections: [Section]) -> Bool {
+  every j, later in sections {
+    every i in 0..j {
+      sections[i].start <= later.start
+        and (later.end <= sections[i].end or sections[i].end <= later.start)
+    }
+  }
+}
+
+// The part at `at` is in the section at this position, and in none of its inner sections.
+pub spec fn is_own_part(sections: [Section], position: Int, at: Int) -> Bool {
+  0 <= position < sections.size
+    and sections[position].holds(at)
+    and every inner in position + 1..sections.size { not sections[inner].holds(at) }
+}
+
+// Each section lists the fields of its own slots, and no others.
+spec fn list_own_fields(sections: [Section], parts: [Part]) -> Bool {
+  (every position, section in sections {
+    every at, part in parts {
+      if part is :slot(slot) and is_own_part(sections, position, at) {
+        section.own_fields.has(slot.field)
+      }
+    }
+  })
+    and every position, section in sections {
+      every field in section.own_fields {
+        any at, part in parts {
+          part is :slot(slot) and slot.field == field and is_own_part(sections, position, at)
+        }
+      }
+    }
+}
+
 // The tokens that are neither a mark nor the text after a `{|}`.
 spec fn wording(tokens: [Token]) -> [Token] {
   last = tokens.last() else return []
@@ -146,6 +211,10 @@ spec fn wording(tokens: [Token]) -> [Token] {
 
 spec fn is_mark(token: Token, mark: Str) -> Bool {
   token is :placeholder(written) and unicode.trim(written) == mark
+}
+
+spec fn are_read_as(tokens: [Token], parts: [Part]) -> Bool {
+  parts.size == tokens.size and every at, token in tokens { is_read_as(token, parts[at]) }
 }
 
 spec fn is_read_as(token: Token, part: Part) -> Bool {

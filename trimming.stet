@@ -1,6 +1,6 @@
 // Drops the sections of a pattern that lack a field.
 import ./parts { Part, Width, times_shown }
-import ./pattern { Pattern, Section }
+import ./pattern { Pattern, Section, is_own_part }
 
 // What a caller asked for and has. Unlike the fields still to be placed, it's the same each round.
 pub data Request { requested: read Map<Text, Width>, available: read Set<Text> }
@@ -12,13 +12,33 @@ pub data Trimmed { parts: List<Part>, dropped: List<DroppedSection> }
 pub data DroppedSection { needs: List<Text>, used_fallback: Bool }
 
 pub fn trim(pattern: Pattern, unplaced: Map<Text, Width>, request: Request) -> Trimmed {
+  claim result.parts == trimmed(pattern, unplaced.keys(), request)
+  claim result.dropped.is_empty() == keeps_all(pattern, unplaced.keys())
+
   // The parts before `done` have been copied or dropped.
   var parts = List<Part>(), dropped = List<DroppedSection>(), done = 0
-  for section in pattern.sections {
+  for position, section in pattern.sections {
+    invariant done <= pattern.parts.size
+    invariant parts == trimmed_up_to(done, pattern, unplaced.keys(), request)
+    invariant every earlier in 0..position {
+      has_own_fields(pattern, earlier, unplaced.keys()) or pattern.sections[earlier].end <= done
+    }
+
+    invariant every later in position..pattern.sections.size {
+      pattern.sections[later].end <= done or done <= pattern.sections[later].start
+    }
+
+    invariant dropped.is_empty()
+      == every earlier in 0..position { has_own_fields(pattern, earlier, unplaced.keys()) }
+    invariant if dropped.is_empty() { done == 0 }
+
     if section.start < done { continue }  // It's inside one that was dropped.
     needs = section.own_fields.filter(field => not unplaced.has(field))
+    prove needs.is_empty() == has_own_fields(pattern, position, unplaced.keys())
     if needs.is_empty() { continue }
 
+    proof kept_whole(done, section.start, pattern, unplaced.keys(), request)
+    proof dropped_whole(position, section.end, pattern, unplaced.keys(), request)
     parts.extend(pattern.parts[done..section.start])
     done = section.end
     fallback = fallback_for(section, pattern, request)
@@ -26,6 +46,7 @@ pub fn trim(pattern: Pattern, unplaced: Map<Text, Width>, request: Request) -> T
     if fallback is some(words) { parts.push(:literal(words)) }
   }
 
+  proof kept_whole(done, pattern.parts.size, pattern, unplaced.keys(), request)
   parts.extend(pattern.parts[done..])
   Trimmed { parts, dropped }
 }
@@ -33,6 +54,13 @@ pub fn trim(pattern: Pattern, unplaced: Map<Text, Width>, request: Request) -> T
 // A fallback says that something is missing, so it isn't shown for fields that nobody asked for, or
 // if one of them is elsewhere in the result.
 fn fallback_for(section: Section, pattern: Pattern, request: Request) -> Str? {
+  proved require section.start <= section.end <= pattern.parts.size
+  claim if result is some(words) {
+    stand_in(section, pattern, request) == [Part.literal(words)]
+  } else {
+    stand_in(section, pattern, request).is_empty()
+  }
+
   words = try section.fallback
   var is_requested = false
   for part in pattern.parts[section.start..section.end] {
@@ -43,4 +71,114 @@ fn fallback_for(section: Section, pattern: Pattern, request: Request) -> Str? {
   }
 
   if is_requested { words } else { none }
+}
+
+// The rule for trimming, in the terms of README.md. It judges each part by itself, and shares no
+// code with `trim`.
+pub spec fn trimmed(pattern: Pattern, unplaced: [Text], request: Request) -> [Part] {
+  opaque
+
+  claim every field: Text { times_shown(result, field) <= 1 }
+  claim if pattern.sections.is_empty() { result == pattern.parts } by {
+    kept_whole(0, pattern.parts.size, pattern, unplaced, request)
+  }
+
+  trimmed_up_to(pattern.parts.size, pattern, unplaced, request)
+}
+
+pub spec fn keeps_all(pattern: Pattern, unplaced: [Text]) -> Bool {
+  every position in 0..pattern.sections.size { has_own_fields(pattern, position, unplaced) }
+}
+
+// What's left of the parts before `end`.
+spec fn trimmed_up_to(end: Int, pattern: Pattern, unplaced: [Text], request: Request) -> [Part] {
+  decreases end
+  claim if 0 <= end <= pattern.parts.size {
+    every field: Text {
+      times_shown(result, field) <= times_shown(pattern.parts[..end], field)
+    }
+  }
+
+  part = pattern.parts.get(end - 1) else return []
+  earlier = trimmed_up_to(end - 1, pattern, unplaced, request)
+  position = outermost_dropped(end - 1, pattern, unplaced) else return earlier + [part]
+  section = pattern.sections[position]
+  if section.start == end - 1 { earlier + stand_in(section, pattern, request) } else { earlier }
+}
+
+// The first section that holds the part and lacks one of its own fields. If there's none, the part
+// is kept.
+spec fn outermost_dropped(at: Int, pattern: Pattern, unplaced: [Text]) -> Int? {
+  range_list(0, pattern.sections.size).find_where(
+    position => pattern.sections.get(position) is some(section)
+      and section.holds(at)
+      and not has_own_fields(pattern, position, unplaced)
+  )
+}
+
+spec fn has_own_fields(pattern: Pattern, position: Int, unplaced: [Text]) -> Bool {
+  every at, part in pattern.parts {
+    if part is :slot(slot) and is_own_part(pattern.sections, position, at) {
+      unplaced.has(slot.field)
+    }
+  }
+}
+
+// What an outermost dropped section gives way to: its fallback, or nothing.
+pub spec fn stand_in(section: Section, pattern: Pattern, request: Request) -> [Part] {
+  words = section.fallback else return []
+  is_requested = any at, part in pattern.parts {
+    section.holds(at) and part is :slot(slot) and request.requested.has(slot.field)
+  }
+
+  is_wanted = any at, part in pattern.parts {
+    section.holds(at)
+      and part is :slot(slot)
+      and request.requested.has(slot.field)
+      and request.available.has(slot.field)
+  }
+
+  if is_requested and not is_wanted { [Part.literal(words)] } else { [] }
+}
+
+// Parts that no dropped section holds are all there, in order.
+proof fn kept_whole(start: Int, end: Int, pattern: Pattern, unplaced: [Text], request: Request) {
+  require 0 <= start <= end <= pattern.parts.size
+  require every position, section in pattern.sections {
+    has_own_fields(pattern, position, unplaced) or section.end <= start or end <= section.start
+  }
+
+  decreases end
+  claim trimmed_up_to(end, pattern, unplaced, request)
+    == trimmed_up_to(start, pattern, unplaced, request) + pattern.parts[start..end]
+
+  if start < end { kept_whole(start, end - 1, pattern, unplaced, request) }
+}
+
+// An outermost dropped section leaves only what stands in for it.
+proof fn dropped_whole(
+  position: Int,
+  end: Int,
+  pattern: Pattern,
+  unplaced: [Text],
+  request: Request,
+) {
+  require 0 <= position < pattern.sections.size
+
+  spec section = pattern.sections[position]
+
+  require section.start < end <= section.end
+  require not has_own_fields(pattern, position, unplaced)
+  require every earlier in 0..position {
+    has_own_fields(pattern, earlier, unplaced) or pattern.sections[earlier].end <= section.start
+  }
+
+  decreases end
+
+  claim trimmed_up_to(end, pattern, unplaced, request)
+    == trimmed_up_to(section.start, pattern, unplaced, request)
+      + stand_in(section, pattern, request)
+
+  prove outermost_dropped(end - 1, pattern, unplaced) == position
+  if section.start < end - 1 { dropped_whole(position, end - 1, pattern, unplaced, request) }
 }
