@@ -3,9 +3,12 @@ import ./choice { Choice, Contender, Mismatch, Reason }
 import ./closeness { is_closest, is_score_of }
 import ./joining { Join, Piece, any_has_run, has_literal, has_slot, keeps_runs, times_in }
 import ./notation { NotationError }
-import ./parts { Part, Slot, Width, has_run, in_widths, times_shown }
+import ./parts {
+  Part, Slot, Width, covers, has_run, in_widths, is_exact, is_usable, shows_only, times_shown,
+}
 import ./pattern { Pattern }
 import ./ranking { Candidate, Penalties, Ranking }
+import ./trimming { Request, Trimmed, keeps_all, stand_in, trim, trimmed }
 
 pub type Catalog {
   patterns: List<Pattern>,
@@ -63,22 +66,23 @@ pub fn Catalog.choose(self, requested: Map<Text, Width>, available: Set<Text>) -
 
   // The reasons name the closest pattern, then the closest for what it left over, and so on until
   // no field or no usable pattern is left. Only one list does that, so the claims below can rely on
-  // it to have every pattern that was used.
+  // it to have every pattern that was used. `used` has each as it was trimmed in its round.
   spec showable = wanted_fields(requested, available)
+  spec asked = Request { requested, available }
   claim any bare: Map<Text, Width> {
-    @win_in_turn(chosen(result.reasons), showable, bare)
-      and @is_finished(chosen(result.reasons), bare)
+    @win_in_turn(chosen(result.reasons), showable, asked, bare)
+      and @is_finished(chosen(result.reasons), asked, bare)
   }
 
   // Each chosen pattern is in the result, whole and unbroken. Only its unlocked widths may differ.
-  claim every winner in chosen(result.reasons) {
-    has_run(result.parts, in_widths(@parts_of(winner), showable))
+  claim every winner in @used(chosen(result.reasons), showable, asked) {
+    has_run(result.parts, in_widths(winner, showable))
   }
 
   // Every literal has the words of a chosen pattern's, of a named join's or of the separator.
   claim every words: Text {
     if result.parts.has(:literal(words)) {
-      @is_in_a_chosen_pattern(:literal(words), chosen(result.reasons))
+      is_in_any(:literal(words), @used(chosen(result.reasons), showable, asked))
         or @is_from_joining(words, result.reasons)
     }
   }
@@ -87,23 +91,31 @@ pub fn Catalog.choose(self, requested: Map<Text, Width>, available: Set<Text>) -
   // widths.
   claim every slot: Slot {
     if slot.is_locked {
-      result.parts.has(:slot(slot)) == @is_in_a_chosen_pattern(:slot(slot), chosen(result.reasons))
+      result.parts.has(:slot(slot))
+        == is_in_any(:slot(slot), @used(chosen(result.reasons), showable, asked))
     } else if result.parts.has(:slot(slot)) {
       requested.get(slot.field) == slot.width
     }
   }
 
-  // The first exact pattern is returned as it was written.
-  claim if @first_exact(showable) is some(at) { result.parts == @patterns[at].parts }
-
-  // If any pattern covers everything, the closest one is used, and nothing is composed.
-  claim if @can_cover(showable) {
-    any at, pattern in @patterns {
-      is_closest(at, @patterns, showable, @penalties)
-        and pattern.covers(showable)
-        and result.parts == in_widths(pattern.parts, showable)
+  // No section that has a field in the result can give way to its fallback.
+  claim every pattern in @patterns {
+    every section in pattern.sections {
+      every at, part in pattern.parts {
+        if section.holds(at) and part is :slot(slot) and times_shown(result.parts, slot.field) > 0 {
+          stand_in(section, pattern, asked).is_empty()
+        }
+      }
     }
   }
+
+  // An exact pattern is returned just as it was trimmed.
+  claim if @first_exact(showable, asked) is some(at) {
+    result.parts == trimmed(@patterns[at], showable.keys(), asked)
+  }
+
+  // If any pattern covers everything, the closest one is used, and nothing is composed.
+  claim if @can_cover(showable, asked) { @is_closest_cover(result.parts, showable, asked) }
 
   claim terminates
 
@@ -112,7 +124,8 @@ pub fn Catalog.choose(self, requested: Map<Text, Width>, available: Set<Text>) -
     if not available.has(field) { reasons.push(:unavailable(field)) }
   }
 
-  pieces = @cover(wanted_fields(requested, available), edit reasons)
+  pieces =
+    @cover(wanted_fields(requested, available), Request { requested, available }, edit reasons)
   parts = @join(pieces, edit reasons)
   Choice { parts, reasons }
 }
@@ -131,71 +144,68 @@ fn wanted_fields(requested: Map<Text, Width>, available: Set<Text>) -> Map<Text,
 
 // Takes the closest pattern, then the closest for the fields that it left over, and so on. A field
 // that no pattern can show becomes a bare slot.
-fn Catalog.cover(self, wanted: Map<Text, Width>, edit reasons: List<Reason>) -> List<Piece> {
+fn Catalog.cover(
+  self,
+  wanted: Map<Text, Width>,
+  request: Request,
+  edit reasons: List<Reason>,
+) -> List<Piece> {
   proved require chosen(reasons).is_empty()
   claim every field: Text { times_in(result, field) == Int(wanted.has(field)) }
   claim any bare: Map<Text, Width> {
-    @win_in_turn(chosen(reasons), wanted, bare) and @is_finished(chosen(reasons), bare)
+    @win_in_turn(chosen(reasons), wanted, request, bare)
+      and @is_finished(chosen(reasons), request, bare)
   }
 
-  claim every words: Text {
-    if has_literal(result, words) { @is_in_a_chosen_pattern(:literal(words), chosen(reasons)) }
+  claim has_no_other_literal(result, @used(chosen(reasons), wanted, request))
+  claim has_winners(result, wanted, @used(chosen(reasons), wanted, request))
+  claim has_right_widths(result, wanted, @used(chosen(reasons), wanted, request))
+  claim if @first_exact(wanted, request) is some(at) {
+    result.size == 1 and result[0] == trimmed(@patterns[at], wanted.keys(), request)
   }
 
-  claim @has_winners(result, wanted, chosen(reasons))
-  claim @has_right_widths(result, wanted, chosen(reasons))
-  claim if @first_exact(wanted) is some(at) {
-    result.size == 1 and result[0] == @patterns[at].parts
-  }
-
-  claim if @can_cover(wanted) {
-    result.size == 1 and any at, pattern in @patterns {
-      is_closest(at, @patterns, wanted, @penalties)
-        and pattern.covers(wanted)
-        and result[0] == in_widths(pattern.parts, wanted)
-    }
+  claim if @can_cover(wanted, request) {
+    result.size == 1 and @is_closest_cover(result[0], wanted, request)
   }
 
   var pieces = List<Piece>(), unplaced = copy wanted
-  while ranking.rank(@patterns, unplaced, @penalties) is some(ranked) {
+  while ranking.rank(@patterns, unplaced, request, @penalties) is some(ranked) {
     decreases unplaced.size
     invariant every field: Text {
       times_in(pieces, field) + Int(unplaced.has(field)) == Int(wanted.has(field))
     }
 
-    invariant @win_in_turn(chosen(reasons), wanted, unplaced)
+    invariant @win_in_turn(chosen(reasons), wanted, request, unplaced)
+    invariant unplaced.keys() == @left_by(chosen(reasons), wanted, request)
     invariant chosen(reasons).is_empty() or not unplaced.is_empty()
-    invariant if @can_cover(wanted) { pieces.is_empty() and identical(unplaced, wanted) }
+    invariant if @can_cover(wanted, request) { pieces.is_empty() and identical(unplaced, wanted) }
 
-    invariant @has_winners(pieces, wanted, chosen(reasons))
-
-    invariant every words: Text {
-      if has_literal(pieces, words) { @is_in_a_chosen_pattern(:literal(words), chosen(reasons)) }
-    }
+    invariant has_winners(pieces, wanted, @used(chosen(reasons), wanted, request))
+    invariant has_no_other_literal(pieces, @used(chosen(reasons), wanted, request))
 
     // Unplaced fields keep their requested widths, so each new piece gets the right ones too.
     invariant every field, width in unplaced { wanted.get(field) == width }
 
     // Locked slots come unaltered from the patterns chosen so far.
-    invariant @has_right_widths(pieces, wanted, chosen(reasons))
+    invariant has_right_widths(pieces, wanted, @used(chosen(reasons), wanted, request))
 
-    pattern = @patterns[ranked.best.pattern]
+    pattern = trim(@patterns[ranked.best.pattern], unplaced, request)
 
     // The proof adds this round's winner to those before it.
     spec earlier = chosen(reasons)
     spec before = unplaced
-    spec winner = Contender { source: pattern.source, score: ranked.best }
-    @explain(ranked, unplaced, edit reasons)
+    spec winner = Contender { source: @patterns[ranked.best.pattern].source, score: ranked.best }
+    @explain(ranked, pattern, unplaced, edit reasons)
     prove chosen(reasons) == earlier + [winner]
-    prove @parts_of(winner) == pattern.parts
+    prove @parts_of(winner, before.keys(), request) == pattern.parts
     prove in_widths(pattern.parts, unplaced) == in_widths(pattern.parts, wanted)
     pieces.push(pattern.adjusted(unplaced))
     unplaced.retain((field, _) => not pattern.shows(field))
-    proof one_more_round(self, earlier, winner, wanted, before, unplaced)
+    proof one_more_round(self, earlier, winner, wanted, request, before, unplaced)
 
     // A pattern that covers everything leaves nothing for a second round.
-    prove if @can_cover(wanted) { unplaced.is_empty() } by {
-      prove pattern.covers(wanted)
+    prove if @can_cover(wanted, request) { unplaced.is_empty() } by {
+      prove covers(pattern.parts, wanted)
       prove every field: Text { not unplaced.has(field) }
     }
 
@@ -204,19 +214,17 @@ fn Catalog.cover(self, wanted: Map<Text, Width>, edit reasons: List<Reason>) -> 
 
   // Bare slots add no winner, so the list is complete here.
   spec winners = chosen(reasons)
-  prove @win_in_turn(winners, wanted, unplaced) and @is_finished(winners, unplaced)
+  prove @win_in_turn(winners, wanted, request, unplaced)
+    and @is_finished(winners, request, unplaced)
   for field, width in unplaced {
     invariant chosen(reasons) == winners
-    invariant every words: Text {
-      if has_literal(pieces, words) { @is_in_a_chosen_pattern(:literal(words), winners) }
-    }
-
-    invariant @has_winners(pieces, wanted, winners)
+    invariant has_no_other_literal(pieces, @used(winners, wanted, request))
+    invariant has_winners(pieces, wanted, @used(winners, wanted, request))
     invariant every other: Text {
       times_in(pieces, other) + Int(_rest.has(other)) == Int(wanted.has(other))
     }
 
-    invariant @has_right_widths(pieces, wanted, winners)
+    invariant has_right_widths(pieces, wanted, @used(winners, wanted, request))
 
     reasons.push(:no_pattern(field))
     pieces.push([:slot(Slot { field, width })])
@@ -226,9 +234,15 @@ fn Catalog.cover(self, wanted: Map<Text, Width>, edit reasons: List<Reason>) -> 
 }
 
 // Adds the reasons for one round.
-fn Catalog.explain(self, ranked: Ranking, wanted: Map<Text, Width>, edit reasons: List<Reason>) {
+fn Catalog.explain(
+  self,
+  ranked: Ranking,
+  winner: Trimmed,
+  wanted: Map<Text, Width>,
+  edit reasons: List<Reason>,
+) {
   proved require ranked.best.pattern < @patterns.size
-  proved require @patterns[ranked.best.pattern].shows_only(wanted)
+  proved require shows_only(winner.parts, wanted)
   proved require if ranked.runner_up is some(second) { second.pattern < @patterns.size }
   claim chosen(reasons)
     == chosen(old reasons)
@@ -236,7 +250,8 @@ fn Catalog.explain(self, ranked: Ranking, wanted: Map<Text, Width>, edit reasons
 
   reasons.push(:chose(@contender(ranked.best)))
   if ranked.runner_up is some(second) { reasons.push(:runner_up(@contender(second))) }
-  reasons.append(mismatches(@patterns[ranked.best.pattern], wanted))
+  for section in winner.dropped { reasons.push(:dropped(section)) }
+  reasons.append(mismatches(winner, wanted))
 }
 
 fn Catalog.contender(self, score: Candidate) -> Contender {
@@ -245,8 +260,8 @@ fn Catalog.contender(self, score: Candidate) -> Contender {
   Contender { source: @patterns[score.pattern].source, score }
 }
 
-fn mismatches(pattern: Pattern, wanted: Map<Text, Width>) -> List<Reason> {
-  proved require pattern.shows_only(wanted)
+fn mismatches(pattern: Trimmed, wanted: Map<Text, Width>) -> List<Reason> {
+  proved require shows_only(pattern.parts, wanted)
   claim chosen(result).is_empty()
 
   pattern.parts.filter_map(part => {
@@ -303,6 +318,7 @@ spec fn Catalog.win_in_turn(
   self,
   winners: [Contender],
   wanted: Map<Text, Width>,
+  request: Request,
   unplaced: Map<Text, Width>,
 ) -> Bool {
   opaque
@@ -312,10 +328,10 @@ spec fn Catalog.win_in_turn(
   last = winners.last() else return identical(unplaced, wanted)
   earlier = winners[..winners.size - 1]
   any before: Map<Text, Width> {
-    @win_in_turn(earlier, wanted, before)
+    @win_in_turn(earlier, wanted, request, before)
       and (earlier.is_empty() or not before.is_empty())
-      and @wins(last, before)
-      and leaves(@parts_of(last), before, unplaced)
+      and @wins(last, before, request)
+      and leaves(@parts_of(last, before.keys(), request), before, unplaced)
   }
 }
 
@@ -331,36 +347,70 @@ spec fn leaves(parts: [Part], before: Map<Text, Width>, after: Map<Text, Width>)
 }
 
 // The winner is the closest pattern, and is quoted and scored correctly.
-spec fn Catalog.wins(self, winner: Contender, wanted: Map<Text, Width>) -> Bool {
+spec fn Catalog.wins(self, winner: Contender, wanted: Map<Text, Width>, request: Request) -> Bool {
   @patterns.get(winner.score.pattern) is some(pattern)
-    and is_closest(winner.score.pattern, @patterns, wanted, @penalties)
-    and is_score_of(winner.score, pattern, wanted, @penalties)
+    and is_closest(winner.score.pattern, @patterns, wanted, request, @penalties)
+    and is_score_of(winner.score, pattern, wanted, request, @penalties)
     and winner.source == pattern.source
 }
 
 // There's always a first round, since a pattern without slots can win when nothing is wanted.
-spec fn Catalog.is_finished(self, winners: [Contender], unplaced: Map<Text, Width>) -> Bool {
-  (unplaced.is_empty() and not winners.is_empty())
-    or every pattern in @patterns { not pattern.is_usable(unplaced) }
-}
-
-spec fn Catalog.parts_of(self, winner: Contender) -> [Part] {
-  if @patterns.get(winner.score.pattern) is some(pattern) { pattern.parts } else { [] }
-}
-
-spec fn Catalog.has_winners(
+spec fn Catalog.is_finished(
   self,
-  pieces: [Piece],
-  wanted: Map<Text, Width>,
   winners: [Contender],
+  request: Request,
+  unplaced: Map<Text, Width>,
 ) -> Bool {
-  every winner in winners {
-    any piece in pieces { piece == in_widths(@parts_of(winner), wanted) }
+  (unplaced.is_empty() and not winners.is_empty()) or every pattern in @patterns {
+    not is_usable(trimmed(pattern, unplaced.keys(), request), unplaced)
   }
 }
 
-spec fn Catalog.is_in_a_chosen_pattern(self, part: Part, winners: [Contender]) -> Bool {
-  any winner in winners { @parts_of(winner).has(part) }
+// The winner's pattern, trimmed for these fields.
+spec fn Catalog.parts_of(self, winner: Contender, unplaced: [Text], request: Request) -> [Part] {
+  pattern = @patterns.get(winner.score.pattern) else return []
+  trimmed(pattern, unplaced, request)
+}
+
+// Each winner's pattern, trimmed for the fields that those before it left over.
+spec fn Catalog.used(
+  self,
+  winners: [Contender],
+  wanted: Map<Text, Width>,
+  request: Request,
+) -> [[Part]] {
+  last = winners.last() else return []
+  earlier = winners[..winners.size - 1]
+  @used(earlier, wanted, request) + [@parts_of(last, @left_by(earlier, wanted, request), request)]
+}
+
+// The wanted fields that these winners leave over.
+spec fn Catalog.left_by(
+  self,
+  winners: [Contender],
+  wanted: Map<Text, Width>,
+  request: Request,
+) -> [Text] {
+  last = winners.last() else return wanted.keys()
+  before = @left_by(winners[..winners.size - 1], wanted, request)
+  parts = @parts_of(last, before, request)
+  before.filter(field => times_shown(parts, field) == 0)
+}
+
+spec fn has_winners(pieces: [Piece], wanted: Map<Text, Width>, winners: [[Part]]) -> Bool {
+  every winner in winners {
+    any piece in pieces { piece == in_widths(winner, wanted) }
+  }
+}
+
+spec fn has_no_other_literal(pieces: [Piece], winners: [[Part]]) -> Bool {
+  every words: Text {
+    if has_literal(pieces, words) { is_in_any(:literal(words), winners) }
+  }
+}
+
+spec fn is_in_any(part: Part, winners: [[Part]]) -> Bool {
+  any winner in winners { winner.has(part) }
 }
 
 spec fn Catalog.is_from_joining(self, words: Text, reasons: [Reason]) -> Bool {
@@ -369,27 +419,41 @@ spec fn Catalog.is_from_joining(self, words: Text, reasons: [Reason]) -> Bool {
   }
 }
 
-spec fn Catalog.has_right_widths(
-  self,
-  pieces: [Piece],
-  wanted: Map<Text, Width>,
-  winners: [Contender],
-) -> Bool {
+spec fn has_right_widths(pieces: [Piece], wanted: Map<Text, Width>, winners: [[Part]]) -> Bool {
   every slot: Slot {
     if slot.is_locked {
-      has_slot(pieces, slot) == @is_in_a_chosen_pattern(:slot(slot), winners)
+      has_slot(pieces, slot) == is_in_any(:slot(slot), winners)
     } else if has_slot(pieces, slot) {
       wanted.get(slot.field) == slot.width
     }
   }
 }
 
-spec fn Catalog.first_exact(self, wanted: Map<Text, Width>) -> Int? {
-  @patterns.find_where(pattern => pattern.is_exact(wanted))
+// The first exact pattern that drops no section, or else the first exact pattern.
+spec fn Catalog.first_exact(self, wanted: Map<Text, Width>, request: Request) -> Int? {
+  fields = wanted.keys()
+  whole = @patterns.find_where(
+    pattern => is_exact(trimmed(pattern, fields, request), wanted) and keeps_all(pattern, fields)
+  )
+  whole else @patterns.find_where(pattern => is_exact(trimmed(pattern, fields, request), wanted))
 }
 
-spec fn Catalog.can_cover(self, wanted: Map<Text, Width>) -> Bool {
-  any pattern in @patterns { pattern.covers(wanted) }
+spec fn Catalog.can_cover(self, wanted: Map<Text, Width>, request: Request) -> Bool {
+  any pattern in @patterns { covers(trimmed(pattern, wanted.keys(), request), wanted) }
+}
+
+// The parts are those of the closest pattern, which covers everything.
+spec fn Catalog.is_closest_cover(
+  self,
+  parts: [Part],
+  wanted: Map<Text, Width>,
+  request: Request,
+) -> Bool {
+  any at, pattern in @patterns {
+    is_closest(at, @patterns, wanted, request, @penalties)
+      and covers(trimmed(pattern, wanted.keys(), request), wanted)
+      and parts == in_widths(trimmed(pattern, wanted.keys(), request), wanted)
+  }
 }
 
 proof fn one_more_round(
@@ -397,12 +461,13 @@ proof fn one_more_round(
   earlier: [Contender],
   last: Contender,
   wanted: Map<Text, Width>,
+  request: Request,
   before: Map<Text, Width>,
   after: Map<Text, Width>,
 ) {
-  require catalog.win_in_turn(earlier, wanted, before)
+  require catalog.win_in_turn(earlier, wanted, request, before)
   require earlier.is_empty() or not before.is_empty()
-  require catalog.wins(last, before)
-  require leaves(catalog.parts_of(last), before, after)
-  claim catalog.win_in_turn(earlier + [last], wanted, after)
+  require catalog.wins(last, before, request)
+  require leaves(catalog.parts_of(last, before.keys(), request), before, after)
+  claim catalog.win_in_turn(earlier + [last], wanted, request, after)
 }

@@ -1,15 +1,17 @@
 // What a catalog chose, and why.
 import ./parts { Part, Width }
 import ./ranking { Candidate }
+import ./trimming { DroppedSection }
 
 pub data Choice { parts: List<Part>, reasons: List<Reason> }
 
-// A runner-up or a mismatch belongs to the `chose` before it. `unavailable` and `no_pattern` hold a
-// field's name, and `joined` holds the join as it was written.
+// A runner-up, a dropped section or a mismatch belongs to the `chose` before it. `unavailable` and
+// `no_pattern` hold a field's name, and `joined` holds the join as it was written.
 pub type Reason =
   | unavailable(Text)
   | chose(Contender)
   | runner_up(Contender)
+  | dropped(DroppedSection)
   | adjusted(Mismatch)
   | kept_locked(Mismatch)
   | no_pattern(Text)
@@ -46,6 +48,10 @@ pub Reason is Shown {
       :unavailable(field) => "{field} was requested, but isn't available"
       :chose(contender) => "chose {contender.describe()}"
       :runner_up(contender) => "the runner-up was {contender.describe()}"
+      :dropped(section) => {
+        ending = if section.used_fallback { ", and used its fallback" } else { "" }
+        "dropped a section that needs {section.needs.join(", ")}{ending}"
+      }
       :adjusted(slot) => "adjusted {slot.field} from {slot.written.name} to {slot.requested.name}"
       :kept_locked(slot) =>
         "{slot.field} is locked as {slot.written.name}, so isn't {slot.requested.name}"

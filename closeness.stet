@@ -1,22 +1,25 @@
 // What "closest" means, in the terms of README.md. Only claims use this. It shares no arithmetic
 // with ranking.stet, so that a slip there can't change the rule too.
-import ./parts { Part, Width, times_shown }
+import ./parts { Part, Width, covers, is_exact, is_usable, times_shown }
 import ./pattern { Pattern }
 import ./ranking { Candidate, Fit, Penalties }
+import ./trimming { Request, keeps_all, trimmed }
 
-// The pattern at this position can be used, and comes before every other that can.
+// Once they're all trimmed, the pattern at this position can be used, and comes before every other
+// that can.
 pub spec fn is_closest(
   position: Int,
   patterns: [Pattern],
   wanted: Map<Text, Width>,
+  request: Request,
   penalties: Penalties,
 ) -> Bool {
   0 <= position < patterns.size
-    and patterns[position].is_usable(wanted)
+    and is_usable(trimmed(patterns[position], wanted.keys(), request), wanted)
     and every at, rival in patterns {
-      if rival.is_usable(wanted) {
-        standing(patterns[position], position, wanted, penalties)
-          <= standing(rival, at, wanted, penalties)
+      if is_usable(trimmed(rival, wanted.keys(), request), wanted) {
+        standing(patterns[position], position, wanted, request, penalties)
+          <= standing(rival, at, wanted, request, penalties)
       }
     }
 }
@@ -26,36 +29,51 @@ pub spec fn standing(
   pattern: Pattern,
   position: Int,
   wanted: Map<Text, Width>,
+  request: Request,
   penalties: Penalties,
-) -> (Int, Int, Int, Int, Int) {
-  kind = if pattern.is_exact(wanted) { 0 } else if pattern.covers(wanted) { 1 } else { 2 }
+) -> (Int, Int, Int, Int, Int, Int) {
+  parts = trimmed(pattern, wanted.keys(), request)
+  kind = if is_exact(parts, wanted) { 0 } else if covers(parts, wanted) { 1 } else { 2 }
   (
     kind,
-    penalty(pattern, wanted, penalties),
-    left_over(pattern, wanted),
-    mismatches(pattern, wanted),
+    penalty(parts, wanted, penalties),
+    left_over(parts, wanted),
+    mismatches(parts, wanted),
+    if keeps_all(pattern, wanted.keys()) { 0 } else { 1 },
     position,
   )
 }
 
-// The pattern can be used, and the candidate has its true fit, penalty and counts.
+// The candidate has the trimmed pattern's true score, and says whether it dropped a section.
 pub spec fn is_score_of(
   candidate: Candidate,
   pattern: Pattern,
   wanted: Map<Text, Width>,
+  request: Request,
   penalties: Penalties,
 ) -> Bool {
-  pattern.is_usable(wanted)
-    and (candidate.fit != :partial) == pattern.covers(wanted)
-    and (candidate.fit == :exact) == pattern.is_exact(wanted)
-    and candidate.penalty == penalty(pattern, wanted, penalties)
-    and candidate.left_over == left_over(pattern, wanted)
-    and candidate.mismatches == mismatches(pattern, wanted)
+  has_true_counts(candidate, trimmed(pattern, wanted.keys(), request), wanted, penalties)
+    and candidate.has_dropped == (not keeps_all(pattern, wanted.keys()))
 }
 
-spec fn penalty(pattern: Pattern, wanted: Map<Text, Width>, penalties: Penalties) -> Int {
-  pattern.parts.sum(part => charge(part, wanted, penalties))
-    + left_over(pattern, wanted) * penalties.left_over
+// The parts can be used, and the candidate has their true fit, penalty and counts.
+pub spec fn has_true_counts(
+  candidate: Candidate,
+  parts: [Part],
+  wanted: Map<Text, Width>,
+  penalties: Penalties,
+) -> Bool {
+  is_usable(parts, wanted)
+    and (candidate.fit != :partial) == covers(parts, wanted)
+    and (candidate.fit == :exact) == is_exact(parts, wanted)
+    and candidate.penalty == penalty(parts, wanted, penalties)
+    and candidate.left_over == left_over(parts, wanted)
+    and candidate.mismatches == mismatches(parts, wanted)
+}
+
+spec fn penalty(parts: [Part], wanted: Map<Text, Width>, penalties: Penalties) -> Int {
+  parts.sum(part => charge(part, wanted, penalties))
+    + left_over(parts, wanted) * penalties.left_over
 }
 
 // What one part of a pattern adds to its penalty.
@@ -79,10 +97,10 @@ spec fn step(width: Width) -> Int {
   }
 }
 
-spec fn left_over(pattern: Pattern, wanted: Map<Text, Width>) -> Int {
-  wanted.keys().count(field => times_shown(pattern.parts, field) == 0)
+spec fn left_over(parts: [Part], wanted: Map<Text, Width>) -> Int {
+  wanted.keys().count(field => times_shown(parts, field) == 0)
 }
 
-spec fn mismatches(pattern: Pattern, wanted: Map<Text, Width>) -> Int {
-  pattern.parts.count(part => part is :slot(slot) and wanted.get(slot.field) != slot.width)
+spec fn mismatches(parts: [Part], wanted: Map<Text, Width>) -> Int {
+  parts.count(part => part is :slot(slot) and wanted.get(slot.field) != slot.width)
 }

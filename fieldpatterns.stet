@@ -11,6 +11,7 @@ import ./choice
 import ./notation
 import ./parts
 import ./ranking
+import ./trimming
 
 pub type Catalog = catalog.Catalog
 pub type Penalties = ranking.Penalties
@@ -26,4 +27,5 @@ pub type Reason = choice.Reason
 pub type Contender = choice.Contender
 pub type Candidate = ranking.Candidate
 pub type Fit = ranking.Fit
+pub type DroppedSection = trimming.DroppedSection
 pub type Mismatch = choice.Mismatch

@@ -74,3 +74,51 @@ proof fn run_at(parts: [Part], run: [Part], at: Int) {
   require 0 <= at <= parts.size - run.size and parts[at..at + run.size] == run
   claim has_run(parts, run)
 }
+
+pub spec fn shows_only(parts: [Part], wanted: Map<Text, Width>) -> Bool {
+  every part in parts {
+    if part is :slot(slot) { wanted.has(slot.field) }
+  }
+}
+
+// Using the parts places at least one field, if there's any to place.
+pub spec fn is_usable(parts: [Part], wanted: Map<Text, Width>) -> Bool {
+  shows_only(parts, wanted) and (wanted.is_empty() or any part in parts { part is :slot(_) })
+}
+
+// The parts show all of the wanted fields, and no others.
+pub spec fn covers(parts: [Part], wanted: Map<Text, Width>) -> Bool {
+  shows_only(parts, wanted) and every field, _ in wanted { times_shown(parts, field) > 0 }
+}
+
+pub spec fn is_exact(parts: [Part], wanted: Map<Text, Width>) -> Bool {
+  covers(parts, wanted) and every part in parts {
+    if part is :slot(slot) { wanted.get(slot.field) == slot.width }
+  }
+}
+
+// Counting a pattern's slots is enough to tell how many of the wanted fields it lacks.
+pub proof fn covers_by_count(parts: [Part], wanted: Map<Text, Width>) {
+  require shows_only(parts, wanted)
+  require every field: Text { times_shown(parts, field) <= 1 }
+  claim parts.count(part => part is :slot(_)) <= wanted.size
+  claim covers(parts, wanted) == (parts.count(part => part is :slot(_)) == wanted.size)
+  claim wanted.keys().count(field => times_shown(parts, field) == 0)
+    == wanted.size - parts.count(part => part is :slot(_))
+
+  slots_by_field(parts, wanted.keys())
+}
+
+proof fn slots_by_field(parts: [Part], fields: [Text]) {
+  require fields.all_distinct(field => field)
+  require every part in parts {
+    if part is :slot(slot) { fields.has(slot.field) }
+  }
+
+  claim parts.count(part => part is :slot(_)) == fields.sum(field => times_shown(parts, field))
+
+  if parts.last() is some(last) {
+    earlier = parts[..parts.size - 1]
+    slots_by_field(earlier, fields)
+  }
+}

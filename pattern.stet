@@ -1,7 +1,7 @@
 // A display pattern, such as `{month:long}{[} {day:numeric}{]}`.
 import unicode
 import ./notation { Mistake, NotationError, Token }
-import ./parts { Part, Slot, Width, in_widths, times_shown }
+import ./parts { Part, Slot, Width, times_shown }
 
 // The parts are those that the pattern has if it keeps every section. The sections are in the order
 // that they open. They're a flat list, so that no depth of nesting can overflow the stack.
@@ -138,29 +138,6 @@ fn parse_slot(written: Str, source: Str) -> Slot {
   Slot { field, width, is_locked: marked.ends_with("!") }
 }
 
-pub fn Pattern.shows(self, field: Str) -> Bool {
-  @parts.any(part => part is :slot(slot) and slot.field == field)
-}
-
-// Returns the parts, with the wanted width in each slot that isn't locked.
-pub fn Pattern.adjusted(self, wanted: Map<Text, Width>) -> List<Part> {
-  proved require @shows_only(wanted)
-  claim result == in_widths(@parts, wanted)
-  claim every field: Text { times_shown(result, field) == times_shown(@parts, field) }
-  claim every slot: Slot {
-    if slot.is_locked {
-      result.has(:slot(slot)) == @parts.has(:slot(slot))
-    } else if result.has(:slot(slot)) {
-      wanted.get(slot.field) == slot.width
-    }
-  }
-
-  @parts.map(part => match part {
-    :slot(slot) if not slot.is_locked => Part.slot(Slot { ..slot, width: wanted[slot.field] })
-    :slot(_) | :literal(_) => part
-  })
-}
-
 pub spec fn Section.holds(self, at: Int) -> Bool { @start <= at < @end }
 
 // Each section is inside any earlier one, or else after it.
@@ -235,51 +212,4 @@ spec fn is_slot_for(written: Str, slot: Slot) -> Bool {
     } else {
       marked == slot.width.name
     }
-}
-
-pub spec fn Pattern.shows_only(self, wanted: Map<Text, Width>) -> Bool {
-  every part in @parts {
-    if part is :slot(slot) { wanted.has(slot.field) }
-  }
-}
-
-// Using the pattern places at least one field, if there's any to place.
-pub spec fn Pattern.is_usable(self, wanted: Map<Text, Width>) -> Bool {
-  @shows_only(wanted) and (wanted.is_empty() or any part in @parts { part is :slot(_) })
-}
-
-// The pattern shows all of the wanted fields, and no others.
-pub spec fn Pattern.covers(self, wanted: Map<Text, Width>) -> Bool {
-  @shows_only(wanted) and every field, _ in wanted { times_shown(@parts, field) > 0 }
-}
-
-pub spec fn Pattern.is_exact(self, wanted: Map<Text, Width>) -> Bool {
-  @covers(wanted) and every part in @parts {
-    if part is :slot(slot) { wanted.get(slot.field) == slot.width }
-  }
-}
-
-// Counting a pattern's slots is enough to tell how many of the wanted fields it lacks.
-pub proof fn covers_by_count(pattern: Pattern, wanted: Map<Text, Width>) {
-  require pattern.shows_only(wanted)
-  claim pattern.parts.count(part => part is :slot(_)) <= wanted.size
-  claim pattern.covers(wanted) == (pattern.parts.count(part => part is :slot(_)) == wanted.size)
-  claim wanted.keys().count(field => times_shown(pattern.parts, field) == 0)
-    == wanted.size - pattern.parts.count(part => part is :slot(_))
-
-  slots_by_field(pattern.parts, wanted.keys())
-}
-
-proof fn slots_by_field(parts: [Part], fields: [Text]) {
-  require fields.all_distinct(field => field)
-  require every part in parts {
-    if part is :slot(slot) { fields.has(slot.field) }
-  }
-
-  claim parts.count(part => part is :slot(_)) == fields.sum(field => times_shown(parts, field))
-
-  if parts.last() is some(last) {
-    earlier = parts[..parts.size - 1]
-    slots_by_field(earlier, fields)
-  }
 }

@@ -1,7 +1,10 @@
 // Scores patterns against the wanted fields, and finds the closest.
-import ./closeness { charge, is_closest, is_score_of, standing }
-import ./parts { Slot, Width }
-import ./pattern { Pattern, covers_by_count }
+import ./closeness { charge, has_true_counts, is_closest, is_score_of, standing }
+import ./parts {
+  Part, Slot, Width, covers, covers_by_count, is_exact, is_usable, shows_only, times_shown,
+}
+import ./pattern { Pattern }
+import ./trimming { Request, keeps_all, trim, trimmed }
 
 // What each kind of mismatch costs. The penalties only order patterns that have the same Fit.
 pub data Penalties {
@@ -19,20 +22,36 @@ pub data Penalties {
 // requested widths, a near one shows them all but differs in a width, and a partial one shows some.
 pub type Fit = exact | near | partial
 
-// A pattern that could be used. `pattern` is its position in the list, and the last two fields
-// count the wanted fields that it lacks and its slots whose widths aren't the requested ones. The
-// penalty is an i128 since the largest request times the largest penalty doesn't fit in an Int.
-pub data Candidate { pattern: Size, fit: Fit, penalty: i128, left_over: Int, mismatches: Int }
+// A pattern that could be used, once it's trimmed.
+pub data Candidate {
+  // Its position in the list.
+  pattern: Size,
+  fit: Fit,
+  // An i128, since the largest request times the largest penalty doesn't fit in an Int.
+  penalty: i128,
+  // How many of the wanted fields it lacks.
+  left_over: Int,
+  // How many of its slots have widths that aren't the requested ones.
+  mismatches: Int,
+  // Whether it dropped any section.
+  has_dropped: Bool = false,
+}
 
 pub data Ranking { best: Candidate, runner_up: Candidate? }
 
 // Returns none if no pattern can be used for these fields.
-pub fn rank(patterns: [Pattern], wanted: Map<Text, Width>, penalties: Penalties) -> Ranking? {
+pub fn rank(
+  patterns: [Pattern],
+  wanted: Map<Text, Width>,
+  request: Request,
+  penalties: Penalties,
+) -> Ranking? {
+  spec fields = wanted.keys()
   claim if result is some(ranked) {
-    is_closest(ranked.best.pattern, patterns, wanted, penalties)
-      and is_score_of(ranked.best, patterns[ranked.best.pattern], wanted, penalties)
+    is_closest(ranked.best.pattern, patterns, wanted, request, penalties)
+      and is_score_of(ranked.best, patterns[ranked.best.pattern], wanted, request, penalties)
   } else {
-    every pattern in patterns { not pattern.is_usable(wanted) }
+    every pattern in patterns { not is_usable(trimmed(pattern, fields, request), wanted) }
   }
 
   claim if result is some(ranked) and ranked.runner_up is some(second) {
@@ -40,36 +59,43 @@ pub fn rank(patterns: [Pattern], wanted: Map<Text, Width>, penalties: Penalties)
   }
 
   claim every pattern in patterns {
-    if pattern.covers(wanted) {
-      result is some(ranked) and patterns[ranked.best.pattern].covers(wanted)
+    if covers(trimmed(pattern, fields, request), wanted) {
+      result is some(ranked)
+        and covers(trimmed(patterns[ranked.best.pattern], fields, request), wanted)
     }
   }
 
+  // Of the exact patterns, the first that dropped no section wins, or else the first.
   claim every at, pattern in patterns {
-    if pattern.is_exact(wanted) {
+    if is_exact(trimmed(pattern, fields, request), wanted) {
       result is some(ranked)
-        and ranked.best.pattern <= at
-        and patterns[ranked.best.pattern].is_exact(wanted)
+        and is_exact(trimmed(patterns[ranked.best.pattern], fields, request), wanted)
+        and (not keeps_all(patterns[ranked.best.pattern], fields), ranked.best.pattern)
+          <= (not keeps_all(pattern, fields), at)
     }
   }
 
   var best: Candidate? = none, runner_up: Candidate? = none
   for position, pattern in patterns {
     invariant if best is some(found) {
-      found.pattern < position and found.describes(patterns[found.pattern], wanted, penalties)
+      found.pattern < position
+        and found.describes(patterns[found.pattern], wanted, request, penalties)
     }
 
     invariant every at in 0..position {
-      if patterns[at].is_usable(wanted) {
-        best is some(found) and found.key() <= standing(patterns[at], at, wanted, penalties)
+      if is_usable(trimmed(patterns[at], fields, request), wanted) {
+        best is some(found)
+          and found.key() <= standing(patterns[at], at, wanted, request, penalties)
       }
     }
 
     invariant every pattern_before in patterns[..position] {
-      if pattern_before.covers(wanted) { best is some(found) and found.fit != :partial }
+      if covers(trimmed(pattern_before, fields, request), wanted) {
+        best is some(found) and found.fit != :partial
+      }
     }
 
-    candidate = score(pattern, position, wanted, penalties) else continue
+    candidate = compete(pattern, position, wanted, request, penalties) else continue
     if candidate.beats(best) {
       runner_up = best
       best = candidate
@@ -84,33 +110,69 @@ pub fn rank(patterns: [Pattern], wanted: Map<Text, Width>, penalties: Penalties)
 // The fit comes first, so that no choice of penalties can unseat an exact pattern.
 fn Candidate.beats(self, rival: Candidate?) -> Bool {
   other = rival else return true
-  (Int(@fit), @penalty, @left_over, @mismatches, @pattern)
-    < (Int(other.fit), other.penalty, other.left_over, other.mismatches, other.pattern)
+  (Int(@fit), @penalty, @left_over, @mismatches, @has_dropped, @pattern)
+    < (
+      Int(other.fit),
+      other.penalty,
+      other.left_over,
+      other.mismatches,
+      other.has_dropped,
+      other.pattern,
+    )
 }
 
-// Returns none if the pattern shows a field that isn't wanted. A pattern without slots can only be
-// used when nothing is wanted.
-fn score(
+// Scores the pattern as it is once trimmed. Returns none if that can't be used.
+fn compete(
   pattern: Pattern,
+  position: Size,
+  wanted: Map<Text, Width>,
+  request: Request,
+  penalties: Penalties,
+) -> Candidate? {
+  claim if result is some(candidate) {
+    candidate.pattern == position and candidate.describes(pattern, wanted, request, penalties)
+  }
+
+  spec parts = trimmed(pattern, wanted.keys(), request)
+  claim (result is not none) == is_usable(parts, wanted)
+  claim if covers(parts, wanted) { result is not none }
+
+  // Trimming copies the parts, which would be slow for each pattern in each round.
+  if pattern.sections.is_empty() { return score(pattern.parts, position, wanted, penalties) }
+  left = trim(pattern, wanted, request)
+  candidate = try score(left.parts, position, wanted, penalties)
+  Candidate { ..candidate, has_dropped: not left.dropped.is_empty() }
+}
+
+// Returns none if the parts show a field that isn't wanted. Parts without slots can only be used
+// when nothing is wanted.
+fn score(
+  parts: [Part],
   position: Size,
   wanted: Map<Text, Width>,
   penalties: Penalties,
 ) -> Candidate? {
+  proved require every field: Text { times_shown(parts, field) <= 1 }
   claim if result is some(candidate) {
-    candidate.pattern == position and candidate.describes(pattern, wanted, penalties)
+    candidate.pattern == position
+      and not candidate.has_dropped
+      and has_true_counts(candidate, parts, wanted, penalties)
+      and if candidate.fit == :exact {
+        candidate.penalty == 0 and candidate.left_over == 0 and candidate.mismatches == 0
+      }
   }
 
-  claim (result is not none) == pattern.is_usable(wanted)
-  claim if pattern.covers(wanted) { result is not none }
+  claim (result is not none) == is_usable(parts, wanted)
+  claim if covers(parts, wanted) { result is not none }
 
   var shown = 0, mismatches = 0, penalty: i128 = 0
-  proof if pattern.shows_only(wanted) { covers_by_count(pattern, wanted) }
-  for at, part in pattern.parts {
-    invariant shown == pattern.parts[..at].count(earlier => earlier is :slot(_))
-    invariant mismatches == pattern.parts[..at].count(
+  proof if shows_only(parts, wanted) { covers_by_count(parts, wanted) }
+  for at, part in parts {
+    invariant shown == parts[..at].count(earlier => earlier is :slot(_))
+    invariant mismatches == parts[..at].count(
       earlier => earlier is :slot(each) and wanted.get(each.field) != each.width
     )
-    invariant penalty == pattern.parts[..at].sum(earlier => charge(earlier, wanted, penalties))
+    invariant penalty == parts[..at].sum(earlier => charge(earlier, wanted, penalties))
     invariant if mismatches == 0 { penalty == 0 }
 
     :slot(slot) = part else continue
@@ -136,8 +198,8 @@ fn mismatch_penalty(slot: Slot, requested: Width, penalties: Penalties) -> Int {
   penalty
 }
 
-spec fn Candidate.key(self) -> (Int, Int, Int, Int, Int) {
-  (Int(@fit), Int(@penalty), @left_over, @mismatches, Int(@pattern))
+spec fn Candidate.key(self) -> (Int, Int, Int, Int, Int, Int) {
+  (Int(@fit), Int(@penalty), @left_over, @mismatches, Int(@has_dropped), Int(@pattern))
 }
 
 // The candidate has the pattern's true score, so comparing candidates compares their patterns.
@@ -145,9 +207,10 @@ spec fn Candidate.describes(
   self,
   pattern: Pattern,
   wanted: Map<Text, Width>,
+  request: Request,
   penalties: Penalties,
 ) -> Bool {
-  is_score_of(self, pattern, wanted, penalties)
-    and @key() == standing(pattern, @pattern, wanted, penalties)
+  is_score_of(self, pattern, wanted, request, penalties)
+    and @key() == standing(pattern, @pattern, wanted, request, penalties)
     and if @fit == :exact { @penalty == 0 and @left_over == 0 and @mismatches == 0 }
 }

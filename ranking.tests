@@ -3,7 +3,9 @@ const free = Penalties { width_step: 0, number_word: 0, locked: 0, left_over: 0 
 // Ranks the patterns for a long month and a numeric day.
 fn ranked(sources: [Str], penalties: Penalties = Penalties {}) -> Ranking? {
   wanted = Map<Text, Width>.of_pairs([("month", :long), ("day", :numeric)])
-  rank(sources.map(source => Pattern.parse(source)), wanted, penalties)
+  available = Set.of(wanted.keys())
+  request = Request { requested: wanted, available }
+  rank(sources.map(source => Pattern.parse(source)), wanted, request, penalties)
 }
 
 fn winner(sources: [Str], penalties: Penalties = Penalties {}) -> Int? {
@@ -39,6 +41,13 @@ test "the penalties decide between near patterns" {
 test "a tie goes to fewer mismatches, and then to the first listed" {
   expect winner([`{month:short} {day:padded}`, `{month:narrow} {day:numeric}`]) == 1
   expect winner([`{month:short} {day:numeric}`, `{day:padded} {month:long}`], free) == 0
+}
+
+test "dropping no section breaks a tie, after mismatches and before the order listed" {
+  dropping = `{month:short} {day:numeric}{[}, {year:numeric}{]}`
+  expect winner([dropping, `{month:short}{[} {day:numeric}{]}`], free) == 1
+  expect winner([dropping, `{month:short} {day:padded}`], free) == 0
+  expect winner([dropping + `{[} {era:long}{]}`, dropping], free) == 0
 }
 
 test "a pattern with an unwanted field, or with no field, is passed over" {

@@ -1,5 +1,5 @@
 // Drops the sections of a pattern that lack a field.
-import ./parts { Part, Width, times_shown }
+import ./parts { Part, Slot, Width, in_widths, shows_only, times_shown }
 import ./pattern { Pattern, Section, is_own_part }
 
 // What a caller asked for and has. Unlike the fields still to be placed, it's the same each round.
@@ -71,6 +71,29 @@ fn fallback_for(section: Section, pattern: Pattern, request: Request) -> Str? {
   }
 
   if is_requested { words } else { none }
+}
+
+pub fn Trimmed.shows(self, field: Str) -> Bool {
+  @parts.any(part => part is :slot(slot) and slot.field == field)
+}
+
+// Returns the parts, with the wanted width in each slot that isn't locked.
+pub fn Trimmed.adjusted(self, wanted: Map<Text, Width>) -> List<Part> {
+  proved require shows_only(@parts, wanted)
+  claim result == in_widths(@parts, wanted)
+  claim every field: Text { times_shown(result, field) == times_shown(@parts, field) }
+  claim every slot: Slot {
+    if slot.is_locked {
+      result.has(:slot(slot)) == @parts.has(:slot(slot))
+    } else if result.has(:slot(slot)) {
+      wanted.get(slot.field) == slot.width
+    }
+  }
+
+  @parts.map(part => match part {
+    :slot(slot) if not slot.is_locked => Part.slot(Slot { ..slot, width: wanted[slot.field] })
+    :slot(_) | :literal(_) => part
+  })
 }
 
 // The rule for trimming, in the terms of README.md. It judges each part by itself, and shares no
