@@ -1,7 +1,7 @@
 // Compares the package with a slow, plain model that shares none of its code. The model works on
 // generated values, which reach the package as text.
 import fieldpatterns {
-  Candidate, Catalog, Choice, Contender, Fit, Mismatch, Penalties, Reason, Width,
+  Candidate, Catalog, Choice, Contender, DroppedSection, Fit, Mismatch, Penalties, Reason, Width,
 }
 import random
 
@@ -17,11 +17,14 @@ table Field | written: Str {
 data Cell { field: Field, width: Width, is_locked: Bool }
 data Wish { field: Field, width: Width, is_available: Bool }
 
+// A pattern is a tree here. An empty fallback stands for none.
+type Node = cell(Cell) | words(Text) | section(List<Node>, Text)
+
 // An empty side stands for `*`.
 data Link { left: List<Field>, right: List<Field> }
 
 data World {
-  patterns: List<List<Cell>>,
+  patterns: List<List<Node>>,
   links: List<Link>,
   wishes: List<Wish>,
   // These are available too, unless a wish says otherwise.
@@ -36,21 +39,75 @@ data Fragment { fields: List<Field>, written: Text }
 fn tidied(world: World) -> World {
   World {
     ..world,
-    patterns: world.patterns.map(
-      cells => cells.group_by(cell => cell.field).map((_, same) => same[0])
-    ),
+    patterns: world.patterns.map(nodes => {
+      var seen = List<Field>()
+      tidied_nodes(nodes, edit seen)
+    }),
     wishes: world.wishes.group_by(wish => wish.field).map((_, same) => same[0]),
   }
 }
+
+// A section with no slot of its own is refused too, so its contents take its place.
+fn tidied_nodes(nodes: [Node], edit seen: List<Field>) -> List<Node> {
+  var found = List<Node>()
+  for node in nodes {
+    match node {
+      :cell(cell) => if not seen.has(cell.field) {
+        seen.push(cell.field)
+        found.push(node)
+      }
+      :words(_) => found.push(node)
+      :section(inner, fallback) => {
+        tidy = tidied_nodes(inner, edit seen)
+        if own_cells(tidy).is_empty() {
+          found.append(tidy)
+        } else {
+          found.push(:section(tidy, fallback))
+        }
+      }
+    }
+  }
+
+  found
+}
+
+fn own_cells(nodes: [Node]) -> List<Cell> {
+  nodes.filter_map(node => if node is :cell(cell) { cell } else { none })
+}
+
+fn all_cells(nodes: [Node]) -> List<Cell> {
+  var cells = own_cells(nodes)
+  for node in nodes {
+    if node is :section(inner, _) { cells.append(all_cells(inner)) }
+  }
+
+  cells
+}
+
+fn escaped(words: Str) -> Text { words.replace(`{`, `{{`).replace(`}`, `}}`) }
 
 fn write_cell(cell: Cell) -> Text {
   "\{{cell.field.written}:{cell.width.name}{if cell.is_locked { "!" } else { "" }}}"
 }
 
-// Each pattern and join carries its number, so the result shows which ones were used.
-fn write_pattern(number: Int, cells: [Cell]) -> Text {
-  "p{number}({cells.map(write_cell).join("-")})"
+fn write_nodes(nodes: [Node]) -> Text {
+  var written: Text = ""
+  for node in nodes {
+    written.add(match node {
+      :cell(cell) => write_cell(cell)
+      :words(words) => escaped(words)
+      :section(inner, fallback) => {
+        mark = if fallback.is_empty() { "" } else { `{|}` }
+        "\{[}{write_nodes(inner)}{mark}{escaped(fallback)}\{]}"
+      }
+    })
+  }
+
+  written
 }
+
+// Each pattern and join carries its number, so the result shows which ones were used.
+fn write_pattern(number: Int, nodes: [Node]) -> Text { "p{number}({write_nodes(nodes)})" }
 
 fn write_join(number: Int, left: Str, right: Str) -> Text { "j{number}[{left}+{right}]" }
 
@@ -64,7 +121,7 @@ fn write_link(number: Int, link: Link) -> Text {
 
 fn World.real_choice(self) -> Choice {
   var patterns = List<Text>(), joins = List<Text>()
-  for number, cells in @patterns { patterns.push(write_pattern(number, cells)) }
+  for number, nodes in @patterns { patterns.push(write_pattern(number, nodes)) }
   for number, link in @links { joins.push(write_link(number, link)) }
 
   requested = Map.of(@wishes, wish => ("{wish.field.written}", wish.width))
@@ -89,9 +146,44 @@ table step_of(width: Width) -> Int {
   :long    => 5
 }
 
+// Returns the nodes with no section among them. `wishes` are those still to be placed.
+fn World.trimmed(
+  self,
+  nodes: [Node],
+  wishes: [Wish],
+  edit dropped: List<DroppedSection>,
+) -> List<Node> {
+  var found = List<Node>()
+  for node in nodes {
+    :section(inner, fallback) = node else {
+      found.push(node)
+      continue
+    }
+
+    missing = own_cells(inner).filter(cell => wished_width(wishes, cell.field) is none)
+    if missing.is_empty() {
+      found.append(@trimmed(inner, wishes, edit dropped))
+      continue
+    }
+
+    requested = @wishes.filter(wish => all_cells(inner).any(cell => cell.field == wish.field))
+    used_fallback = not fallback.is_empty()
+      and not requested.is_empty()
+      and not requested.any(wish => wish.is_available)
+    if used_fallback { found.push(:words(fallback)) }
+    dropped.push(DroppedSection {
+      needs: missing.map(cell => "{cell.field.written}"),
+      used_fallback,
+    })
+  }
+
+  found
+}
+
 // There's no score if the pattern can't be used.
 fn World.contender(self, number: Size, wishes: [Wish]) -> Contender? {
-  cells = @patterns[number]
+  var dropped = List<DroppedSection>()
+  cells = own_cells(@trimmed(@patterns[number], wishes, edit dropped))
   if cells.is_empty() and not wishes.is_empty() { return none }
   left_over = wishes.count(wish => not cells.any(cell => cell.field == wish.field))
   var penalty = left_over * @penalties.left_over, mismatches = 0
@@ -112,14 +204,28 @@ fn World.contender(self, number: Size, wishes: [Wish]) -> Contender? {
   }
 
   Contender {
-    source: write_pattern(number, cells),
-    score: Candidate { pattern: number, fit, penalty, left_over, mismatches },
+    source: write_pattern(number, @patterns[number]),
+    score: Candidate {
+      pattern: number,
+      fit,
+      penalty,
+      left_over,
+      mismatches,
+      has_dropped: not dropped.is_empty(),
+    },
   }
 }
 
 // The lowest standing wins.
-fn standing(score: Candidate) -> (Bool, Bool, i128, Int, Int) {
-  (score.fit != :exact, score.fit != :near, score.penalty, score.left_over, score.mismatches)
+fn standing(score: Candidate) -> (Bool, Bool, i128, Int, Int, Bool) {
+  (
+    score.fit != :exact,
+    score.fit != :near,
+    score.penalty,
+    score.left_over,
+    score.mismatches,
+    score.has_dropped,
+  )
 }
 
 fn World.fragments(self, wishes: [Wish], edit reasons: List<Reason>) -> List<Fragment> {
@@ -142,8 +248,11 @@ fn World.fragments(self, wishes: [Wish], edit reasons: List<Reason>) -> List<Fra
   if contenders.get(1) is some(second) { reasons.push(:runner_up(second)) }
 
   number = winner.score.pattern
-  var cells = copy @patterns[number]
-  for edit cell in cells {
+  var dropped = List<DroppedSection>()
+  var nodes = @trimmed(@patterns[number], wishes, edit dropped)
+  for section in dropped { reasons.push(:dropped(section)) }
+  for edit node in nodes {
+    :cell(cell) = edit node else continue
     requested = wished_width(wishes, cell.field) else panic("it has a score")
     if cell.width == requested { continue }
     mismatch = Mismatch { field: cell.field.written, written: cell.width, requested }
@@ -155,9 +264,9 @@ fn World.fragments(self, wishes: [Wish], edit reasons: List<Reason>) -> List<Fra
     }
   }
 
-  fields = cells.map(cell => cell.field)
+  fields = own_cells(nodes).map(cell => cell.field)
   rest = wishes.filter(wish => not fields.has(wish.field))
-  var found: List<Fragment> = [Fragment { fields, written: write_pattern(number, cells) }]
+  var found: List<Fragment> = [Fragment { fields, written: write_pattern(number, nodes) }]
   if not rest.is_empty() { found.append(@fragments(rest, edit reasons)) }
   found
 }
@@ -202,7 +311,7 @@ fn Link.sides(self, fragments: [Fragment]) -> (List<Fragment>, List<Fragment>)? 
 
 fn World.separated(self, fragments: [Fragment], edit used_separator: Bool) -> Text {
   if fragments.size > 1 { used_separator = true }
-  fragments.map(fragment => fragment.written).join(@separator.replace(`{`, `{{`).replace(`}`, `}}`))
+  fragments.map(fragment => fragment.written).join(escaped(@separator))
 }
 
 // Tries every join, and starts again from the first after each success.
@@ -265,11 +374,24 @@ fn some_fields(edit rng: random.Rng, most: Int) -> List<Field> {
 
 fn some_width(edit rng: random.Rng) -> Width { Width.all[rng.below(Width.all.size)] }
 
+fn some_cell(edit rng: random.Rng, field: Field) -> Node {
+  :cell(Cell { field, width: some_width(edit rng), is_locked: rng.below(3) == 0 })
+}
+
+fn plain_pattern(edit rng: random.Rng) -> List<Node> {
+  var nodes = List<Node>()
+  for field in some_fields(edit rng, 3) {
+    if not nodes.is_empty() { nodes.push(:words("-")) }
+    nodes.push(some_cell(edit rng, field))
+  }
+
+  nodes
+}
+
 // Small patterns, large requests and low penalties make compositions and ties common.
 fn busy_world(edit rng: random.Rng) -> World {
   World {
-    patterns: List.filled_by(rng.below(9), _ => some_fields(edit rng, 3)
-      .map(field => Cell { field, width: some_width(edit rng), is_locked: rng.below(3) == 0 })),
+    patterns: List.filled_by(rng.below(9), _ => plain_pattern(edit rng)),
     links: List.filled_by(rng.below(5), _ => Link {
       left: some_fields(edit rng, 4),
       right: some_fields(edit rng, 4),
@@ -315,5 +437,39 @@ test "joins that gather agree with the model, among other joins" {
     }
 
     world.check()
+  }
+}
+
+// Wraps runs of nodes in sections, so that these nest, touch, and begin or end together.
+fn sectioned_pattern(edit rng: random.Rng) -> List<Node> {
+  var nodes = List<Node>()
+  for field in some_fields(edit rng, 5) {
+    nodes.push(some_cell(edit rng, field))
+    if rng.below(2) == 0 { nodes.push(:words("after {field.name}")) }
+  }
+
+  for number in 0..rng.below(7) {
+    start = rng.below(nodes.size + 1)
+    end = start + rng.below(nodes.size - start + 1)
+    section = Node.section(nodes[start..end], if rng.below(3) == 0 { "" } else { "no {number}" })
+    nodes.remove_range(start, end)
+    nodes.insert(start, section)
+  }
+
+  nodes
+}
+
+test "patterns with sections agree with the model, among others" {
+  var rng = random.new(3)
+  for _ in 0..5000 {
+    var world = busy_world(edit rng)
+    world.patterns.truncate(rng.below(4))
+    for _ in 0..=rng.below(4) {
+      world.patterns.insert(rng.below(world.patterns.size + 1), sectioned_pattern(edit rng))
+    }
+
+    // A fallback needs a field that's missing.
+    for edit wish in world.wishes { wish.is_available = rng.below(3) > 0 }
+    tidied(world).check()
   }
 }
