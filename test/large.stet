@@ -27,6 +27,11 @@ fn side(from: Size, count: Size) -> Text {
   "\{{List.filled_by(count, n => "f{from + n}").reversed().join("|")}}"
 }
 
+// Each section holds one slot and the next section.
+fn nested(depth: Size) -> Text {
+  List.filled_by(depth, n => `{[}` + slot(n)).join("") + `{|}none{]}`.repeat(depth)
+}
+
 fn main() {
   pairs = List.filled_by(10_000, n => "{slot(n % 1000)} and {slot((n + 1 + n / 1000) % 1000)}")
   joins = List.filled_by(1000, n => "\{*} with \{f{n}}")
@@ -44,4 +49,16 @@ fn main() {
     100_000,
   )
   check("100,000 bare fields", Catalog.new([]), 100_000)
+
+  optional = List.filled_by(
+    10_000,
+    n => slot(n % 1000) + `{[} and ` + slot((n + 1 + n / 1000) % 1000) + `{|} alone{]}`,
+  )
+  check("10,000 patterns with a section, 500 fields", Catalog.new(optional, joins), 500)
+  check("sections 200,000 deep, 5,000 kept", Catalog.new([nested(200_000)]), 5000)
+  check(
+    "200,000 sections side by side, 5,000 kept",
+    Catalog.new([List.filled_by(200_000, n => `{[}` + slot(n) + `{|}none{]}`).join("")]),
+    5000,
+  )
 }
