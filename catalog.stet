@@ -4,7 +4,8 @@ import ./closeness { is_closest, is_score_of }
 import ./joining { Join, Piece, any_has_run, has_literal, has_slot, keeps_runs, times_in }
 import ./notation { NotationError }
 import ./parts {
-  Part, Slot, Width, covers, has_run, in_widths, is_exact, is_usable, shows_only, times_shown,
+  Part, Slot, Width, covers, has_run, in_widths, is_exact, is_usable, leaves, not_shown, shows_only,
+  times_shown,
 }
 import ./pattern { Pattern }
 import ./ranking { Candidate, Penalties, Ranking }
@@ -200,7 +201,7 @@ fn Catalog.cover(
     prove @parts_of(winner, before.keys(), request) == pattern.parts
     prove in_widths(pattern.parts, unplaced) == in_widths(pattern.parts, wanted)
     pieces.push(pattern.adjusted(unplaced))
-    unplaced.retain((field, _) => not pattern.shows(field))
+    pattern.place(edit unplaced)
     proof one_more_round(self, earlier, winner, wanted, request, before, unplaced)
 
     // A pattern that covers everything leaves nothing for a second round.
@@ -335,17 +336,6 @@ spec fn Catalog.win_in_turn(
   }
 }
 
-// `after` has just the fields that the parts don't show, in the same widths.
-spec fn leaves(parts: [Part], before: Map<Text, Width>, after: Map<Text, Width>) -> Bool {
-  every field: Text {
-    if times_shown(parts, field) > 0 {
-      not after.has(field)
-    } else {
-      after.get(field) == before.get(field)
-    }
-  }
-}
-
 // The winner is the closest pattern, and is quoted and scored correctly.
 spec fn Catalog.wins(self, winner: Contender, wanted: Map<Text, Width>, request: Request) -> Bool {
   @patterns.get(winner.score.pattern) is some(pattern)
@@ -379,6 +369,8 @@ spec fn Catalog.used(
   wanted: Map<Text, Width>,
   request: Request,
 ) -> [[Part]] {
+  opaque
+
   last = winners.last() else return []
   earlier = winners[..winners.size - 1]
   @used(earlier, wanted, request) + [@parts_of(last, @left_by(earlier, wanted, request), request)]
@@ -391,10 +383,11 @@ spec fn Catalog.left_by(
   wanted: Map<Text, Width>,
   request: Request,
 ) -> [Text] {
+  opaque
+
   last = winners.last() else return wanted.keys()
   before = @left_by(winners[..winners.size - 1], wanted, request)
-  parts = @parts_of(last, before, request)
-  before.filter(field => times_shown(parts, field) == 0)
+  not_shown(@parts_of(last, before, request), before)
 }
 
 spec fn has_winners(pieces: [Piece], wanted: Map<Text, Width>, winners: [[Part]]) -> Bool {
@@ -469,5 +462,11 @@ proof fn one_more_round(
   require earlier.is_empty() or not before.is_empty()
   require catalog.wins(last, before, request)
   require leaves(catalog.parts_of(last, before.keys(), request), before, after)
+  require before.keys() == catalog.left_by(earlier, wanted, request)
+
+  spec parts = catalog.parts_of(last, before.keys(), request)
   claim catalog.win_in_turn(earlier + [last], wanted, request, after)
+  claim catalog.left_by(earlier + [last], wanted, request) == not_shown(parts, before.keys())
+  claim catalog.used(earlier + [last], wanted, request)
+    == catalog.used(earlier, wanted, request) + [parts]
 }

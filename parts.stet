@@ -97,6 +97,21 @@ pub spec fn is_exact(parts: [Part], wanted: Map<Text, Width>) -> Bool {
   }
 }
 
+pub spec fn not_shown(parts: [Part], fields: [Text]) -> [Text] {
+  fields.filter(field => times_shown(parts, field) == 0)
+}
+
+// `after` has just the fields that the parts don't show, in the same widths.
+pub spec fn leaves(parts: [Part], before: Map<Text, Width>, after: Map<Text, Width>) -> Bool {
+  every field: Text {
+    if times_shown(parts, field) > 0 {
+      not after.has(field)
+    } else {
+      after.get(field) == before.get(field)
+    }
+  }
+}
+
 // Counting a pattern's slots is enough to tell how many of the wanted fields it lacks.
 pub proof fn covers_by_count(parts: [Part], wanted: Map<Text, Width>) {
   require shows_only(parts, wanted)

@@ -1,5 +1,5 @@
 // Drops the sections of a pattern that lack a field.
-import ./parts { Part, Slot, Width, in_widths, shows_only, times_shown }
+import ./parts { Part, Slot, Width, in_widths, leaves, not_shown, shows_only, times_shown }
 import ./pattern { Pattern, Section, is_own_part }
 
 // What a caller asked for and has. Unlike the fields still to be placed, it's the same each round.
@@ -73,7 +73,17 @@ fn fallback_for(section: Section, pattern: Pattern, request: Request) -> Str? {
   if is_requested { words } else { none }
 }
 
-pub fn Trimmed.shows(self, field: Str) -> Bool {
+// Takes the fields that it shows out of those that are still to be placed.
+pub fn Trimmed.place(self, edit unplaced: Map<Text, Width>) {
+  proved require shows_only(@parts, unplaced)
+  claim leaves(@parts, old unplaced, unplaced)
+  claim unplaced.keys() == not_shown(@parts, (old unplaced).keys())
+  claim if @parts.any(part => part is :slot(_)) { unplaced.size < (old unplaced).size }
+
+  unplaced.retain((field, _) => not @shows(field))
+}
+
+fn Trimmed.shows(self, field: Str) -> Bool {
   @parts.any(part => part is :slot(slot) and slot.field == field)
 }
 
