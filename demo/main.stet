@@ -105,15 +105,16 @@ fn show_addresses() {
   show(catalog, requested, without(home, ["number", "unit", "zip"]))
 }
 
+// A citation begins with the family name, or else the given name, or else the title.
 fn citations() -> Catalog {
-  Catalog.new(
-    [
-      `{family:long}, {given:narrow!} ({year:numeric}). {title:long}.`,
-      `{family:long}, {given:narrow!} (n.d.). {title:long}.`,
-      `{title:long} ({year:numeric}).`,
-    ],
-    joins: [`{family}, {given}`, `{family|given}. {year|title}`, `{*} {publisher}.`],
-  )
+  year = `{[} ({year:numeric}){|} (n.d.){]}.`
+  title = `{[} {title:long}.{]}`
+  publisher = `{[} {publisher:long}.{]}`
+  Catalog.new([
+    `{family:long}{[}, {given:narrow!}{]}` + year + title + publisher,
+    `{given:long}` + year + title + publisher,
+    `{title:long}` + year + publisher,
+  ])
 }
 
 fn show_citations() {
@@ -135,6 +136,7 @@ fn show_citations() {
   ])
 
   show(catalog, requested, book)
+  show(catalog, requested, without(book, ["given"]))
   show(catalog, requested, without(book, ["year", "publisher"]))
   show(catalog, requested, without(book, ["family", "given"]))
 }

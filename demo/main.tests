@@ -12,6 +12,7 @@ test "each record is worded for the fields that it has" {
     "12 Alder Way Apt 4, Salem, OR 97301",
     "Alder Way, Salem, OR",
     "Okafor, A. (1998). Tide Tables. Gull Press.",
+    "Okafor (1998). Tide Tables. Gull Press.",
     "Okafor, A. (n.d.). Tide Tables.",
     "Tide Tables (1998). Gull Press.",
   ]
@@ -32,7 +33,7 @@ test "a date without a year isn't split by the time" {
 }
 
 test "a publisher doesn't come between the author and the title" {
-  expect worded(citations(), ["family", "title", "publisher"]) == "family. title publisher."
+  expect worded(citations(), ["family", "title", "publisher"]) == "family. title. publisher."
 }
 
 // A test that calls this runs once for each subset.
@@ -56,4 +57,13 @@ test "an address stays in order, whatever is missing" {
 test "a publisher comes last, whatever is missing" {
   fields = each_subset(["family", "given", "year", "title"]) + ["publisher"]
   expect shown_in_order(citations(), fields).last() == "publisher"
+}
+
+test "a citation with a name or a title is one pattern, in order, whatever else is missing" {
+  fields = each_subset(["family", "given", "year", "title", "publisher"])
+  if not fields.any(field => ["family", "given", "title"].has(field)) { return }
+  expect not choice_for(citations(), fields).reasons.has(:separated)
+  is_title_first = not fields.has("family") and not fields.has("given")
+  expect shown_in_order(citations(), fields)
+    == fields.sorted_by(field => not (is_title_first and field == "title"))
 }
