@@ -199,14 +199,14 @@ fn Catalog.cover(
     @explain(ranked, pattern, unplaced, edit reasons)
     prove chosen(reasons) == earlier + [winner]
     prove @parts_of(winner, before.keys(), request) == pattern.parts
-    prove in_widths(pattern.parts, unplaced) == in_widths(pattern.parts, wanted)
-    pieces.push(pattern.adjusted(unplaced))
+    spec parts = pattern.parts
     pattern.place(edit unplaced)
+    pieces.push(pattern.adjusted(wanted))
     proof one_more_round(self, earlier, winner, wanted, request, before, unplaced)
 
     // A pattern that covers everything leaves nothing for a second round.
     prove if @can_cover(wanted, request) { unplaced.is_empty() } by {
-      prove covers(pattern.parts, wanted)
+      prove covers(parts, wanted)
       prove every field: Text { not unplaced.has(field) }
     }
 

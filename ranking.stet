@@ -138,16 +138,19 @@ fn compete(
   claim if covers(parts, wanted) { result is not none }
 
   // Trimming copies the parts, which would be slow for each pattern in each round.
-  if pattern.sections.is_empty() { return score(pattern.parts, position, wanted, penalties) }
+  if pattern.sections.is_empty() {
+    return score(pattern.parts, false, position, wanted, penalties)
+  }
+
   left = trim(pattern, wanted, request)
-  candidate = try score(left.parts, position, wanted, penalties)
-  Candidate { ..candidate, has_dropped: not left.dropped.is_empty() }
+  score(left.parts, not left.dropped.is_empty(), position, wanted, penalties)
 }
 
 // Returns none if the parts show a field that isn't wanted. Parts without slots can only be used
 // when nothing is wanted.
 fn score(
   parts: [Part],
+  has_dropped: Bool,
   position: Size,
   wanted: Map<Text, Width>,
   penalties: Penalties,
@@ -155,7 +158,7 @@ fn score(
   proved require every field: Text { times_shown(parts, field) <= 1 }
   claim if result is some(candidate) {
     candidate.pattern == position
-      and not candidate.has_dropped
+      and candidate.has_dropped == has_dropped
       and has_true_counts(candidate, parts, wanted, penalties)
       and if candidate.fit == :exact {
         candidate.penalty == 0 and candidate.left_over == 0 and candidate.mismatches == 0
@@ -188,7 +191,7 @@ fn score(
   if shown == 0 and left_over > 0 { return none }
   penalty += i128(left_over) * penalties.left_over
   fit: Fit = if left_over > 0 { :partial } else if mismatches > 0 { :near } else { :exact }
-  Candidate { pattern: position, fit, penalty, left_over, mismatches }
+  Candidate { pattern: position, fit, penalty, left_over, mismatches, has_dropped }
 }
 
 fn mismatch_penalty(slot: Slot, requested: Width, penalties: Penalties) -> Int {

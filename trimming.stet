@@ -88,22 +88,24 @@ fn Trimmed.shows(self, field: Str) -> Bool {
 }
 
 // Returns the parts, with the wanted width in each slot that isn't locked.
-pub fn Trimmed.adjusted(self, wanted: Map<Text, Width>) -> List<Part> {
+pub fn Trimmed.adjusted(take self, wanted: Map<Text, Width>) -> List<Part> {
   proved require shows_only(@parts, wanted)
-  claim result == in_widths(@parts, wanted)
-  claim every field: Text { times_shown(result, field) == times_shown(@parts, field) }
+  claim result == in_widths(old @parts, wanted)
+  claim every field: Text { times_shown(result, field) == times_shown(old @parts, field) }
   claim every slot: Slot {
     if slot.is_locked {
-      result.has(:slot(slot)) == @parts.has(:slot(slot))
+      result.has(:slot(slot)) == (old @parts).has(:slot(slot))
     } else if result.has(:slot(slot)) {
       wanted.get(slot.field) == slot.width
     }
   }
 
-  @parts.map(part => match part {
-    :slot(slot) if not slot.is_locked => Part.slot(Slot { ..slot, width: wanted[slot.field] })
-    :slot(_) | :literal(_) => part
-  })
+  var parts = take @parts
+  for edit part in parts {
+    if edit part is :slot(slot) and not slot.is_locked { slot.width = wanted[slot.field] }
+  }
+
+  parts
 }
 
 // The rule for trimming, in the terms of README.md. It judges each part by itself, and shares no
