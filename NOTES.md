@@ -1,7 +1,7 @@
 # Notes
 
 ## Open questions
-None.
+- **Should a pattern's full stop be left out after a value that ends in one?** Here it isn't, since wording is never altered and choosing doesn't see values. So the ticket's citation pattern gives "Okafor, A.. Tide Tables." if a given name is shown and the year isn't requested. Requesting the year avoids that.
 
 ## Rules that must always hold
 In these, a pattern is what's left of it once it's trimmed for the fields that are still to be placed.

@@ -41,12 +41,12 @@ demo/main.stet does dates, addresses and citations, and writes its values in eac
 | `Catalog.new(patterns, joins, separator, penalties)` | Reads your patterns, or fails with a `NotationError`. The last three are optional. |
 | `catalog.choose(requested, available)` | Returns a `Choice`, for any request. |
 | `choice.parts` | The result, as `:literal(text)` and `:slot(Slot { field, width, is_locked })`. |
-| `choice.reasons` | What was left out, chosen, nearly chosen, adjusted, locked and joined. Print them, or match on them (choice.stet). |
+| `choice.reasons` | What was left out, chosen, nearly chosen, dropped, adjusted, locked and joined. Print them, or match on them (choice.stet). |
 | `choice.render(value_of)` | Fills the slots by calling `value_of(field, width)`. It escapes nothing. |
 | `choice.text()` | Writes the parts in the notation of patterns. A requested name that no pattern can hold is percent-encoded after a `!`, as in `{!dc%3Atitle:long}`, and that text is refused as a pattern. |
 
 ## Patterns and joins
-A **pattern** is text with slots, such as `{hour:numeric}:{minute:padded!}`. The fields' names are yours, and a pattern may have each once. A `!` locks a width. Write `{{` and `}}` for literal braces. A pattern with no slots, such as `undated`, is used when there's nothing to show.
+A **pattern** is text with slots, such as `{hour:numeric}:{minute:padded!}`. The fields' names are yours, and a pattern may have each once. A `!` locks a width. Write `{{` and `}}` for literal braces. A pattern with no slots, such as `undated`, is used when there's nothing to show, and so is one that has none left once its sections are dropped.
 
 The **widths** are `numeric`, `padded`, `narrow`, `short` and `long`, in that order, as in 1, 01, J, Jan and January. The first two are numbers and the rest are words.
 
@@ -57,12 +57,43 @@ A **join** is text with two sides, such as `{month|day|year} at {hour|minute}`. 
 
 An inner join such as `{month}/{day}` belongs before the join that would gather its pieces. After it, they're already part of a larger piece.
 
+## Optional sections
+A pattern is passed over if a field of it is missing, unless that field is in a **section**. `{[}` opens a section and `{]}` closes it. It may end with `{|}` and plain text, its **fallback**.
+
+```text
+{family:long}{[}, {given:narrow!}{]}{[} ({year:numeric}){|} (n.d.){]}.{[} {title:long}.{]}
+```
+| Fields | Result |
+|-|-|
+| All four | Okafor, A. (1998). Tide Tables. |
+| No given name | Okafor (1998). Tide Tables. |
+| The year is requested, but missing | Okafor, A. (n.d.). Tide Tables. |
+| Only family and title are requested | Okafor. Tide Tables. |
+
+Sections nest to any depth, as in `{hour:numeric}{[}:{minute:padded!}{[}:{second:padded!}{]}{]}`. A section's *own* slots are those outside its inner sections, and it needs at least one. A field may still appear only once in the whole pattern. A fallback can't be empty, or hold a slot or a mark. Spaces may surround a mark inside its braces, plain brackets are text, and joins have no sections.
+
+- **A section is kept** if all its own fields are still to be placed, and any section around it is kept. Otherwise it's dropped whole, with its text and its inner sections. A dropped slot's width and lock have no effect, and if its field is still to be placed, it's left over like any other.
+- **A fallback is shown** in place of a dropped section that's inside no other dropped one, if at least one of its fields was requested, and none is both requested and available. Fields of its inner sections count. So "n.d." isn't shown for a year that you didn't request, or that appears elsewhere.
+- **Each outermost dropped section has a reason,** such as `dropped a section that needs month, year`, which ends `, and used its fallback` if it did. To match on it, write `:dropped(DroppedSection { needs, used_fallback })`.
+
+### Where to put punctuation
+Text outside a section always stays, and nothing tidies it afterward. So put each comma, space and bracket in the section of the field that it comes with.
+
+| When | Write | And not | Which can give |
+|-|-|-|-|
+| The optional field comes later | `{family:long}{[}, {given:narrow}{]}` | `{family:long}, {[}{given:narrow}{]}` | "Okafor, " |
+| It comes first | `{[}{given:narrow} {]}{family:long}` | `{[}{given:narrow}{]} {family:long}` | " Okafor" |
+| It's in brackets | `{title:long}{[} ({year:numeric}){]}` | `{title:long} ({[}{year:numeric}{]})` | "Tide Tables ()" |
+| Both are optional | `{[}{title:long}{[}, {year:numeric}{]}{]}` | `{[}{title:long}{]}{[}, {year:numeric}{]}` | ", 1998" |
+
+In the last, a year with no title is left over, for another pattern or a bare slot. A fallback replaces all of its section, so give it its own space and brackets, as in `{[} ({year:numeric}){|} (n.d.){]}`. The package doesn't see values, so one that ends in a full stop still gets the pattern's too, as in "Okafor, A.. Tide Tables."
+
 ## How it chooses
-1. The *wanted* fields are those that are both requested and available. A pattern that has any other field is passed over.
-2. An exact pattern comes first, then one that has all the wanted fields in other widths, and then one that has only some. Within each kind, the lowest penalty wins. A tie goes to the pattern that leaves fewer fields over, then to the one with fewer mismatched widths, and then to the first listed.
+1. The *wanted* fields are those that are both requested and available. Each pattern is *trimmed* for them, by dropping sections as described above, and then competes as if you had written it that way. One that still has any other field is passed over.
+2. An exact pattern comes first, then one that has all the wanted fields in other widths, and then one that has only some. Within each kind, the lowest penalty wins. A tie goes to the pattern that leaves fewer fields over, then to the one with fewer mismatched widths, then to one that dropped no section, and then to the first listed.
 3. The winner's slots take the requested widths, apart from those that it locks.
-4. Fields that it left over go through the same steps, and each winner makes another piece. A field that no pattern can show becomes a bare slot. A winner is never taken back to suit the leftovers, so list a pattern for any combination whose wording matters.
-5. Each join, in the order listed, is used as described above. Pieces that remain are put one after another with the separator, which is a space by default. They keep the order in which they were chosen, with bare slots last in the order requested. If the separator was used there or within a side, the last reason says so, even if it's empty.
+4. Fields that it left over go through the same steps, with every pattern trimmed afresh for them, and each winner makes another piece. A field that no pattern can show becomes a bare slot. A winner is never taken back to suit the leftovers, so list a pattern for any combination whose wording matters.
+5. Each join, in the order listed, is used as described above. It takes a trimmed pattern as one piece, by the fields that it kept. Pieces that remain are put one after another with the separator, which is a space by default. They keep the order in which they were chosen, with bare slots last in the order requested. If the separator was used there or within a side, the last reason says so, even if it's empty.
 
 | `Penalties` | Default | Charged |
 |-|-:|-|
@@ -71,12 +102,12 @@ An inner join such as `{month}/{day}` belongs before the join that would gather 
 | `locked` | 10 | if they differ and the slot is locked |
 | `left_over` | 100 | for each wanted field that the pattern lacks |
 
-With 10,000 patterns, choosing for 6 fields took under 1 ms, and for 1,000 fields about 0.15 s. The time can grow as the number of fields times the size of the catalog, and as the square of the number of fields. Each reason holds its own copy of the text that it quotes, so a join that listed 16,000 fields, and was used once for each, took 6 s and 3 GB. One that gathered a million fields took about 1 s. Limit the size of requests and catalogs that come from strangers.
+With 10,000 patterns, choosing for 6 fields took under 1 ms, and for 1,000 fields about 0.15 s. With a section in every pattern, the latter took about 1 s. A pattern with 200,000 sections, nested or side by side, took about 0.1 s. The time can grow as the number of fields times the size of the catalog, and as the square of the number of fields. Each reason holds its own copy of the text that it quotes, so a join that listed 16,000 fields, and was used once for each, took 6 s and 3 GB. One that gathered a million fields took about 1 s. Limit the size of requests and catalogs that come from strangers.
 
 ## What's proved
-**Choosing,** for every catalog and request (the claims on `Catalog.choose`):
+**Choosing,** for every catalog and request (the claims on `Catalog.choose`). A pattern here is what's left of it once it's trimmed for its round:
 - Each field that is requested and available has exactly one slot, and no other field has any.
-- If a pattern is exact, the first such pattern is returned unchanged, whatever the penalties.
+- If a pattern is exact, an exact one is returned unchanged, whatever the penalties. It's the first that dropped no section, or else the first.
 - If a pattern has all the wanted fields and no others, the result is the closest such pattern, with nothing attached.
 - Each chosen pattern is the closest for the fields that were still left, by the penalties and tie-breaks above (closeness.stet). A field is left bare only when no pattern can be used for what's left.
 - The `chose` reasons name exactly those patterns, in order, each with its text and its true score.
@@ -84,13 +115,18 @@ With 10,000 patterns, choosing for 6 fields took under 1 ms, and for 1,000 field
 - Every literal has the words of one in a chosen pattern, of one in a join that the reasons name, or of the separator.
 - It never loops forever. `stet add` still lists one loop, since it doesn't run the proofs. A program that says `must terminate` can use the package.
 
+**Trimming,** for every pattern that has been read and every request (the claims on `trim`, and one on `Catalog.choose`):
+- A literal or a slot is kept just when every section around it has all its own fields still to be placed, and what's kept stays in order.
+- Nothing is added but the fallbacks of outermost dropped sections, each in its section's place, and just when the rule above says so.
+- No section gives way to its fallback if the result shows any of its fields.
+
 **Using a join,** for every list of pieces (the claims on `Join.apply`):
 - It's used just when each side has a piece of its own that fits.
 - If its sides list fields and share none, it's used once at most. Each side then holds every piece that fitted it, unbroken, and no piece that fits is left outside.
 
 **Making a catalog** (the claims on `Catalog.new`, `Pattern.parse` and `tokens`):
 - It holds the patterns and joins that you gave, in your order, with your separator and penalties. It's refused just when one of those texts is.
-- If a pattern is accepted, its literals, fields, widths and locks are those that its text spells, in order.
+- If a pattern is accepted, its literals, fields, widths and locks are those that its text spells outside its marks and fallbacks, in order. It has one section for each `{[}`, and they nest properly. Reading where each begins and ends, and its fallback, is only tested.
 
 **Nothing in the package panics,** whatever the texts, the request and the penalties are. That leaves out running out of memory, and your own `value_of`. A score's `penalty` is an `i128`, so that no sum can overflow.
 
@@ -99,7 +135,8 @@ These are compared with a plain model, on generated catalogs (tests/model.tests)
 - Whether a piece fits a side, that each join gets its turn in order, and which pieces a join takes if it doesn't gather.
 - The order of the pieces, within a side and in the result, and where the separator goes.
 - That a join's literals and the separator appear as often as they should, and that no literal is repeated.
-- Every reason other than `chose`, including the runner-up, and the order of the reasons.
+- Reading where each section begins and ends, and its fallback, from a pattern's text.
+- Every reason other than `chose`, including the runner-up and the dropped sections, and the order of the reasons.
 
 These are tested by examples, and most by generated text too:
 - Which texts are refused, and with which mistake.

@@ -178,3 +178,45 @@ test "each chosen pattern shows its own fallback" {
   expect worded(choose(patterns, "title family year", absent: "year"))
     == "Tide Tables n.d. Okafor undated"
 }
+
+test "the citation in README.md reads as it says" {
+  pattern = cite.trim_suffix(`{[} {publisher:long}.{]}`)
+  fields = "family given year title"
+  expect worded(choose([pattern], fields)) == "Okafor, A. (1998). Tide Tables."
+  expect worded(choose([pattern], fields, absent: "given")) == "Okafor (1998). Tide Tables."
+  expect worded(choose([pattern], fields, absent: "year")) == "Okafor, A. (n.d.). Tide Tables."
+  expect worded(choose([pattern], "family title")) == "Okafor. Tide Tables."
+  expect worded(choose([pattern], "family given title")) == "Okafor, A.. Tide Tables."
+}
+
+test "punctuation dangles only if it's placed against the advice in README.md" {
+  (field, good, bad, dangling) = each(
+    (
+      "family",
+      `{family:long}{[}, {given:narrow}{]}`,
+      `{family:long}, {[}{given:narrow}{]}`,
+      "Okafor, ",
+    ),
+    (
+      "family",
+      `{[}{given:narrow} {]}{family:long}`,
+      `{[}{given:narrow}{]} {family:long}`,
+      " Okafor",
+    ),
+    (
+      "title",
+      `{title:long}{[} ({year:numeric}){]}`,
+      `{title:long} ({[}{year:numeric}{]})`,
+      "Tide Tables ()",
+    ),
+    (
+      "year",
+      `{[}{title:long}{[}, {year:numeric}{]}{]}`,
+      `{[}{title:long}{]}{[}, {year:numeric}{]}`,
+      ", 1998",
+    ),
+  )
+
+  expect worded(choose([good], field)) == example(field).0
+  expect worded(choose([bad], field)) == dangling
+}
