@@ -176,11 +176,14 @@ fn Catalog.cover(
       times_in(pieces, field) + Int(unplaced.has(field)) == Int(wanted.has(field))
     }
 
+    // Each pattern so far won its round.
     invariant @win_in_turn(chosen(reasons), wanted, request, unplaced)
+
+    // So the next is trimmed for just the fields that the claims say it is.
     invariant unplaced.keys() == @left_by(chosen(reasons), wanted, request)
-    invariant chosen(reasons).is_empty() or not unplaced.is_empty()
     invariant if @can_cover(wanted, request) { pieces.is_empty() and identical(unplaced, wanted) }
 
+    // Each of them is a piece, and nothing else has added a literal.
     invariant has_winners(pieces, wanted, @used(chosen(reasons), wanted, request))
     invariant has_no_other_literal(pieces, @used(chosen(reasons), wanted, request))
 
@@ -197,7 +200,6 @@ fn Catalog.cover(
     spec before = unplaced
     spec winner = Contender { source: @patterns[ranked.best.pattern].source, score: ranked.best }
     @explain(ranked, pattern, unplaced, edit reasons)
-    prove chosen(reasons) == earlier + [winner]
     prove @parts_of(winner, before.keys(), request) == pattern.parts
     spec parts = pattern.parts
     pattern.place(edit unplaced)
@@ -205,18 +207,13 @@ fn Catalog.cover(
     proof one_more_round(self, earlier, winner, wanted, request, before, unplaced)
 
     // A pattern that covers everything leaves nothing for a second round.
-    prove if @can_cover(wanted, request) { unplaced.is_empty() } by {
-      prove covers(parts, wanted)
-      prove every field: Text { not unplaced.has(field) }
-    }
+    prove if @can_cover(wanted, request) { unplaced.is_empty() } by { prove covers(parts, wanted) }
 
     if unplaced.is_empty() { break }
   }
 
   // Bare slots add no winner, so the list is complete here.
   spec winners = chosen(reasons)
-  prove @win_in_turn(winners, wanted, request, unplaced)
-    and @is_finished(winners, request, unplaced)
   for field, width in unplaced {
     invariant chosen(reasons) == winners
     invariant has_no_other_literal(pieces, @used(winners, wanted, request))
@@ -224,8 +221,6 @@ fn Catalog.cover(
     invariant every other: Text {
       times_in(pieces, other) + Int(_rest.has(other)) == Int(wanted.has(other))
     }
-
-    invariant has_right_widths(pieces, wanted, @used(winners, wanted, request))
 
     reasons.push(:no_pattern(field))
     pieces.push([:slot(Slot { field, width })])

@@ -33,6 +33,7 @@ pub fn Pattern.parse(source: Str) -> Pattern {
   var draft = Draft { source }
   tokens = notation.tokens(source)
   for next, token in tokens {
+    // The draft holds what has been read so far.
     invariant are_read_as(wording(tokens[..next]), draft.parts)
     invariant draft.sections.size == tokens[..next].count(earlier => is_mark(earlier, "["))
     invariant if draft.fallback is some(words) {

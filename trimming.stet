@@ -18,7 +18,6 @@ pub fn trim(pattern: Pattern, unplaced: Map<Text, Width>, request: Request) -> T
   // The parts before `done` have been copied or dropped.
   var parts = List<Part>(), dropped = List<DroppedSection>(), done = 0
   for position, section in pattern.sections {
-    invariant done <= pattern.parts.size
     invariant parts == trimmed_up_to(done, pattern, unplaced.keys(), request)
     invariant every earlier in 0..position {
       has_own_fields(pattern, earlier, unplaced.keys()) or pattern.sections[earlier].end <= done
@@ -28,8 +27,6 @@ pub fn trim(pattern: Pattern, unplaced: Map<Text, Width>, request: Request) -> T
       pattern.sections[later].end <= done or done <= pattern.sections[later].start
     }
 
-    invariant dropped.is_empty()
-      == every earlier in 0..position { has_own_fields(pattern, earlier, unplaced.keys()) }
     invariant if dropped.is_empty() { done == 0 }
 
     if section.start < done { continue }  // It's inside one that was dropped.
