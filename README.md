@@ -102,7 +102,7 @@ In the last, a year with no title is left over, for another pattern or a bare sl
 | `locked` | 10 | if they differ and the slot is locked |
 | `left_over` | 100 | for each wanted field that the pattern lacks |
 
-With 10,000 patterns, choosing for 6 fields took under 1 ms, and for 1,000 fields about 0.15 s. With a section in every pattern, the latter took about 1 s. A pattern with 200,000 sections, nested or side by side, took about 0.1 s. The time can grow as the number of fields times the size of the catalog, and as the square of the number of fields. Each reason holds its own copy of the text that it quotes, so a join that listed 16,000 fields, and was used once for each, took 6 s and 3 GB. One that gathered a million fields took about 1 s. Limit the size of requests and catalogs that come from strangers.
+With 10,000 patterns, choosing for 6 fields took under 1 ms, and for 1,000 fields about 0.15 s. With a section in every pattern, the latter took about 1 s. A pattern with 200,000 sections, nested or side by side, took about 0.1 s to choose for 5,000 fields. The time can grow as the number of fields times the size of the catalog, and as the square of the number of fields. Each reason holds its own copy of the text that it quotes, so a join that listed 16,000 fields, and was used once for each, took 6 s and 3 GB. One that gathered a million fields took about 1 s. Limit the size of requests and catalogs that come from strangers.
 
 ## What's proved
 **Choosing,** for every catalog and request (the claims on `Catalog.choose`). A pattern here is what's left of it once it's trimmed for its round:
