@@ -1,10 +1,11 @@
 # Notes
 
 ## Open questions
-- **Should a pattern's full stop be left out after a value that ends in one?** Here it isn't, since wording is never altered and choosing doesn't see values. So the ticket's citation pattern gives "Okafor, A.. Tide Tables." if a given name is shown and the year isn't requested. Requesting the year avoids that.
+- **What should happen to a pattern that locks a field wider than its limit?** The ticket doesn't say. Using it would ask you for a value that you can't write (rule 14), and narrowing it would alter a lock (rule 4). So here it's passed over, like one that needs a field that you don't have, and it doesn't count as covering everything (rule 6). With only `{given:long!} {family:long}`, and given limited to narrow, you get two bare slots, and no reason mentions the lock.
+- **If that lock is in a section, should just the section be dropped?** Here it isn't, since rule 11 keeps a section whose fields are all still to be placed. So all of `{family:long}{[}, {given:long!}{]}` is passed over while given is limited and still to be placed.
 
 ## Rules that must always hold
-In these, a pattern is what's left of it once it's trimmed for the fields that are still to be placed.
+In these, a pattern is what's left of it once it's trimmed for the fields that are still to be placed. A field that I request wider than its limit counts as requested at its limit.
 
 1. Every field that I request and have appears exactly once.
 2. No slot refers to a field that I don't have, or didn't request.
@@ -19,6 +20,8 @@ In these, a pattern is what's left of it once it's trimmed for the fields that a
 11. A section is kept or dropped whole. It's kept just when its own fields are all still to be placed, and any section around it is kept.
 12. A fallback never appears in a result that shows any of its section's fields, or when I requested none of them.
 13. A catalog without sections gives the parts and reasons that it gave before there were sections.
+14. I'm never asked to write a value in a width that's wider than its limit.
+15. With no limits, the parts and reasons are those that I got before there were limits.
 
 ## Other rules
 - A field's name is compared exactly, apart from spaces of any script around it in a pattern or a join. There it can't be empty, or hold a brace or any of `:|*!`.
@@ -31,6 +34,8 @@ In these, a pattern is what's left of it once it's trimmed for the fields that a
 - Each chosen pattern shows its own fallbacks, so a result that's made of two patterns can say "n.d." twice.
 - Showing a fallback counts as dropping a section in the tie-break, and it doesn't matter how many were dropped.
 - A lock belongs to its pattern. If that pattern isn't chosen, the lock has no effect.
+- A pattern that's passed over for a lock isn't a runner-up either.
+- A limit goes by the order of the widths alone, so a month that's limited to narrow can still be asked for as a number.
 - An unlocked slot is adjusted even from a number to a word, so `{month:numeric}/{day:numeric}` can give January/8 if nothing is closer. A lock prevents that.
 - If several pairs fit a join that takes one piece for each side, the earliest piece that can be its left side is used, with the earliest other piece that fits its right.
 - A join's reason reads "joined two pieces", however many each side gathered. The separator's reads "where no join fitted", within a side too.
