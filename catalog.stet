@@ -1,11 +1,11 @@
 // Chooses among a set of patterns, adjusts their widths and joins them.
-import ./choice { Choice, Contender, Mismatch, Reason }
+import ./choice { Choice, Contender, LimitedField, Mismatch, Reason }
 import ./closeness { is_closest, is_score_of }
 import ./joining { Join, Piece, any_has_run, has_literal, has_slot, keeps_runs, times_in }
 import ./notation { NotationError }
 import ./parts {
   Part, Slot, Width, covers, has_run, in_widths, is_exact, is_usable, leaves, not_shown, shows_only,
-  times_shown,
+  step, times_shown,
 }
 import ./pattern { Pattern }
 import ./ranking { Candidate, Penalties, Ranking }
@@ -57,8 +57,14 @@ pub fn Catalog.new(
   }
 }
 
-// Returns the literals and slots that show each field that is both requested and available.
-pub fn Catalog.choose(self, requested: Map<Text, Width>, available: Set<Text>) -> Choice {
+// Returns the literals and slots that show each field that is both requested and available. A
+// field's limit is the widest width that the caller can write it in.
+pub fn Catalog.choose(
+  self,
+  requested: Map<Text, Width>,
+  available: Set<Text>,
+  limits: Map<Text, Width> = Map(),
+) -> Choice {
   // Each field that is requested and available has exactly one slot, and no other field has any.
   claim every field: Text {
     times_shown(result.parts, field)
@@ -68,7 +74,7 @@ pub fn Catalog.choose(self, requested: Map<Text, Width>, available: Set<Text>) -
   // The reasons name the closest pattern, then the closest for what it left over, and so on until
   // no field or no usable pattern is left. Only one list does that, so the claims below can rely on
   // it to have every pattern that was used. `used` has each as it was trimmed in its round.
-  spec showable = wanted_fields(requested, available)
+  spec showable = wanted_fields(requested, available, limits)
   spec asked = Request { requested, available }
   claim any bare: Map<Text, Width> {
     @win_in_turn(chosen(result.reasons), showable, asked, bare)
@@ -89,13 +95,13 @@ pub fn Catalog.choose(self, requested: Map<Text, Width>, available: Set<Text>) -
   }
 
   // The locked slots are those of the chosen patterns, unaltered. The rest have the requested
-  // widths.
+  // widths, or their limits if those are narrower.
   claim every slot: Slot {
     if slot.is_locked {
       result.parts.has(:slot(slot))
         == is_in_any(:slot(slot), @used(chosen(result.reasons), showable, asked))
     } else if result.parts.has(:slot(slot)) {
-      requested.get(slot.field) == slot.width
+      width_for(slot.field, requested, limits) == slot.width
     }
   }
 
@@ -125,22 +131,48 @@ pub fn Catalog.choose(self, requested: Map<Text, Width>, available: Set<Text>) -
     if not available.has(field) { reasons.push(:unavailable(field)) }
   }
 
-  pieces =
-    @cover(wanted_fields(requested, available), Request { requested, available }, edit reasons)
+  wanted = wanted_fields(requested, available, limits)
+  reasons.append(limited_fields(requested, available, limits))
+  pieces = @cover(wanted, Request { requested, available }, edit reasons)
   parts = @join(pieces, edit reasons)
   Choice { parts, reasons }
 }
 
-fn wanted_fields(requested: Map<Text, Width>, available: Set<Text>) -> Map<Text, Width> {
+// The fields to show, in the order requested, each in a width that the caller can write.
+fn wanted_fields(
+  requested: Map<Text, Width>,
+  available: Set<Text>,
+  limits: Map<Text, Width>,
+) -> Map<Text, Width> {
   claim every field: Text {
     if available.has(field) {
-      result.get(field) == requested.get(field)
+      result.get(field) == width_for(field, requested, limits)
     } else {
       not result.has(field)
     }
   }
 
-  requested.filter((field, _) => available.has(field))
+  var wanted = requested.filter((field, _) => available.has(field))
+  for field, limit in limits {
+    if edit wanted.get(field) is some(width) and width.is_wider_than(limit) { width = limit }
+  }
+
+  wanted
+}
+
+// A reason for each available field that's requested wider than its limit, in the order requested.
+fn limited_fields(
+  requested: Map<Text, Width>,
+  available: Set<Text>,
+  limits: Map<Text, Width>,
+) -> List<Reason> {
+  claim chosen(result).is_empty()
+
+  requested.filter_map((field, width) => {
+    limit = try limits.get(field)
+    if not available.has(field) or not width.is_wider_than(limit) { return none }
+    Reason.limited(LimitedField { field, requested: width, limit })
+  })
 }
 
 // Takes the closest pattern, then the closest for the fields that it left over, and so on. A field
@@ -301,6 +333,12 @@ fn Catalog.join(self, take pieces: List<Piece>, edit reasons: List<Reason>) -> L
 
   if has_separator or pieces.size > 1 { reasons.push(:separated) }
   joining.separate(pieces, @separator)
+}
+
+// The field's requested width, or its limit if that's narrower.
+spec fn width_for(field: Text, requested: Map<Text, Width>, limits: Map<Text, Width>) -> Width? {
+  width = try requested.get(field)
+  if limits.get(field) is some(limit) and step(limit) < step(width) { limit } else { width }
 }
 
 // The patterns that the reasons name as chosen, in order.

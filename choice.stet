@@ -9,6 +9,7 @@ pub data Choice { parts: List<Part>, reasons: List<Reason> }
 // `no_pattern` hold a field's name, and `joined` holds the join as it was written.
 pub type Reason =
   | unavailable(Text)
+  | limited(LimitedField)
   | chose(Contender)
   | runner_up(Contender)
   | dropped(DroppedSection)
@@ -17,6 +18,9 @@ pub type Reason =
   | no_pattern(Text)
   | joined(Text)
   | separated
+
+// A field that was requested wider than its limit, and so is treated as requested at its limit.
+pub data LimitedField { field: Text, requested: Width, limit: Width }
 
 // A pattern as it was written, and how it scored against the fields that were still to be placed.
 pub data Contender { source: Text, score: Candidate }
@@ -46,6 +50,8 @@ pub Reason is Shown {
   fn text(self) -> Text {
     match self {
       :unavailable(field) => "{field} was requested, but isn't available"
+      :limited(LimitedField { field, requested, limit }) =>
+        "{field} was requested as {requested.name}, but is only available up to {limit.name}"
       :chose(contender) => "chose {contender.describe()}"
       :runner_up(contender) => "the runner-up was {contender.describe()}"
       :dropped(section) => {

@@ -1,6 +1,6 @@
 // What "closest" means, in the terms of README.md. Only claims use this. It shares no arithmetic
 // with ranking.stet, so that a slip there can't change the rule too.
-import ./parts { Part, Width, covers, is_exact, is_usable, times_shown }
+import ./parts { Part, Width, covers, is_exact, is_usable, step, times_shown }
 import ./pattern { Pattern }
 import ./ranking { Candidate, Fit, Penalties }
 import ./trimming { Request, keeps_all, trimmed }
@@ -85,16 +85,6 @@ pub spec fn charge(part: Part, wanted: Map<Text, Width>, penalties: Penalties) -
   (high - low) * penalties.width_step
     + (if low <= step(:padded) < high { Int(penalties.number_word) } else { 0 })
     + (if slot.is_locked and low < high { Int(penalties.locked) } else { 0 })
-}
-
-spec fn step(width: Width) -> Int {
-  match width {
-    :numeric => 0
-    :padded => 1
-    :narrow => 2
-    :short => 3
-    :long => 4
-  }
 }
 
 spec fn left_over(parts: [Part], wanted: Map<Text, Width>) -> Int {

@@ -24,6 +24,7 @@ pub type Slot = parts.Slot
 pub type Width = parts.Width
 
 pub type Reason = choice.Reason
+pub type LimitedField = choice.LimitedField
 pub type Contender = choice.Contender
 pub type Candidate = ranking.Candidate
 pub type Fit = ranking.Fit

@@ -10,6 +10,8 @@ pub table Width | is_number: Bool {
   long          | false
 }
 
+pub fn Width.is_wider_than(self, other: Width) -> Bool { Int(self) > Int(other) }
+
 // A place for a field's value.
 pub data Slot { field: Text, width: Width, is_locked: Bool = false }
 
@@ -29,6 +31,17 @@ pub Part is Shown {
 }
 
 pub fn notation_of(parts: [Part]) -> Text { parts.map(part => part.text()).join("") }
+
+// The order of the widths, for claims. It's written out so that it doesn't rely on the table's.
+pub spec fn step(width: Width) -> Int {
+  match width {
+    :numeric => 0
+    :padded => 1
+    :narrow => 2
+    :short => 3
+    :long => 4
+  }
+}
 
 // How many slots there are for a field.
 pub spec fn times_shown(parts: [Part], field: Text) -> Int {

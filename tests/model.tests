@@ -1,7 +1,8 @@
 // Compares the package with a slow, plain model that shares none of its code. The model works on
 // generated values, which reach the package as text.
 import fieldpatterns {
-  Candidate, Catalog, Choice, Contender, DroppedSection, Fit, Mismatch, Penalties, Reason, Width,
+  Candidate, Catalog, Choice, Contender, DroppedSection, Fit, LimitedField, Mismatch, Penalties,
+  Reason, Width,
 }
 import random
 
@@ -16,6 +17,7 @@ table Field | written: Str {
 
 data Cell { field: Field, width: Width, is_locked: Bool }
 data Wish { field: Field, width: Width, is_available: Bool }
+data Limit { field: Field, widest: Width }
 
 // A pattern is a tree here. An empty fallback stands for none.
 type Node = cell(Cell) | words(Text) | section(List<Node>, Text)
@@ -29,6 +31,7 @@ data World {
   wishes: List<Wish>,
   // These are available too, unless a wish says otherwise.
   spare: List<Field>,
+  limits: List<Limit> = [],
   separator: Text,
   penalties: Penalties,
 }
@@ -44,6 +47,7 @@ fn tidied(world: World) -> World {
       tidied_nodes(nodes, edit seen)
     }),
     wishes: world.wishes.group_by(wish => wish.field).map((_, same) => same[0]),
+    limits: world.limits.group_by(limit => limit.field).map((_, same) => same[0]),
   }
 }
 
@@ -131,7 +135,8 @@ fn World.real_choice(self) -> Choice {
     if not requested.has(field.written) { available.add(field.written) }
   }
 
-  Catalog.new(patterns, joins, @separator, @penalties).choose(requested, available)
+  limits = Map.of(@limits, limit => ("{limit.field.written}", limit.widest))
+  Catalog.new(patterns, joins, @separator, @penalties).choose(requested, available, limits)
 }
 
 fn wished_width(wishes: [Wish], field: Field) -> Width? {
@@ -144,6 +149,25 @@ table step_of(width: Width) -> Int {
   :narrow  => 3
   :short   => 4
   :long    => 5
+}
+
+fn World.can_write(self, field: Field, width: Width) -> Bool {
+  @limits.all(limit => limit.field != field or step_of(width) <= step_of(limit.widest))
+}
+
+// Narrows the wish a step at a time, until it can be written.
+fn World.limited(self, wish: Wish, edit reasons: List<Reason>) -> Wish {
+  var width = wish.width
+  while not @can_write(wish.field, width) { width = Width.all[Int(width) - 1] }
+  if width != wish.width {
+    reasons.push(:limited(LimitedField {
+      field: wish.field.written,
+      requested: wish.width,
+      limit: width,
+    }))
+  }
+
+  Wish { ..wish, width }
 }
 
 // Returns the nodes with no section among them. `wishes` are those still to be placed.
@@ -347,10 +371,10 @@ fn World.linked(
 
 fn World.check(self) {
   choice = @real_choice()
-  wanted = @wishes.filter(wish => wish.is_available)
   var reasons = @wishes
     .filter(wish => not wish.is_available)
     .map(wish => Reason.unavailable(wish.field.written))
+  wanted = @wishes.filter(wish => wish.is_available).map(wish => @limited(wish, edit reasons))
   fragments = @fragments(wanted, edit reasons)
   var used_separator = false
   written = @linked(fragments, edit reasons, edit used_separator)
@@ -364,7 +388,10 @@ fn World.check(self) {
   expect shown.sorted() == wanted.map(wish => "{wish.field.written}").sorted()
 }
 
-test "any catalog and request agree with the model" (world: World) { tidied(world).check() }
+test "any catalog and request agree with the model" (world: World) {
+  tidied(world).check()
+  tidied(World { ..world, limits: [] }).check()
+}
 
 fn some_fields(edit rng: random.Rng, most: Int) -> List<Field> {
   var fields = copy Field.all[..]
@@ -470,6 +497,20 @@ test "patterns with sections agree with the model, among others" {
 
     // A fallback needs a field that's missing.
     for edit wish in world.wishes { wish.is_available = rng.below(3) > 0 }
+    tidied(world).check()
+  }
+}
+
+test "limits agree with the model, among locks, sections and joins" {
+  var rng = random.new(4)
+  for _ in 0..5000 {
+    var world = busy_world(edit rng)
+    for _ in 0..rng.below(4) {
+      world.patterns.insert(rng.below(world.patterns.size + 1), sectioned_pattern(edit rng))
+    }
+
+    world.limits =
+      some_fields(edit rng, 5).map(field => Limit { field, widest: some_width(edit rng) })
     tidied(world).check()
   }
 }
