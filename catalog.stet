@@ -4,8 +4,8 @@ import ./closeness { is_closest, is_score_of }
 import ./joining { Join, Piece, any_has_run, has_literal, has_slot, keeps_runs, times_in }
 import ./notation { NotationError }
 import ./parts {
-  Part, Slot, Width, covers, has_run, in_widths, is_exact, is_usable, leaves, not_shown, shows_only,
-  step, times_shown,
+  Part, Slot, Width, can_write, covers, has_run, in_widths, is_exact, is_usable, is_usable_cover,
+  leaves, not_shown, shows_only, step, times_shown,
 }
 import ./pattern { Pattern }
 import ./ranking { Candidate, Penalties, Ranking }
@@ -71,11 +71,16 @@ pub fn Catalog.choose(
       == if requested.has(field) and available.has(field) { 1 } else { 0 }
   }
 
+  // The caller is never asked for a value in a width that's wider than its limit.
+  claim every slot: Slot {
+    if result.parts.has(:slot(slot)) { can_write(slot.field, slot.width, limits) }
+  }
+
   // The reasons name the closest pattern, then the closest for what it left over, and so on until
   // no field or no usable pattern is left. Only one list does that, so the claims below can rely on
   // it to have every pattern that was used. `used` has each as it was trimmed in its round.
   spec showable = wanted_fields(requested, available, limits)
-  spec asked = Request { requested, available }
+  spec asked = Request { requested, available, limits }
   claim any bare: Map<Text, Width> {
     @win_in_turn(chosen(result.reasons), showable, asked, bare)
       and @is_finished(chosen(result.reasons), asked, bare)
@@ -121,7 +126,7 @@ pub fn Catalog.choose(
     result.parts == trimmed(@patterns[at], showable.keys(), asked)
   }
 
-  // If any pattern covers everything, the closest one is used, and nothing is composed.
+  // If any pattern that can be used covers everything, the closest one is, and nothing is composed.
   claim if @can_cover(showable, asked) { @is_closest_cover(result.parts, showable, asked) }
 
   claim terminates
@@ -133,7 +138,7 @@ pub fn Catalog.choose(
 
   wanted = wanted_fields(requested, available, limits)
   reasons.append(limited_fields(requested, available, limits))
-  pieces = @cover(wanted, Request { requested, available }, edit reasons)
+  pieces = @cover(wanted, Request { requested, available, limits }, edit reasons)
   parts = @join(pieces, edit reasons)
   Choice { parts, reasons }
 }
@@ -184,6 +189,11 @@ fn Catalog.cover(
   edit reasons: List<Reason>,
 ) -> List<Piece> {
   proved require chosen(reasons).is_empty()
+  proved require every field, width in wanted { can_write(field, width, request.limits) }
+  claim every slot: Slot {
+    if has_slot(result, slot) { can_write(slot.field, slot.width, request.limits) }
+  }
+
   claim every field: Text { times_in(result, field) == Int(wanted.has(field)) }
   claim any bare: Map<Text, Width> {
     @win_in_turn(chosen(reasons), wanted, request, bare)
@@ -385,7 +395,7 @@ spec fn Catalog.is_finished(
   unplaced: Map<Text, Width>,
 ) -> Bool {
   (unplaced.is_empty() and not winners.is_empty()) or every pattern in @patterns {
-    not is_usable(trimmed(pattern, unplaced.keys(), request), unplaced)
+    not is_usable(trimmed(pattern, unplaced.keys(), request), unplaced, request.limits)
   }
 }
 
@@ -465,7 +475,9 @@ spec fn Catalog.first_exact(self, wanted: Map<Text, Width>, request: Request) ->
 }
 
 spec fn Catalog.can_cover(self, wanted: Map<Text, Width>, request: Request) -> Bool {
-  any pattern in @patterns { covers(trimmed(pattern, wanted.keys(), request), wanted) }
+  any pattern in @patterns {
+    is_usable_cover(trimmed(pattern, wanted.keys(), request), wanted, request.limits)
+  }
 }
 
 // The parts are those of the closest pattern, which covers everything.

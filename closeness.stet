@@ -15,9 +15,9 @@ pub spec fn is_closest(
   penalties: Penalties,
 ) -> Bool {
   0 <= position < patterns.size
-    and is_usable(trimmed(patterns[position], wanted.keys(), request), wanted)
+    and is_usable(trimmed(patterns[position], wanted.keys(), request), wanted, request.limits)
     and every at, rival in patterns {
-      if is_usable(trimmed(rival, wanted.keys(), request), wanted) {
+      if is_usable(trimmed(rival, wanted.keys(), request), wanted, request.limits) {
         standing(patterns[position], position, wanted, request, penalties)
           <= standing(rival, at, wanted, request, penalties)
       }
@@ -44,7 +44,8 @@ pub spec fn standing(
   )
 }
 
-// The candidate has the trimmed pattern's true score, and says whether it dropped a section.
+// The trimmed pattern can be used. The candidate has its true score, and says whether it dropped a
+// section.
 pub spec fn is_score_of(
   candidate: Candidate,
   pattern: Pattern,
@@ -52,19 +53,20 @@ pub spec fn is_score_of(
   request: Request,
   penalties: Penalties,
 ) -> Bool {
-  has_true_counts(candidate, trimmed(pattern, wanted.keys(), request), wanted, penalties)
+  parts = trimmed(pattern, wanted.keys(), request)
+  is_usable(parts, wanted, request.limits)
+    and has_true_counts(candidate, parts, wanted, penalties)
     and candidate.has_dropped == (not keeps_all(pattern, wanted.keys()))
 }
 
-// The parts can be used, and the candidate has their true fit, penalty and counts.
+// The candidate has the parts' true fit, penalty and counts.
 pub spec fn has_true_counts(
   candidate: Candidate,
   parts: [Part],
   wanted: Map<Text, Width>,
   penalties: Penalties,
 ) -> Bool {
-  is_usable(parts, wanted)
-    and (candidate.fit != :partial) == covers(parts, wanted)
+  (candidate.fit != :partial) == covers(parts, wanted)
     and (candidate.fit == :exact) == is_exact(parts, wanted)
     and candidate.penalty == penalty(parts, wanted, penalties)
     and candidate.left_over == left_over(parts, wanted)

@@ -94,14 +94,36 @@ pub spec fn shows_only(parts: [Part], wanted: Map<Text, Width>) -> Bool {
   }
 }
 
-// Using the parts places at least one field, if there's any to place.
-pub spec fn is_usable(parts: [Part], wanted: Map<Text, Width>) -> Bool {
-  shows_only(parts, wanted) and (wanted.is_empty() or any part in parts { part is :slot(_) })
+// No slot is locked in a width that's wider than its field's limit.
+pub spec fn locks_fit(parts: [Part], limits: Map<Text, Width>) -> Bool {
+  every part in parts {
+    if part is :slot(slot) and slot.is_locked { can_write(slot.field, slot.width, limits) }
+  }
+}
+
+pub spec fn can_write(field: Text, width: Width, limits: Map<Text, Width>) -> Bool {
+  if limits.get(field) is some(limit) { step(width) <= step(limit) }
+}
+
+// The caller can fill every slot, and that places at least one field, if there's any to place.
+pub spec fn is_usable(parts: [Part], wanted: Map<Text, Width>, limits: Map<Text, Width>) -> Bool {
+  shows_only(parts, wanted)
+    and locks_fit(parts, limits)
+    and (wanted.is_empty() or any part in parts { part is :slot(_) })
 }
 
 // The parts show all of the wanted fields, and no others.
 pub spec fn covers(parts: [Part], wanted: Map<Text, Width>) -> Bool {
   shows_only(parts, wanted) and every field, _ in wanted { times_shown(parts, field) > 0 }
+}
+
+// The parts cover everything, and the caller can write their locked widths.
+pub spec fn is_usable_cover(
+  parts: [Part],
+  wanted: Map<Text, Width>,
+  limits: Map<Text, Width>,
+) -> Bool {
+  covers(parts, wanted) and locks_fit(parts, limits)
 }
 
 pub spec fn is_exact(parts: [Part], wanted: Map<Text, Width>) -> Bool {

@@ -1,7 +1,8 @@
 // Scores patterns against the wanted fields, and finds the closest.
 import ./closeness { charge, has_true_counts, is_closest, is_score_of, standing }
 import ./parts {
-  Part, Slot, Width, covers, covers_by_count, is_exact, is_usable, shows_only, times_shown,
+  Part, Slot, Width, can_write, covers, covers_by_count, is_exact, is_usable, is_usable_cover,
+  shows_only, times_shown,
 }
 import ./pattern { Pattern }
 import ./trimming { Request, keeps_all, trim, trimmed }
@@ -46,12 +47,16 @@ pub fn rank(
   request: Request,
   penalties: Penalties,
 ) -> Ranking? {
+  proved require every field, width in wanted { can_write(field, width, request.limits) }
+
   spec fields = wanted.keys()
   claim if result is some(ranked) {
     is_closest(ranked.best.pattern, patterns, wanted, request, penalties)
       and is_score_of(ranked.best, patterns[ranked.best.pattern], wanted, request, penalties)
   } else {
-    every pattern in patterns { not is_usable(trimmed(pattern, fields, request), wanted) }
+    every pattern in patterns {
+      not is_usable(trimmed(pattern, fields, request), wanted, request.limits)
+    }
   }
 
   claim if result is some(ranked) and ranked.runner_up is some(second) {
@@ -59,7 +64,7 @@ pub fn rank(
   }
 
   claim every pattern in patterns {
-    if covers(trimmed(pattern, fields, request), wanted) {
+    if is_usable_cover(trimmed(pattern, fields, request), wanted, request.limits) {
       result is some(ranked)
         and covers(trimmed(patterns[ranked.best.pattern], fields, request), wanted)
     }
@@ -83,14 +88,14 @@ pub fn rank(
     }
 
     invariant every at in 0..position {
-      if is_usable(trimmed(patterns[at], fields, request), wanted) {
+      if is_usable(trimmed(patterns[at], fields, request), wanted, request.limits) {
         best is some(found)
           and found.key() <= standing(patterns[at], at, wanted, request, penalties)
       }
     }
 
     invariant every pattern_before in patterns[..position] {
-      if covers(trimmed(pattern_before, fields, request), wanted) {
+      if is_usable_cover(trimmed(pattern_before, fields, request), wanted, request.limits) {
         best is some(found) and found.fit != :partial
       }
     }
@@ -134,25 +139,26 @@ fn compete(
   }
 
   spec parts = trimmed(pattern, wanted.keys(), request)
-  claim (result is not none) == is_usable(parts, wanted)
-  claim if covers(parts, wanted) { result is not none }
+  claim (result is not none) == is_usable(parts, wanted, request.limits)
+  claim if is_usable_cover(parts, wanted, request.limits) { result is not none }
 
   // Trimming copies the parts, which would be slow for each pattern in each round.
   if pattern.sections.is_empty() {
-    return score(pattern.parts, false, position, wanted, penalties)
+    return score(pattern.parts, false, position, wanted, request.limits, penalties)
   }
 
   left = trim(pattern, wanted, request)
-  score(left.parts, not left.dropped.is_empty(), position, wanted, penalties)
+  score(left.parts, not left.dropped.is_empty(), position, wanted, request.limits, penalties)
 }
 
-// Returns none if the parts show a field that isn't wanted. Parts without slots can only be used
-// when nothing is wanted.
+// Returns none if the parts show a field that isn't wanted, or lock one wider than its limit. Parts
+// without slots can only be used when nothing is wanted.
 fn score(
   parts: [Part],
   has_dropped: Bool,
   position: Size,
   wanted: Map<Text, Width>,
+  limits: Map<Text, Width>,
   penalties: Penalties,
 ) -> Candidate? {
   proved require every field: Text { times_shown(parts, field) <= 1 }
@@ -165,8 +171,8 @@ fn score(
       }
   }
 
-  claim (result is not none) == is_usable(parts, wanted)
-  claim if covers(parts, wanted) { result is not none }
+  claim (result is not none) == is_usable(parts, wanted, limits)
+  claim if is_usable_cover(parts, wanted, limits) { result is not none }
 
   var shown = 0, mismatches = 0, penalty: i128 = 0
   proof if shows_only(parts, wanted) { covers_by_count(parts, wanted) }
@@ -180,6 +186,14 @@ fn score(
 
     :slot(slot) = part else continue
     requested = try wanted.get(slot.field)
+
+    // A lock is never altered, so this slot would ask for a value that the caller can't write.
+    if slot.is_locked
+        and limits.get(slot.field) is some(limit)
+        and slot.width.is_wider_than(limit) {
+      return none
+    }
+
     shown += 1
     if slot.width != requested {
       mismatches += 1

@@ -4,7 +4,8 @@ const free = Penalties { width_step: 0, number_word: 0, locked: 0, left_over: 0 
 fn ranked(sources: [Str], penalties: Penalties = Penalties {}) -> Ranking? {
   wanted = Map<Text, Width>.of_pairs([("month", :long), ("day", :numeric)])
   available = Set.of(wanted.keys())
-  request = Request { requested: wanted, available }
+  limits = Map<Text, Width>()
+  request = Request { requested: wanted, available, limits }
   rank(sources.map(source => Pattern.parse(source)), wanted, request, penalties)
 }
 

@@ -3,7 +3,11 @@ import ./parts { Part, Slot, Width, in_widths, leaves, not_shown, shows_only, ti
 import ./pattern { Pattern, Section, is_own_part }
 
 // What a caller asked for and has. Unlike the fields still to be placed, it's the same each round.
-pub data Request { requested: read Map<Text, Width>, available: read Set<Text> }
+pub data Request {
+  requested: read Map<Text, Width>,
+  available: read Set<Text>,
+  limits: read Map<Text, Width>,
+}
 
 // What's left of a pattern in one round, and its outermost dropped sections, in the order written.
 pub data Trimmed { parts: List<Part>, dropped: List<DroppedSection> }

@@ -16,7 +16,8 @@ fn trim_for(
   for field in ["a", "b", "c", "d"] { written = written.replace("\{{field}}", "\{{field}:long}") }
   requested = long_fields("{unplaced} {placed} {absent}")
   available = Set.of(long_fields("{unplaced} {placed} {spare}").keys())
-  trim(Pattern.parse(written), long_fields(unplaced), Request { requested, available })
+  limits = Map<Text, Width>()
+  trim(Pattern.parse(written), long_fields(unplaced), Request { requested, available, limits })
 }
 
 fn Trimmed.written(self) -> Text { parts.notation_of(@parts).replace(":long", "") }

@@ -108,3 +108,40 @@ test "a caller can match on the reason for a limit" {
   expect choose(names, "given:narrow").reasons[0]
     is :limited(LimitedField { field: "given", requested: :long, limit: :narrow })
 }
+
+test "a pattern that locks a field wider than its limit is passed over, and isn't a runner-up" {
+  choice =
+    choose([`{given:short!} {family:long}`, `{family:numeric}/{given:numeric}`], "given:narrow")
+  expect choice.text() == `{family:long}/{given:narrow}`
+  expect choice.reasons is [:limited(_), :chose(_), :adjusted(_), :adjusted(_)]
+}
+
+test "a lock that's too wide isn't used even if nothing else covers everything" {
+  request = each("given:long family:long", "given:narrow family:long")
+  choice = choose([`{family:long}, {given:long!}`, `<{family:long}>`], "given:narrow", request)
+  expect choice.text() == `<{family:long}> {given:narrow}`
+}
+
+test "a lock that's too wide isn't used for a leftover" {
+  choice = choose([`<{family:long}>`, `({given:long!})`], "given:narrow")
+  expect choice.text() == `<{family:long}> {given:narrow}`
+}
+
+test "a lock at or below its limit is kept, whatever was requested" {
+  expect choose([`{given:narrow!}`], "given:narrow", "given:long").reasons[1].text()
+    == `chose "{given:narrow!}" (exact)`
+  expect choose([`{given:short!}`], "given:short", "given:narrow").text() == `{given:short!}`
+
+  choice = choose([`{given:narrow!}`], "given:short", "given:long")
+  expect choice.text() == `{given:narrow!}`
+  expect reasons(choice).last() == "given is locked as narrow, so isn't short"
+}
+
+test "a lock that's too wide counts in a kept section, and not in a dropped one" {
+  pattern = `<{family:long}{[}, {given:long!} {middle:long}{|} et al.{]}>`
+  request = "family:long given:long middle:long"
+  expect choose([pattern], "given:narrow", request).text()
+    == `{family:long} {given:narrow} {middle:long}`
+  expect choose([pattern], "given:narrow", request, absent: "middle").text()
+    == `<{family:long}> {given:narrow}`
+}

@@ -209,6 +209,7 @@ fn World.contender(self, number: Size, wishes: [Wish]) -> Contender? {
   var dropped = List<DroppedSection>()
   cells = own_cells(@trimmed(@patterns[number], wishes, edit dropped))
   if cells.is_empty() and not wishes.is_empty() { return none }
+  if cells.any(cell => cell.is_locked and not @can_write(cell.field, cell.width)) { return none }
   left_over = wishes.count(wish => not cells.any(cell => cell.field == wish.field))
   var penalty = left_over * @penalties.left_over, mismatches = 0
   for cell in cells {
@@ -386,6 +387,13 @@ fn World.check(self) {
   expect not choice.parts.has(:literal(""))
   shown = choice.parts.filter_map(part => if part is :slot(slot) { copy slot.field } else { none })
   expect shown.sorted() == wanted.map(wish => "{wish.field.written}").sorted()
+  for limit in @limits {
+    expect not choice.parts.any(
+      part => part is :slot(slot)
+        and slot.field == limit.field.written
+        and step_of(slot.width) > step_of(limit.widest)
+    )
+  }
 }
 
 test "any catalog and request agree with the model" (world: World) {
