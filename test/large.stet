@@ -1,23 +1,34 @@
 // Chooses from catalogs far larger than any locale's, and checks that each field is shown once,
-// and in good time.
+// within any limit, and in good time.
 import fieldpatterns { Catalog, Width }
 
 // This is over ten times what any case needs, so that a slow machine passes too.
 const time_limit = 10s
 
 data WrongFields { label: Text }
+data TooWide { label: Text }
 data TooSlow { label: Text }
 
-fn check(label: Str, catalog: Catalog, field_count: Size) {
+// Every field is requested as long, and has the limit if there is one.
+fn check(label: Str, catalog: Catalog, field_count: Size, limit: Width? = none) {
   requested = Map.of(List.filled_by(field_count, n => n), n => ("f{n}", Width.long))
+  var limits = Map<Text, Width>()
+  if limit is some(widest) {
+    for field, _ in requested { limits[field] = widest }
+  }
+
   started = Clock.monotonic()
-  choice = catalog.choose(requested, Set.of(requested.keys()))
+  choice = catalog.choose(requested, Set.of(requested.keys()), limits)
   elapsed = Clock.monotonic() - started
   Console.print("{label}: {elapsed}")
   if elapsed > time_limit { fail TooSlow { label } }
 
   shown = choice.parts.filter_map(part => if part is :slot(slot) { copy slot.field } else { none })
   if shown.sorted() != requested.keys().sorted() { fail WrongFields { label } }
+  if limit is some(widest)
+      and choice.parts.any(part => part is :slot(slot) and Int(slot.width) > Int(widest)) {
+    fail TooWide { label }
+  }
 }
 
 fn slot(n: Int) -> Text { "\{f{n}:short}" }
@@ -61,4 +72,10 @@ fn main() {
     Catalog.new([List.filled_by(200_000, n => `{[}` + slot(n) + `{|}none{]}`).join("")]),
     5000,
   )
+
+  // Half of these patterns lock a field wider than its limit.
+  locked =
+    List.filled_by(10_000, n => if n % 2 == 0 { pairs[n].replace("}", "!}") } else { pairs[n] })
+  check("10,000 patterns, 1,000 limited fields", Catalog.new(locked, joins), 1000, :narrow)
+  check("100,000 limited bare fields", Catalog.new([]), 100_000, :narrow)
 }
