@@ -39,9 +39,9 @@ demo/main.stet does dates, addresses and citations, and writes its values in eac
 | Call | What it does |
 |-|-|
 | `Catalog.new(patterns, joins, separator, penalties)` | Reads your patterns, or fails with a `NotationError`. The last three are optional. |
-| `catalog.choose(requested, available)` | Returns a `Choice`, for any request. |
+| `catalog.choose(requested, available, limits)` | Returns a `Choice`, for any request. The limits are optional. |
 | `choice.parts` | The result, as `:literal(text)` and `:slot(Slot { field, width, is_locked })`. |
-| `choice.reasons` | What was left out, chosen, nearly chosen, dropped, adjusted, locked and joined. Print them, or match on them (choice.stet). |
+| `choice.reasons` | What was left out, limited, chosen, nearly chosen, dropped, adjusted, locked and joined. Print them, or match on them (choice.stet). |
 | `choice.render(value_of)` | Fills the slots by calling `value_of(field, width)`. It escapes nothing. |
 | `choice.text()` | Writes the parts in the notation of patterns. A requested name that no pattern can hold is percent-encoded after a `!`, as in `{!dc%3Atitle:long}`, and that text is refused as a pattern. |
 
@@ -88,8 +88,29 @@ Text outside a section always stays, and nothing tidies it afterward. So put eac
 
 In the last, a year with no title is left over, for another pattern or a bare slot. A fallback replaces all of its section, so give it its own space and brackets, as in `{[} ({year:numeric}){|} (n.d.){]}`. The package doesn't see values, so one that ends in a full stop still gets the pattern's too, as in "Okafor, A.. Tide Tables."
 
+## Limits
+Some records hold only an initial for a given name, or a number for a month. Give such a field a **limit**, which is the widest width that you can write it in. You have to be able to write every width before that one too. You're never asked for a wider one.
+
+```stet
+catalog = Catalog.new([`{given:long} {family:long}`, `{family:long}, {given:narrow}`])
+requested = Map<Text, Width>.of_pairs([("given", :long), ("family", :long)])
+values = Map<Text, Text>.of_pairs([("given", "A."), ("family", "Okafor")])
+limits = Map<Text, Width>.of_pairs([("given", :narrow)])
+choice = catalog.choose(requested, Set.of(values.keys()), limits)
+```
+```text
+Okafor, A.
+- given was requested as long, but is only available up to narrow
+- chose "{family:long}, {given:narrow}" (exact)
+- the runner-up was "{given:long} {family:long}" (near, penalty 2)
+```
+- **A field that's requested wider than its limit counts as requested at its limit,** for exactness, penalties, adjusting, bare slots and the reasons about widths. That's what "the requested width" means below.
+- **Each such field has a reason.** These come in the order requested, right after those about unavailable fields. To match on one, write `:limited(LimitedField { field, requested, limit })`.
+- **A pattern that locks a field wider than its limit is passed over,** since a lock is never altered. That goes for a lock in a section that's kept too, as a limit never drops a section. So beside `{given:long!} {family:long}`, list a pattern that suits an initial.
+- **A limit doesn't make a field requested or available,** and it's ignored for a field that isn't both.
+
 ## How it chooses
-1. The *wanted* fields are those that are both requested and available. Each pattern is *trimmed* for them, by dropping sections as described above, and then competes as if you had written it that way. One that still has any other field is passed over.
+1. The *wanted* fields are those that are both requested and available. Each pattern is *trimmed* for them, by dropping sections as described above, and then competes as if you had written it that way. One that still has any other field, or a lock that's wider than its field's limit, is passed over.
 2. An exact pattern comes first, then one that has all the wanted fields in other widths, and then one that has only some. Within each kind, the lowest penalty wins. A tie goes to the pattern that leaves fewer fields over, then to the one with fewer mismatched widths, then to one that dropped no section, and then to the first listed.
 3. The winner's slots take the requested widths, apart from those that it locks.
 4. Fields that it left over go through the same steps, with every pattern trimmed afresh for them, and each winner makes another piece. A field that no pattern can show becomes a bare slot. A winner is never taken back to suit the leftovers, so list a pattern for any combination whose wording matters.
@@ -105,10 +126,11 @@ In the last, a year with no title is left over, for another pattern or a bare sl
 With 10,000 patterns, choosing for 6 fields took under 1 ms, and for 1,000 fields about 0.15 s. With a section in every pattern, the latter took about 1 s. A pattern with 200,000 sections, nested or side by side, took about 0.1 s to choose for 5,000 fields. The time can grow as the number of fields times the size of the catalog, and as the square of the number of fields. Each reason holds its own copy of the text that it quotes, so a join that listed 16,000 fields, and was used once for each, took 6 s and 3 GB. One that gathered a million fields took about 1 s. Limit the size of requests and catalogs that come from strangers.
 
 ## What's proved
-**Choosing,** for every catalog and request (the claims on `Catalog.choose`). A pattern here is what's left of it once it's trimmed for its round:
+**Choosing,** for every catalog, request and set of limits (the claims on `Catalog.choose`). A pattern here is what's left of it once it's trimmed for its round, and a field that's requested wider than its limit counts as requested at it:
 - Each field that is requested and available has exactly one slot, and no other field has any.
+- No slot, locked or not, is wider than its field's limit.
 - If a pattern is exact, an exact one is returned unchanged, whatever the penalties. It's the first that dropped no section, or else the first.
-- If a pattern has all the wanted fields and no others, the result is the closest such pattern, with nothing attached.
+- If a pattern has all the wanted fields and no others, and no lock that's wider than a limit, the result is the closest such pattern, with nothing attached.
 - Each chosen pattern is the closest for the fields that were still left, by the penalties and tie-breaks above (closeness.stet). A field is left bare only when no pattern can be used for what's left.
 - The `chose` reasons name exactly those patterns, in order, each with its text and its true score.
 - Each chosen pattern is in the result unbroken, with its literals and slots in the order that you wrote them. Its locked slots are unaltered, and every other slot has the requested width.
@@ -128,7 +150,7 @@ With 10,000 patterns, choosing for 6 fields took under 1 ms, and for 1,000 field
 - It holds the patterns and joins that you gave, in your order, with your separator and penalties. It's refused just when one of those texts is.
 - If a pattern is accepted, its literals, fields, widths and locks are those that its text spells outside its marks and fallbacks, in order. It has one section for each `{[}`, and they nest properly. Reading where each begins and ends, and its fallback, is only tested.
 
-**Nothing in the package panics,** whatever the texts, the request and the penalties are. That leaves out running out of memory, and your own `value_of`. A score's `penalty` is an `i128`, so that no sum can overflow.
+**Nothing in the package panics,** whatever the texts, the request, the limits and the penalties are. That leaves out running out of memory, and your own `value_of`. A score's `penalty` is an `i128`, so that no sum can overflow.
 
 ## What's only tested
 These are compared with a plain model, on generated catalogs (tests/model.tests):
@@ -136,7 +158,8 @@ These are compared with a plain model, on generated catalogs (tests/model.tests)
 - The order of the pieces, within a side and in the result, and where the separator goes.
 - That a join's literals and the separator appear as often as they should, and that no literal is repeated.
 - Reading where each section begins and ends, and its fallback, from a pattern's text.
-- Every reason other than `chose`, including the runner-up and the dropped sections, and the order of the reasons.
+- Every reason other than `chose`, including the limited fields, the runner-up and the dropped sections, and the order of the reasons.
+- That with no limits, the parts and reasons are what they were before there were limits.
 
 These are tested by examples, and most by generated text too:
 - Which texts are refused, and with which mistake.
