@@ -5,7 +5,7 @@
 - **If that lock is in a section, should just the section be dropped?** Here it isn't, since rule 11 keeps a section whose fields are all still to be placed. So all of `{family:long}{[}, {given:long!}{]}` is passed over while given is limited and still to be placed.
 
 ## Rules that must always hold
-In these, a pattern is what's left of it once it's trimmed for the fields that are still to be placed. A field that I request wider than its limit counts as requested at its limit.
+In these, a pattern is what's left of it once it's trimmed for the fields that are still to be placed. A field that I request wider than its limit counts as requested at its limit, and a pattern that locks one wider than its limit is passed over.
 
 1. Every field that I request and have appears exactly once.
 2. No slot refers to a field that I don't have, or didn't request.
