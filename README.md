@@ -126,29 +126,29 @@ Okafor, A.
 With 10,000 patterns, choosing for 6 fields took under 1 ms, and for 1,000 fields about 0.15 s. With a section in every pattern, the latter took about 1 s. A pattern with 200,000 sections, nested or side by side, took about 0.1 s to choose for 5,000 fields. The time can grow as the number of fields times the size of the catalog, and as the square of the number of fields. Each reason holds its own copy of the text that it quotes, so a join that listed 16,000 fields, and was used once for each, took 6 s and 3 GB. One that gathered a million fields took about 1 s. Limit the size of requests and catalogs that come from strangers.
 
 ## What's proved
-**Choosing,** for every catalog, request and set of limits (the claims on `Catalog.choose`). A pattern here is what's left of it once it's trimmed for its round, and a field that's requested wider than its limit counts as requested at it:
+**Choosing,** for every catalog, request and set of limits (the claims on `Catalog.choose`). Here each pattern has been trimmed for the fields that are still to be placed, and a field that's requested wider than its limit counts as requested at that limit:
 - Each field that is requested and available has exactly one slot, and no other field has any.
 - No slot, locked or not, is wider than its field's limit.
-- If a pattern is exact, an exact one is returned unchanged, whatever the penalties. It's the first that dropped no section, or else the first.
+- If a pattern is exact, an exact one is returned unchanged, whatever the penalties. Of several, it's the first listed that dropped no section, or the first listed if they all dropped one.
 - If a pattern has all the wanted fields and no others, and no lock that's wider than a limit, the result is the closest such pattern, with nothing attached.
 - Each chosen pattern is the closest for the fields that were still left, by the penalties and tie-breaks above (closeness.stet). A field is left bare only when no pattern can be used for what's left.
 - The `chose` reasons name exactly those patterns, in order, each with its text and its true score.
 - Each chosen pattern is in the result unbroken, with its literals and slots in the order that you wrote them. Its locked slots are unaltered, and every other slot has the requested width.
-- Every literal has the words of one in a chosen pattern, of one in a join that the reasons name, or of the separator.
-- It never loops forever. `stet add` still lists one loop, since it doesn't run the proofs. A program that says `must terminate` can use the package.
+- No text is made up: each literal matches one in a chosen pattern, one in a join that the reasons name, or the separator.
+- `choose` never loops forever. Even so, `stet add` lists one loop that may not end, and `stet release` refuses a program that calls `choose` and says `must terminate` (REVIEWS.md).
 
 **Trimming,** for every pattern that has been read and every request (the claims on `trim`, and one on `Catalog.choose`):
 - A literal or a slot is kept just when every section around it has all its own fields still to be placed, and what's kept stays in order.
-- Nothing is added but the fallbacks of outermost dropped sections, each in its section's place, and just when the rule above says so.
+- Nothing is added but the fallbacks of outermost dropped sections, each in its section's place, and just when "Optional sections" says to show it.
 - No section gives way to its fallback if the result shows any of its fields.
 
-**Using a join,** for every list of pieces (the claims on `Join.apply`):
-- It's used just when each side has a piece of its own that fits.
+**Using one join,** for every list of pieces (the claims on `Join.apply`):
+- It's used just when each side has a piece of its own that fits. Deciding whether a piece fits is only tested.
 - If its sides list fields and share none, it's used once at most. Each side then holds every piece that fitted it, unbroken, and no piece that fits is left outside.
 
 **Making a catalog** (the claims on `Catalog.new`, `Pattern.parse` and `tokens`):
-- It holds the patterns and joins that you gave, in your order, with your separator and penalties. It's refused just when one of those texts is.
-- If a pattern is accepted, its literals, fields, widths and locks are those that its text spells outside its marks and fallbacks, in order. It has one section for each `{[}`, and they nest properly. Reading where each begins and ends, and its fallback, is only tested.
+- It holds the patterns and joins that you gave, in your order, with your separator and penalties. It fails just when one of those patterns or joins is refused. Which ones are refused is only tested.
+- If a pattern is accepted, its literals, fields, widths and locks are those that its text spells outside its marks and fallbacks, in order. It has one section for each `{[}`, and they nest properly. Reading where each begins and ends, and its fallback, is only tested, and all that's proved about sections relies on that reading.
 
 **Nothing in the package panics,** whatever the texts, the request, the limits and the penalties are. That leaves out running out of memory, and your own `value_of`. A score's `penalty` is an `i128`, so that no sum can overflow.
 
