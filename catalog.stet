@@ -8,7 +8,7 @@ import ./parts {
   leaves, not_shown, shows_only, step, times_shown,
 }
 import ./pattern { Pattern }
-import ./ranking { Candidate, Penalties, Ranking }
+import ./ranking { Penalties, Ranking, Scored }
 import ./trimming { Request, Trimmed, keeps_all, stand_in, trim, trimmed }
 
 pub type Catalog {
@@ -235,13 +235,13 @@ fn Catalog.cover(
     // Locked slots come unaltered from the patterns chosen so far.
     invariant has_right_widths(pieces, wanted, @used(chosen(reasons), wanted, request))
 
-    pattern = trim(@patterns[ranked.best.pattern], unplaced, request)
+    pattern = trim(ranked.best.pattern, unplaced, request)
 
     // The proof adds this round's winner to those before it.
     spec earlier = chosen(reasons)
     spec before = unplaced
-    spec winner = Contender { source: @patterns[ranked.best.pattern].source, score: ranked.best }
-    @explain(ranked, pattern, unplaced, edit reasons)
+    spec winner = Contender { source: ranked.best.pattern.source, score: ranked.best.score }
+    explain(ranked, pattern, unplaced, edit reasons)
     prove @parts_of(winner, before.keys(), request) == pattern.parts
     spec parts = pattern.parts
     pattern.place(edit unplaced)
@@ -272,30 +272,20 @@ fn Catalog.cover(
 }
 
 // Adds the reasons for one round.
-fn Catalog.explain(
-  self,
-  ranked: Ranking,
-  winner: Trimmed,
-  wanted: Map<Text, Width>,
-  edit reasons: List<Reason>,
-) {
-  proved require ranked.best.pattern < @patterns.size
+fn explain(ranked: Ranking, winner: Trimmed, wanted: Map<Text, Width>, edit reasons: List<Reason>) {
   proved require shows_only(winner.parts, wanted)
-  proved require if ranked.runner_up is some(second) { second.pattern < @patterns.size }
   claim chosen(reasons)
     == chosen(old reasons)
-      + [Contender { source: @patterns[ranked.best.pattern].source, score: ranked.best }]
+      + [Contender { source: ranked.best.pattern.source, score: ranked.best.score }]
 
-  reasons.push(:chose(@contender(ranked.best)))
-  if ranked.runner_up is some(second) { reasons.push(:runner_up(@contender(second))) }
+  reasons.push(:chose(contender(ranked.best)))
+  if ranked.runner_up is some(second) { reasons.push(:runner_up(contender(second))) }
   for section in winner.dropped { reasons.push(:dropped(section)) }
   reasons.append(mismatches(winner, wanted))
 }
 
-fn Catalog.contender(self, score: Candidate) -> Contender {
-  proved require score.pattern < @patterns.size
-
-  Contender { source: @patterns[score.pattern].source, score }
+fn contender(scored: Scored) -> Contender {
+  Contender { source: scored.pattern.source, score: scored.score }
 }
 
 fn mismatches(pattern: Trimmed, wanted: Map<Text, Width>) -> List<Reason> {
@@ -304,7 +294,8 @@ fn mismatches(pattern: Trimmed, wanted: Map<Text, Width>) -> List<Reason> {
 
   pattern.parts.filter_map(part => {
     :slot(slot) = part else return none
-    mismatch = Mismatch { field: slot.field, written: slot.width, requested: wanted[slot.field] }
+    requested = try wanted.get(slot.field)
+    mismatch = Mismatch { field: slot.field, written: slot.width, requested }
     if mismatch.written == mismatch.requested { return none }
     if slot.is_locked { Reason.kept_locked(mismatch) } else { Reason.adjusted(mismatch) }
   })

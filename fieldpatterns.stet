@@ -3,7 +3,9 @@
 
 pub module
 
-// No pattern, request or penalty may crash a caller. This covers every module below.
+// No pattern, request or penalty may crash a caller. This covers every module below. A caller's
+// release has to show it again, so no guard may need a long claim, and no `pub` function may have a
+// `proved require`. test/strict.sh checks that.
 must not panic
 
 import ./catalog

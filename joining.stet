@@ -225,6 +225,11 @@ fn Join.join_pairs(self, edit pieces: List<Piece>) -> Int {
 
 // Returns the positions of the earliest two pieces that fit the left side and the right side.
 fn Join.find_pair(self, pieces: [Piece]) -> (Int, Int)? {
+  // This claim is kept short, so that the compiler can use it to remove guards.
+  claim if result is some((left, right)) {
+    0 <= left < pieces.size and 0 <= right < pieces.size and left != right
+  }
+
   claim if result is some((left, right)) {
     0 <= left < pieces.size
       and 0 <= right < pieces.size

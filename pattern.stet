@@ -9,7 +9,7 @@ pub type Pattern {
   pub readonly source: Text,
   pub readonly parts: List<Part>,
   pub readonly sections: List<Section>,
-}
+} where sections.all(section => section.start <= section.end <= parts.size)
   claim every field: Text { times_shown(@parts, field) <= 1 }
   claim every section in @sections { section.start < section.end <= @parts.size }
   claim are_nested(@sections)
@@ -58,7 +58,11 @@ pub fn Pattern.parse(source: Str) -> Pattern {
     }
   }
 
-  if not draft.open.is_empty() { fail draft.error(:unclosed_section) }
+  // A section that's still open runs past the last part.
+  if not draft.sections.all(section => section.start <= section.end <= draft.parts.size) {
+    fail draft.error(:unclosed_section)
+  }
+
   Pattern { source, parts: draft.parts, sections: draft.sections }
 }
 
@@ -97,7 +101,7 @@ fn Draft.add_literal(edit self, words: Str) {
 fn Draft.add_slot(edit self, take slot: Slot) {
   if @fallback is not none { fail @error(:slot_in_fallback) }
   if not @fields.add(slot.field) { fail @error(:repeated_field(slot.field)) }
-  if @open.last() is some(innermost) { @sections[innermost].own_fields.push(slot.field) }
+  if edit innermost(edit @sections, @open) is some(section) { section.own_fields.push(slot.field) }
   @parts.push(:slot(slot))
 }
 
@@ -114,13 +118,16 @@ fn Draft.start_fallback(edit self) {
 }
 
 fn Draft.close_section(edit self) {
-  innermost = @open.last() else fail @error(:unopened_section)
-  if @sections[innermost].own_fields.is_empty() { fail @error(:section_without_slot) }
+  edit section = innermost(edit @sections, @open) else fail @error(:unopened_section)
+  if section.own_fields.is_empty() { fail @error(:section_without_slot) }
   if @fallback == "" { fail @error(:empty_fallback) }
-  @sections[innermost].end = @parts.size
-  @sections[innermost].fallback = @fallback.take()
+  section.end = @parts.size
+  section.fallback = @fallback.take()
   _ = @open.pop()
 }
+
+// The section that's being read, if there is one.
+fn innermost(sections: [Section], open: [Size]) -> edit Section? { sections.get(try open.last()) }
 
 fn Draft.error(self, take mistake: Mistake) -> NotationError {
   NotationError { source: @source, mistake }

@@ -38,7 +38,10 @@ pub data Candidate {
   has_dropped: Bool = false,
 }
 
-pub data Ranking { best: Candidate, runner_up: Candidate? }
+// A pattern with its score, so that there's no need to look it up again.
+pub data Scored { pattern: read Pattern, score: Candidate }
+
+pub data Ranking { best: Scored, runner_up: Scored? }
 
 // Returns none if no pattern can be used for these fields.
 pub fn rank(
@@ -47,12 +50,12 @@ pub fn rank(
   request: Request,
   penalties: Penalties,
 ) -> Ranking? {
-  proved require every field, width in wanted { can_write(field, width, request.limits) }
-
   spec fields = wanted.keys()
+  spec are_writable = every field, width in wanted { can_write(field, width, request.limits) }
   claim if result is some(ranked) {
-    is_closest(ranked.best.pattern, patterns, wanted, request, penalties)
-      and is_score_of(ranked.best, patterns[ranked.best.pattern], wanted, request, penalties)
+    is_closest(ranked.best.score.pattern, patterns, wanted, request, penalties)
+      and ranked.best.pattern == patterns[ranked.best.score.pattern]
+      and is_score_of(ranked.best.score, ranked.best.pattern, wanted, request, penalties)
   } else {
     every pattern in patterns {
       not is_usable(trimmed(pattern, fields, request), wanted, request.limits)
@@ -60,52 +63,52 @@ pub fn rank(
   }
 
   claim if result is some(ranked) and ranked.runner_up is some(second) {
-    second.pattern < patterns.size
+    second.score.pattern < patterns.size
   }
 
   claim every pattern in patterns {
     if is_usable_cover(trimmed(pattern, fields, request), wanted, request.limits) {
-      result is some(ranked)
-        and covers(trimmed(patterns[ranked.best.pattern], fields, request), wanted)
+      result is some(ranked) and covers(trimmed(ranked.best.pattern, fields, request), wanted)
     }
   }
 
   // Of the exact patterns, the first that dropped no section wins, or else the first.
   claim every at, pattern in patterns {
-    if is_exact(trimmed(pattern, fields, request), wanted) {
+    if are_writable and is_exact(trimmed(pattern, fields, request), wanted) {
       result is some(ranked)
-        and is_exact(trimmed(patterns[ranked.best.pattern], fields, request), wanted)
-        and (not keeps_all(patterns[ranked.best.pattern], fields), ranked.best.pattern)
+        and is_exact(trimmed(ranked.best.pattern, fields, request), wanted)
+        and (not keeps_all(ranked.best.pattern, fields), ranked.best.score.pattern)
           <= (not keeps_all(pattern, fields), at)
     }
   }
 
-  var best: Candidate? = none, runner_up: Candidate? = none
+  var best: Scored? = none, runner_up: Scored? = none
   for position, pattern in patterns {
     invariant if best is some(found) {
-      found.pattern < position
-        and found.describes(patterns[found.pattern], wanted, request, penalties)
+      found.score.pattern < position
+        and found.pattern == patterns[found.score.pattern]
+        and found.score.describes(found.pattern, wanted, request, penalties)
     }
 
     invariant every at in 0..position {
       if is_usable(trimmed(patterns[at], fields, request), wanted, request.limits) {
         best is some(found)
-          and found.key() <= standing(patterns[at], at, wanted, request, penalties)
+          and found.score.key() <= standing(patterns[at], at, wanted, request, penalties)
       }
     }
 
     invariant every pattern_before in patterns[..position] {
       if is_usable_cover(trimmed(pattern_before, fields, request), wanted, request.limits) {
-        best is some(found) and found.fit != :partial
+        best is some(found) and found.score.fit != :partial
       }
     }
 
     candidate = compete(pattern, position, wanted, request, penalties) else continue
-    if candidate.beats(best) {
+    if candidate.beats(best?.score) {
       runner_up = best
-      best = candidate
-    } else if candidate.beats(runner_up) {
-      runner_up = candidate
+      best = Scored { pattern, score: candidate }
+    } else if candidate.beats(runner_up?.score) {
+      runner_up = Scored { pattern, score: candidate }
     }
   }
 

@@ -1,12 +1,16 @@
 const free = Penalties { width_step: 0, number_word: 0, locked: 0, left_over: 0 }
 
+data Scores { best: Candidate, runner_up: Candidate? }
+
 // Ranks the patterns for a long month and a numeric day.
-fn ranked(sources: [Str], penalties: Penalties = Penalties {}) -> Ranking? {
+fn ranked(sources: [Str], penalties: Penalties = Penalties {}) -> Scores? {
   wanted = Map<Text, Width>.of_pairs([("month", :long), ("day", :numeric)])
   available = Set.of(wanted.keys())
   limits = Map<Text, Width>()
   request = Request { requested: wanted, available, limits }
-  rank(sources.map(source => Pattern.parse(source)), wanted, request, penalties)
+  patterns = sources.map(source => Pattern.parse(source))
+  ranking = try rank(patterns, wanted, request, penalties)
+  Scores { best: ranking.best.score, runner_up: ranking.runner_up?.score }
 }
 
 fn winner(sources: [Str], penalties: Penalties = Penalties {}) -> Int? {

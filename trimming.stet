@@ -55,7 +55,7 @@ pub fn trim(pattern: Pattern, unplaced: Map<Text, Width>, request: Request) -> T
 // A fallback says that something is missing, so it isn't shown for fields that nobody asked for, or
 // if one of them is elsewhere in the result.
 fn fallback_for(section: Section, pattern: Pattern, request: Request) -> Str? {
-  proved require section.start <= section.end <= pattern.parts.size
+  require section.start <= section.end <= pattern.parts.size
   claim if result is some(words) {
     stand_in(section, pattern, request) == [Part.literal(words)]
   } else {
@@ -76,10 +76,11 @@ fn fallback_for(section: Section, pattern: Pattern, request: Request) -> Str? {
 
 // Takes the fields that it shows out of those that are still to be placed.
 pub fn Trimmed.place(self, edit unplaced: Map<Text, Width>) {
-  proved require shows_only(@parts, unplaced)
   claim leaves(@parts, old unplaced, unplaced)
   claim unplaced.keys() == not_shown(@parts, (old unplaced).keys())
-  claim if @parts.any(part => part is :slot(_)) { unplaced.size < (old unplaced).size }
+  claim if shows_only(@parts, old unplaced) and @parts.any(part => part is :slot(_)) {
+    unplaced.size < (old unplaced).size
+  }
 
   unplaced.retain((field, _) => not @shows(field))
 }
@@ -90,20 +91,21 @@ fn Trimmed.shows(self, field: Str) -> Bool {
 
 // Returns the parts, with the wanted width in each slot that isn't locked.
 pub fn Trimmed.adjusted(take self, wanted: Map<Text, Width>) -> List<Part> {
-  proved require shows_only(@parts, wanted)
   claim result == in_widths(old @parts, wanted)
   claim every field: Text { times_shown(result, field) == times_shown(old @parts, field) }
   claim every slot: Slot {
     if slot.is_locked {
       result.has(:slot(slot)) == (old @parts).has(:slot(slot))
-    } else if result.has(:slot(slot)) {
+    } else if result.has(:slot(slot)) and shows_only(old @parts, wanted) {
       wanted.get(slot.field) == slot.width
     }
   }
 
   var parts = take @parts
   for edit part in parts {
-    if edit part is :slot(slot) and not slot.is_locked { slot.width = wanted[slot.field] }
+    if edit part is :slot(slot) and not slot.is_locked and wanted.get(slot.field) is some(width) {
+      slot.width = width
+    }
   }
 
   parts
