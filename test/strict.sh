@@ -21,7 +21,7 @@ release() {
   if grep '^Proved .* claims\?,' "$work/log"; then exit 1; fi
 }
 
-for strictness in 'must not panic'; do
+for strictness in 'must not panic' 'must terminate' 'must not panic\nmust terminate'; do
   # This one makes every call that the package offers, on text that's only known as it runs.
   release "$strictness" <<'END'
 import local/fieldpatterns { Catalog, Penalties, Width }
