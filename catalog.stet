@@ -244,6 +244,7 @@ fn Catalog.cover(
     explain(ranked, pattern, unplaced, edit reasons)
     prove @parts_of(winner, before.keys(), request) == pattern.parts
     spec parts = pattern.parts
+    were_left = unplaced.size
     pattern.place(edit unplaced)
     pieces.push(pattern.adjusted(wanted))
     proof one_more_round(self, earlier, winner, wanted, request, before, unplaced)
@@ -251,7 +252,8 @@ fn Catalog.cover(
     // A pattern that covers everything leaves nothing for a second round.
     prove if @can_cover(wanted, request) { unplaced.is_empty() } by { prove covers(parts, wanted) }
 
-    if unplaced.is_empty() { break }
+    // A winner places a field unless nothing is wanted. Testing that shows that the loop ends.
+    if not (0 < unplaced.size < were_left) { break }
   }
 
   // Bare slots add no winner, so the list is complete here.
