@@ -242,13 +242,20 @@ fn World.contender(self, number: Size, wishes: [Wish]) -> Contender? {
 }
 
 // The lowest standing wins.
-fn standing(score: Candidate) -> (Bool, Bool, i128, Int, Int, Bool) {
+fn World.standing(
+  self,
+  score: Candidate,
+  wishes: [Wish],
+) -> (Bool, Bool, i128, Int, Int, Bool, Bool) {
+  var dropped = List<DroppedSection>()
+  _ = @trimmed(@patterns[score.pattern], wishes, edit dropped)
   (
     score.fit != :exact,
     score.fit != :near,
     score.penalty,
     score.left_over,
     score.mismatches,
+    not dropped.any(section => section.used_fallback),
     score.has_dropped,
   )
 }
@@ -260,7 +267,7 @@ fn World.fragments(self, wishes: [Wish], edit reasons: List<Reason>) -> List<Fra
   }
 
   // The sort is stable, so a tie goes to the first listed.
-  contenders.sort_by(contender => standing(contender.score))
+  contenders.sort_by(contender => @standing(contender.score, wishes))
   winner = contenders.first() else {
     for wish in wishes { reasons.push(:no_pattern(wish.field.written)) }
     return wishes.map(wish => Fragment {
