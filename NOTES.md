@@ -21,7 +21,7 @@ In these, a pattern is what's left of it once it's trimmed for the fields that a
 12. A fallback never appears in a result that shows any of its section's fields, or when I requested none of them.
 13. A catalog without sections gives the parts and reasons that it gave before there were sections.
 14. I'm never asked to write a value in a width that's wider than its limit.
-15. With no limits, the parts and reasons are those that I got before there were limits.
+15. With no limits and no fallbacks, the parts and reasons are those that I got before there were limits.
 
 ## Other rules
 - A field's name is compared exactly, apart from spaces of any script around it in a pattern or a join. There it can't be empty, or hold a brace or any of `:|*!`.
@@ -32,7 +32,7 @@ In these, a pattern is what's left of it once it's trimmed for the fields that a
 - A fallback of only spaces isn't empty.
 - If a pattern has several mistakes, one with its braces is reported first, and otherwise the first that's met from the left. A section's lack of a slot, and then an empty fallback, are met at its `{]}`.
 - Each chosen pattern shows its own fallbacks, so a result that's made of two patterns can say "n.d." twice.
-- Showing a fallback counts as dropping a section in the tie-break, and it doesn't matter how many were dropped.
+- In the tie-break it doesn't matter how many fallbacks a pattern shows, or how many sections it dropped.
 - A lock belongs to its pattern. If that pattern isn't chosen, the lock has no effect.
 - A pattern that's passed over for a lock isn't a runner-up either.
 - A limit goes by the order of the widths alone, so a month that's limited to narrow can still be asked for as a number.
@@ -40,4 +40,4 @@ In these, a pattern is what's left of it once it's trimmed for the fields that a
 - If several pairs fit a join that takes one piece for each side, the earliest piece that can be its left side is used, with the earliest other piece that fits its right.
 - A join's reason reads "joined two pieces", however many each side gathered. The separator's reads "where no join fitted", within a side too.
 - A literal in a result is never empty, but two may be next to each other, as where a mark stood between them.
-- With nothing to show, and no pattern that's left without slots, the result has no parts. A pattern that's trimmed to nothing at all can be chosen then, and gives no parts either.
+- With nothing to show, and no pattern that's left without slots, the result has no parts. A pattern that's trimmed to nothing at all can be chosen then, and gives no parts either. One that's trimmed to just a fallback beats a pattern with no slots, such as `undated`.

@@ -111,7 +111,7 @@ Okafor, A.
 
 ## How it chooses
 1. The *wanted* fields are those that are both requested and available. Each pattern is *trimmed* for them, by dropping sections as described above, and then competes as if you had written it that way. One that still has any other field, or a lock that's wider than its field's limit, is passed over.
-2. An exact pattern comes first, then one that has all the wanted fields in other widths, and then one that has only some. Within each kind, the lowest penalty wins. A tie goes to the pattern that leaves fewer fields over, then to the one with fewer mismatched widths, then to one that dropped no section, and then to the first listed.
+2. An exact pattern comes first, then one that has all the wanted fields in other widths, and then one that has only some. Within each kind, the lowest penalty wins. A tie goes to the pattern that leaves fewer fields over, then to the one with fewer mismatched widths, then to one that shows a fallback, then to one that dropped no section, and then to the first listed.
 3. The winner's slots take the requested widths, apart from those that it locks.
 4. Fields that it left over go through the same steps, with every pattern trimmed afresh for them, and each winner makes another piece. A field that no pattern can show becomes a bare slot. A winner is never taken back to suit the leftovers, so list a pattern for any combination whose wording matters.
 5. Each join, in the order listed, is used as described above. It takes a trimmed pattern as one piece, by the fields that it kept. Pieces that remain are put one after another with the separator, which is a space by default. They keep the order in which they were chosen, with bare slots last in the order requested. If the separator was used there or within a side, the last reason says so, even if it's empty.

@@ -9,7 +9,7 @@ import ./parts {
 }
 import ./pattern { Pattern }
 import ./ranking { Penalties, Ranking, Scored }
-import ./trimming { Request, Trimmed, keeps_all, stand_in, trim, trimmed }
+import ./trimming { Request, Trimmed, keeps_all, shows_fallback, stand_in, trim, trimmed }
 
 pub type Catalog {
   patterns: List<Pattern>,
@@ -458,13 +458,20 @@ spec fn has_right_widths(pieces: [Piece], wanted: Map<Text, Width>, winners: [[P
   }
 }
 
-// The first exact pattern that drops no section, or else the first exact pattern.
+// Of the exact patterns, the first that shows a fallback, or else the first that drops no section,
+// or else the first.
 spec fn Catalog.first_exact(self, wanted: Map<Text, Width>, request: Request) -> Int? {
   fields = wanted.keys()
+  with_fallback = @patterns.find_where(
+    pattern => is_exact(trimmed(pattern, fields, request), wanted)
+      and shows_fallback(pattern, fields, request)
+  )
   whole = @patterns.find_where(
     pattern => is_exact(trimmed(pattern, fields, request), wanted) and keeps_all(pattern, fields)
   )
-  whole else @patterns.find_where(pattern => is_exact(trimmed(pattern, fields, request), wanted))
+  with_fallback
+    else whole
+    else @patterns.find_where(pattern => is_exact(trimmed(pattern, fields, request), wanted))
 }
 
 spec fn Catalog.can_cover(self, wanted: Map<Text, Width>, request: Request) -> Bool {

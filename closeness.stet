@@ -3,7 +3,7 @@
 import ./parts { Part, Width, covers, is_exact, is_usable, step, times_shown }
 import ./pattern { Pattern }
 import ./ranking { Candidate, Fit, Penalties }
-import ./trimming { Request, keeps_all, trimmed }
+import ./trimming { Request, keeps_all, shows_fallback, trimmed }
 
 // Once they're all trimmed, the pattern at this position can be used, and comes before every other
 // that can.
@@ -31,7 +31,7 @@ pub spec fn standing(
   wanted: Map<Text, Width>,
   request: Request,
   penalties: Penalties,
-) -> (Int, Int, Int, Int, Int, Int) {
+) -> (Int, Int, Int, Int, Int, Int, Int) {
   parts = trimmed(pattern, wanted.keys(), request)
   kind = if is_exact(parts, wanted) { 0 } else if covers(parts, wanted) { 1 } else { 2 }
   (
@@ -39,13 +39,14 @@ pub spec fn standing(
     penalty(parts, wanted, penalties),
     left_over(parts, wanted),
     mismatches(parts, wanted),
+    if shows_fallback(pattern, wanted.keys(), request) { 0 } else { 1 },
     if keeps_all(pattern, wanted.keys()) { 0 } else { 1 },
     position,
   )
 }
 
 // The trimmed pattern can be used. The candidate has its true score, and says whether it dropped a
-// section.
+// section and whether it shows a fallback.
 pub spec fn is_score_of(
   candidate: Candidate,
   pattern: Pattern,
@@ -57,6 +58,7 @@ pub spec fn is_score_of(
   is_usable(parts, wanted, request.limits)
     and has_true_counts(candidate, parts, wanted, penalties)
     and candidate.has_dropped == (not keeps_all(pattern, wanted.keys()))
+    and candidate.shows_fallback == shows_fallback(pattern, wanted.keys(), request)
 }
 
 // The candidate has the parts' true fit, penalty and counts.

@@ -5,7 +5,7 @@ import ./parts {
   shows_only, times_shown,
 }
 import ./pattern { Pattern }
-import ./trimming { Request, keeps_all, trim, trimmed }
+import ./trimming { Request, DroppedSection, keeps_all, shows_fallback, trim, trimmed }
 
 // What each kind of mismatch costs. The penalties only order patterns that have the same Fit.
 pub data Penalties {
@@ -36,6 +36,8 @@ pub data Candidate {
   mismatches: Int,
   // Whether it dropped any section.
   has_dropped: Bool = false,
+  // Whether any of those gave way to its fallback.
+  shows_fallback: Bool = false,
 }
 
 // A pattern with its score, so that there's no need to look it up again.
@@ -72,13 +74,17 @@ pub fn rank(
     }
   }
 
-  // Of the exact patterns, the first that dropped no section wins, or else the first.
+  // Of the exact patterns, the first that shows a fallback wins, or else the first that dropped no
+  // section, or else the first.
   claim every at, pattern in patterns {
     if are_writable and is_exact(trimmed(pattern, fields, request), wanted) {
       result is some(ranked)
         and is_exact(trimmed(ranked.best.pattern, fields, request), wanted)
-        and (not keeps_all(ranked.best.pattern, fields), ranked.best.score.pattern)
-          <= (not keeps_all(pattern, fields), at)
+        and (
+          not shows_fallback(ranked.best.pattern, fields, request),
+          not keeps_all(ranked.best.pattern, fields),
+          ranked.best.score.pattern,
+        ) <= (not shows_fallback(pattern, fields, request), not keeps_all(pattern, fields), at)
     }
   }
 
@@ -118,12 +124,13 @@ pub fn rank(
 // The fit comes first, so that no choice of penalties can unseat an exact pattern.
 fn Candidate.beats(self, rival: Candidate?) -> Bool {
   other = rival else return true
-  (Int(@fit), @penalty, @left_over, @mismatches, @has_dropped, @pattern)
+  (Int(@fit), @penalty, @left_over, @mismatches, not @shows_fallback, @has_dropped, @pattern)
     < (
       Int(other.fit),
       other.penalty,
       other.left_over,
       other.mismatches,
+      not other.shows_fallback,
       other.has_dropped,
       other.pattern,
     )
@@ -147,18 +154,18 @@ fn compete(
 
   // Trimming copies the parts, which would be slow for each pattern in each round.
   if pattern.sections.is_empty() {
-    return score(pattern.parts, false, position, wanted, request.limits, penalties)
+    return score(pattern.parts, [], position, wanted, request.limits, penalties)
   }
 
   left = trim(pattern, wanted, request)
-  score(left.parts, not left.dropped.is_empty(), position, wanted, request.limits, penalties)
+  score(left.parts, left.dropped, position, wanted, request.limits, penalties)
 }
 
 // Returns none if the parts show a field that isn't wanted, or lock one wider than its limit. Parts
 // without slots can only be used when nothing is wanted.
 fn score(
   parts: [Part],
-  has_dropped: Bool,
+  dropped: [DroppedSection],
   position: Size,
   wanted: Map<Text, Width>,
   limits: Map<Text, Width>,
@@ -167,7 +174,8 @@ fn score(
   proved require every field: Text { times_shown(parts, field) <= 1 }
   claim if result is some(candidate) {
     candidate.pattern == position
-      and candidate.has_dropped == has_dropped
+      and candidate.has_dropped == (not dropped.is_empty())
+      and candidate.shows_fallback == dropped.any(section => section.used_fallback)
       and has_true_counts(candidate, parts, wanted, penalties)
       and if candidate.fit == :exact {
         candidate.penalty == 0 and candidate.left_over == 0 and candidate.mismatches == 0
@@ -208,7 +216,15 @@ fn score(
   if shown == 0 and left_over > 0 { return none }
   penalty += i128(left_over) * penalties.left_over
   fit: Fit = if left_over > 0 { :partial } else if mismatches > 0 { :near } else { :exact }
-  Candidate { pattern: position, fit, penalty, left_over, mismatches, has_dropped }
+  Candidate {
+    pattern: position,
+    fit,
+    penalty,
+    left_over,
+    mismatches,
+    has_dropped: not dropped.is_empty(),
+    shows_fallback: dropped.any(section => section.used_fallback),
+  }
 }
 
 fn mismatch_penalty(slot: Slot, requested: Width, penalties: Penalties) -> Int {
@@ -218,8 +234,16 @@ fn mismatch_penalty(slot: Slot, requested: Width, penalties: Penalties) -> Int {
   penalty
 }
 
-spec fn Candidate.key(self) -> (Int, Int, Int, Int, Int, Int) {
-  (Int(@fit), Int(@penalty), @left_over, @mismatches, Int(@has_dropped), Int(@pattern))
+spec fn Candidate.key(self) -> (Int, Int, Int, Int, Int, Int, Int) {
+  (
+    Int(@fit),
+    Int(@penalty),
+    @left_over,
+    @mismatches,
+    Int(not @shows_fallback),
+    Int(@has_dropped),
+    Int(@pattern),
+  )
 }
 
 // The candidate has the pattern's true score, so comparing candidates compares their patterns.

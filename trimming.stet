@@ -18,6 +18,8 @@ pub data DroppedSection { needs: List<Text>, used_fallback: Bool }
 pub fn trim(pattern: Pattern, unplaced: Map<Text, Width>, request: Request) -> Trimmed {
   claim result.parts == trimmed(pattern, unplaced.keys(), request)
   claim result.dropped.is_empty() == keeps_all(pattern, unplaced.keys())
+  claim result.dropped.any(section => section.used_fallback)
+    == shows_fallback(pattern, unplaced.keys(), request)
 
   // The parts before `done` have been copied or dropped.
   var parts = List<Part>(), dropped = List<DroppedSection>(), done = 0
@@ -126,6 +128,16 @@ pub spec fn trimmed(pattern: Pattern, unplaced: [Text], request: Request) -> [Pa
 
 pub spec fn keeps_all(pattern: Pattern, unplaced: [Text]) -> Bool {
   every position in 0..pattern.sections.size { has_own_fields(pattern, position, unplaced) }
+}
+
+pub spec fn shows_fallback(pattern: Pattern, unplaced: [Text], request: Request) -> Bool {
+  any at in 0..pattern.parts.size { is_replaced(at, pattern, unplaced, request) }
+}
+
+// The part is in a section that gives way to its fallback.
+spec fn is_replaced(at: Int, pattern: Pattern, unplaced: [Text], request: Request) -> Bool {
+  outermost_dropped(at, pattern, unplaced) is some(position)
+    and not stand_in(pattern.sections[position], pattern, request).is_empty()
 }
 
 // What's left of the parts before `end`.

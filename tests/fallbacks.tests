@@ -35,3 +35,20 @@ test "the plainer pattern wins when there's no fallback to show" {
   expect choice.text() == short
   expect reasons(choice) == ["chose \"{short}\" (exact)", "the runner-up was \"{full}\" (exact)"]
 }
+
+test "a fallback only breaks a tie, and one is as good as two" {
+  one = `{title:long}{[} {year:numeric}{|} n.d.{]}`
+  two = one + `{[} {place:long}{|} n.p.{]}`
+  fields = "title year place"
+  expect choose([one, two], fields, missing: "year place").text() == `{title:long} n.d.`
+  expect choose([two, one], fields, missing: "year place").text() == `{title:long} n.d. n.p.`
+  expect choose([one.replace("long", "short"), `<{title:long}>`], fields, missing: "year place")
+      .text()
+    == `<{title:long}>`
+}
+
+test "a fallback breaks a tie for the runner-up too" {
+  near = `{title:short}{[} {year:numeric}{|} n.d.{]}`
+  choice = choose([`{title:short}`, near, `{title:long}`], "title year", missing: "year")
+  expect reasons(choice).last() == "the runner-up was \"{near}\" (near, penalty 1)"
+}

@@ -237,25 +237,20 @@ fn World.contender(self, number: Size, wishes: [Wish]) -> Contender? {
       left_over,
       mismatches,
       has_dropped: not dropped.is_empty(),
+      shows_fallback: dropped.any(section => section.used_fallback),
     },
   }
 }
 
 // The lowest standing wins.
-fn World.standing(
-  self,
-  score: Candidate,
-  wishes: [Wish],
-) -> (Bool, Bool, i128, Int, Int, Bool, Bool) {
-  var dropped = List<DroppedSection>()
-  _ = @trimmed(@patterns[score.pattern], wishes, edit dropped)
+fn standing(score: Candidate) -> (Bool, Bool, i128, Int, Int, Bool, Bool) {
   (
     score.fit != :exact,
     score.fit != :near,
     score.penalty,
     score.left_over,
     score.mismatches,
-    not dropped.any(section => section.used_fallback),
+    not score.shows_fallback,
     score.has_dropped,
   )
 }
@@ -267,7 +262,7 @@ fn World.fragments(self, wishes: [Wish], edit reasons: List<Reason>) -> List<Fra
   }
 
   // The sort is stable, so a tie goes to the first listed.
-  contenders.sort_by(contender => @standing(contender.score, wishes))
+  contenders.sort_by(contender => standing(contender.score))
   winner = contenders.first() else {
     for wish in wishes { reasons.push(:no_pattern(wish.field.written)) }
     return wishes.map(wish => Fragment {

@@ -138,7 +138,8 @@ test "a pattern with no slots left is used only when there's nothing to show" {
 
   expect choose([year], "").parts.is_empty()
   expect choose([year], "").reasons is [:chose(_), :dropped(_)]
-  expect worded(choose([year, "undated"], "year", absent: "year")) == "undated"
+  expect worded(choose([year, "undated"], "year", absent: "year")) == "n.d."
+  expect worded(choose([year, "undated"], "")) == "undated"
 }
 
 test "a mistake with a section refuses the catalog" {
