@@ -3,6 +3,8 @@ import fieldpatterns { Catalog, Choice, Width }
 
 const full = `{family:long}{[}, {given:narrow}{]}{[} ({year:numeric}){|} (n.d.){]}. {title:long}.`
 const short = `{family:long}, {title:long}`
+const family = `{family:long}{[} ({year:numeric}){|} (n.d.){]}.`
+const title = `{title:long}{[} ({year:numeric}){|} (n.d.){]}.`
 
 // Year is requested as numeric and the rest as long. All are available but for `missing`.
 fn choose(patterns: [Text], fields: Str, missing: Str = "") -> Choice {
@@ -51,4 +53,37 @@ test "a fallback breaks a tie for the runner-up too" {
   near = `{title:short}{[} {year:numeric}{|} n.d.{]}`
   choice = choose([`{title:short}`, near, `{title:long}`], "title year", missing: "year")
   expect reasons(choice).last() == "the runner-up was \"{near}\" (near, penalty 1)"
+}
+
+test "a missing year has one fallback, as a year would have one slot" {
+  choice = choose([family, title], "family title year", missing: "year")
+  expect choice.text() == `{family:long} (n.d.). {title:long}.`
+  expect reasons(choice) == [
+    "year was requested, but isn't available",
+    "chose \"{family}\" (1 field left over, penalty 100)",
+    "the runner-up was \"{title}\" (1 field left over, penalty 100)",
+    "dropped a section that needs year, and used its fallback",
+    "chose \"{title}\" (exact)",
+    "dropped a section that needs year",
+    "used the separator where no join fitted",
+  ]
+}
+
+test "a fallback that wouldn't be shown again wins no tie" {
+  choice = choose([family, title, `{title:long}!`], "family title year", missing: "year")
+  expect choice.text() == `{family:long} (n.d.). {title:long}!`
+  expect reasons(choice)[1..] == [
+    "chose \"{family}\" (1 field left over, penalty 100)",
+    "the runner-up was \"{title}\" (1 field left over, penalty 100)",
+    "dropped a section that needs year, and used its fallback",
+    `chose "{title:long}!" (exact)`,
+    "the runner-up was \"{title}\" (exact)",
+    "used the separator where no join fitted",
+  ]
+}
+
+test "fallbacks for different fields are both shown" {
+  placed = `{title:long}{[}, {place:long}{|} (no place){]}.`
+  expect choose([family, placed], "family title year place", missing: "year place").text()
+    == `{family:long} (n.d.). {title:long} (no place).`
 }
