@@ -170,12 +170,14 @@ fn World.limited(self, wish: Wish, edit reasons: List<Reason>) -> Wish {
   Wish { ..wish, width }
 }
 
-// Returns the nodes with no section among them. `wishes` are those still to be placed.
+// Returns the nodes with no section among them. `wishes` are those still to be placed, and
+// `stood_for` has the fields of the fallbacks that have been shown.
 fn World.trimmed(
   self,
   nodes: [Node],
   wishes: [Wish],
   edit dropped: List<DroppedSection>,
+  edit stood_for: List<Field>,
 ) -> List<Node> {
   var found = List<Node>()
   for node in nodes {
@@ -186,7 +188,7 @@ fn World.trimmed(
 
     missing = own_cells(inner).filter(cell => wished_width(wishes, cell.field) is none)
     if missing.is_empty() {
-      found.append(@trimmed(inner, wishes, edit dropped))
+      found.append(@trimmed(inner, wishes, edit dropped, edit stood_for))
       continue
     }
 
@@ -194,7 +196,12 @@ fn World.trimmed(
     used_fallback = not fallback.is_empty()
       and not requested.is_empty()
       and not requested.any(wish => wish.is_available)
-    if used_fallback { found.push(:words(fallback)) }
+      and not all_cells(inner).any(cell => stood_for.has(cell.field))
+    if used_fallback {
+      found.push(:words(fallback))
+      stood_for.append(requested.map(wish => wish.field))
+    }
+
     dropped.push(DroppedSection {
       needs: missing.map(cell => "{cell.field.written}"),
       used_fallback,
@@ -205,9 +212,9 @@ fn World.trimmed(
 }
 
 // There's no score if the pattern can't be used.
-fn World.contender(self, number: Size, wishes: [Wish]) -> Contender? {
+fn World.contender(self, number: Size, wishes: [Wish], take stood_for: List<Field>) -> Contender? {
   var dropped = List<DroppedSection>()
-  cells = own_cells(@trimmed(@patterns[number], wishes, edit dropped))
+  cells = own_cells(@trimmed(@patterns[number], wishes, edit dropped, edit stood_for))
   if cells.is_empty() and not wishes.is_empty() { return none }
   if cells.any(cell => cell.is_locked and not @can_write(cell.field, cell.width)) { return none }
   left_over = wishes.count(wish => not cells.any(cell => cell.field == wish.field))
@@ -255,10 +262,15 @@ fn standing(score: Candidate) -> (Bool, Bool, i128, Int, Int, Bool, Bool) {
   )
 }
 
-fn World.fragments(self, wishes: [Wish], edit reasons: List<Reason>) -> List<Fragment> {
+fn World.fragments(
+  self,
+  wishes: [Wish],
+  take stood_for: List<Field>,
+  edit reasons: List<Reason>,
+) -> List<Fragment> {
   var contenders = List<Contender>()
   for number in 0..@patterns.size {
-    if @contender(number, wishes) is some(contender) { contenders.push(contender) }
+    if @contender(number, wishes, stood_for) is some(contender) { contenders.push(contender) }
   }
 
   // The sort is stable, so a tie goes to the first listed.
@@ -276,7 +288,7 @@ fn World.fragments(self, wishes: [Wish], edit reasons: List<Reason>) -> List<Fra
 
   number = winner.score.pattern
   var dropped = List<DroppedSection>()
-  var nodes = @trimmed(@patterns[number], wishes, edit dropped)
+  var nodes = @trimmed(@patterns[number], wishes, edit dropped, edit stood_for)
   for section in dropped { reasons.push(:dropped(section)) }
   for edit node in nodes {
     :cell(cell) = edit node else continue
@@ -294,7 +306,7 @@ fn World.fragments(self, wishes: [Wish], edit reasons: List<Reason>) -> List<Fra
   fields = own_cells(nodes).map(cell => cell.field)
   rest = wishes.filter(wish => not fields.has(wish.field))
   var found: List<Fragment> = [Fragment { fields, written: write_pattern(number, nodes) }]
-  if not rest.is_empty() { found.append(@fragments(rest, edit reasons)) }
+  if not rest.is_empty() { found.append(@fragments(rest, stood_for, edit reasons)) }
   found
 }
 
@@ -378,7 +390,7 @@ fn World.check(self) {
     .filter(wish => not wish.is_available)
     .map(wish => Reason.unavailable(wish.field.written))
   wanted = @wishes.filter(wish => wish.is_available).map(wish => @limited(wish, edit reasons))
-  fragments = @fragments(wanted, edit reasons)
+  fragments = @fragments(wanted, [], edit reasons)
   var used_separator = false
   written = @linked(fragments, edit reasons, edit used_separator)
   if used_separator { reasons.push(:separated) }
@@ -522,5 +534,32 @@ test "limits agree with the model, among locks, sections and joins" {
     world.limits =
       some_fields(edit rng, 5).map(field => Limit { field, widest: some_width(edit rng) })
     tidied(world).check()
+  }
+}
+
+// Gives every section a fallback that names its fields, those of inner sections too.
+fn labeled(nodes: [Node]) -> List<Node> {
+  nodes.map(node => {
+    :section(inner, _) = node else return node
+    names = all_cells(inner).map(cell => "<{cell.field.name}>")
+    Node.section(labeled(inner), names.join(""))
+  })
+}
+
+// Most patterns need one field outside their sections, so that a result is often made of several.
+test "no two fallbacks in a result stand for the same field" {
+  var rng = random.new(5)
+  for _ in 0..5000 {
+    var world = busy_world(edit rng)
+    world.patterns = List.filled_by(2 + rng.below(5), _ => {
+      plain_pattern(edit rng).first_items(1) + sectioned_pattern(edit rng)
+    })
+
+    for edit wish in world.wishes { wish.is_available = rng.below(3) > 0 }
+    world = tidied(world)
+    world.patterns = world.patterns.map(nodes => labeled(nodes))
+    written = world.real_choice().text()
+    for wish in world.wishes { expect written.count("<{wish.field.name}>") <= 1 }
+    world.check()
   }
 }
