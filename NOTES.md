@@ -1,6 +1,7 @@
 # Notes
 
 ## Open questions
+- **Should a section be dropped just because a fallback stands for a field of its inner section?** Here it isn't, since rule 11 keeps a section whose own fields are all still to be placed. So after "(n.d.)" has been shown, `{[}{title:long}{[} ({year:numeric}){|} (n.d.){]}.{]}` still shows the title, and only loses its inner section and that one's fallback. Dropping it all would lose the title's wording.
 - **What should happen to a pattern that locks a field wider than its limit?** The ticket doesn't say. Using it would ask you for a value that you can't write (rule 14), and narrowing it would alter a lock (rule 4). So here it's passed over, like one that needs a field that you don't have, and it doesn't count as covering everything (rule 6). With only `{given:long!} {family:long}`, and given limited to narrow, you get two bare slots, and no reason mentions the lock.
 - **If that lock is in a section, should just the section be dropped?** Here it isn't, since rule 11 keeps a section whose fields are all still to be placed. So all of `{family:long}{[}, {given:long!}{]}` is passed over while given is limited and still to be placed.
 
@@ -22,6 +23,8 @@ In these, a pattern is what's left of it once it's trimmed for the fields that a
 13. A catalog without sections gives the parts and reasons that it gave before there were sections.
 14. I'm never asked to write a value in a width that's wider than its limit.
 15. With no limits and no fallbacks, the parts and reasons are those that I got before there were limits.
+16. A program that says `must not panic`, `must terminate` or both can make a catalog, choose from it, and be released.
+17. No two fallbacks in one result stand for the same field.
 
 ## Other rules
 - A field's name is compared exactly, apart from spaces of any script around it in a pattern or a join. There it can't be empty, or hold a brace or any of `:|*!`.
@@ -31,7 +34,7 @@ In these, a pattern is what's left of it once it's trimmed for the fields that a
 - A mark is alone in its braces, apart from spaces of any script. So `{[:long}` is a slot for a field named `[`, and in a join `{[}` is a side that lists it.
 - A fallback of only spaces isn't empty.
 - If a pattern has several mistakes, one with its braces is reported first, and otherwise the first that's met from the left. A section's lack of a slot, and then an empty fallback, are met at its `{]}`.
-- Each chosen pattern shows its own fallbacks, so a result that's made of two patterns can say "n.d." twice.
+- A fallback that's left out because another stands for one of its fields doesn't stand for the rest, so a later pattern can show one for those.
 - In the tie-break it doesn't matter how many fallbacks a pattern shows, or how many sections it dropped.
 - A lock belongs to its pattern. If that pattern isn't chosen, the lock has no effect.
 - A pattern that's passed over for a lock isn't a runner-up either.

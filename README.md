@@ -74,6 +74,7 @@ Sections nest to any depth, as in `{hour:numeric}{[}:{minute:padded!}{[}:{second
 
 - **A section is kept** if all its own fields are still to be placed, and any section around it is kept. Otherwise it's dropped whole, with its text and its inner sections. A dropped slot's width and lock have no effect, and if its field is still to be placed, it's left over like any other.
 - **A fallback is shown** in place of a dropped section that's inside no other dropped one, if at least one of its fields was requested, and none is both requested and available. Fields of its inner sections count. So "n.d." isn't shown for a year that you didn't request, or that appears elsewhere.
+- **A fallback is shown once.** When a chosen pattern shows one, it *stands for* the requested fields of its section, those of inner sections too. If a later pattern drops a section that has any of them, itself or in an inner section, it doesn't show that section's fallback. So two patterns give "Okafor (n.d.). Tide Tables."
 - **Each outermost dropped section has a reason,** such as `dropped a section that needs month, year`, which ends `, and used its fallback` if it did. To match on it, write `:dropped(DroppedSection { needs, used_fallback })`.
 
 ### Where to put punctuation

@@ -211,8 +211,8 @@ fn Catalog.cover(
     result.size == 1 and @is_closest_cover(result[0], wanted, request)
   }
 
-  var pieces = List<Piece>(), unplaced = copy wanted
-  while ranking.rank(@patterns, unplaced, request, @penalties) is some(ranked) {
+  var pieces = List<Piece>(), unplaced = copy wanted, so_far = copy request
+  while ranking.rank(@patterns, unplaced, so_far, @penalties) is some(ranked) {
     decreases unplaced.size
     invariant every field: Text {
       times_in(pieces, field) + Int(unplaced.has(field)) == Int(wanted.has(field))
@@ -235,7 +235,7 @@ fn Catalog.cover(
     // Locked slots come unaltered from the patterns chosen so far.
     invariant has_right_widths(pieces, wanted, @used(chosen(reasons), wanted, request))
 
-    pattern = trim(ranked.best.pattern, unplaced, request)
+    pattern = trim(ranked.best.pattern, unplaced, so_far)
 
     // The proof adds this round's winner to those before it.
     spec earlier = chosen(reasons)
@@ -246,6 +246,7 @@ fn Catalog.cover(
     spec parts = pattern.parts
     were_left = unplaced.size
     pattern.place(edit unplaced)
+    so_far.stood_for.extend(pattern.stood_for)
     pieces.push(pattern.adjusted(wanted))
     proof one_more_round(self, earlier, winner, wanted, request, before, unplaced)
 

@@ -2,15 +2,18 @@
 import ./parts { Part, Slot, Width, in_widths, leaves, not_shown, shows_only, times_shown }
 import ./pattern { Pattern, Section, is_own_part }
 
-// What a caller asked for and has. Unlike the fields still to be placed, it's the same each round.
+// What a caller asked for and has.
 pub data Request {
   requested: read Map<Text, Width>,
   available: read Set<Text>,
   limits: read Map<Text, Width>,
+  // The fields that a fallback from an earlier round stands for. Only this changes between rounds.
+  stood_for: Set<Text> = Set(),
 }
 
-// What's left of a pattern in one round, and its outermost dropped sections, in the order written.
-pub data Trimmed { parts: List<Part>, dropped: List<DroppedSection> }
+// What's left of a pattern in one round, its outermost dropped sections in the order written, and
+// the fields that its fallbacks stand for.
+pub data Trimmed { parts: List<Part>, dropped: List<DroppedSection>, stood_for: List<Text> }
 
 // `needs` has the section's own fields that weren't still to be placed, in the order written.
 pub data DroppedSection { needs: List<Text>, used_fallback: Bool }
@@ -20,9 +23,12 @@ pub fn trim(pattern: Pattern, unplaced: Map<Text, Width>, request: Request) -> T
   claim result.dropped.is_empty() == keeps_all(pattern, unplaced.keys())
   claim result.dropped.any(section => section.used_fallback)
     == shows_fallback(pattern, unplaced.keys(), request)
+  claim every field: Text {
+    result.stood_for.has(field) == stands_for(field, pattern, unplaced.keys(), request)
+  }
 
   // The parts before `done` have been copied or dropped.
-  var parts = List<Part>(), dropped = List<DroppedSection>(), done = 0
+  var parts = List<Part>(), dropped = List<DroppedSection>(), stood_for = List<Text>(), done = 0
   for position, section in pattern.sections {
     invariant parts == trimmed_up_to(done, pattern, unplaced.keys(), request)
     invariant every earlier in 0..position {
@@ -46,16 +52,26 @@ pub fn trim(pattern: Pattern, unplaced: Map<Text, Width>, request: Request) -> T
     done = section.end
     fallback = fallback_for(section, pattern, request)
     dropped.push(DroppedSection { needs, used_fallback: fallback is not none })
-    if fallback is some(words) { parts.push(:literal(words)) }
+    if fallback is some(words) {
+      parts.push(:literal(words))
+      add_requested(edit stood_for, pattern.parts[section.start..section.end], request)
+    }
   }
 
   proof kept_whole(done, pattern.parts.size, pattern, unplaced.keys(), request)
   parts.extend(pattern.parts[done..])
-  Trimmed { parts, dropped }
+  Trimmed { parts, dropped, stood_for }
+}
+
+// Adds the field of each slot, if it was requested.
+fn add_requested(edit fields: List<Text>, parts: [Part], request: Request) {
+  for part in parts {
+    if part is :slot(slot) and request.requested.has(slot.field) { fields.push(slot.field) }
+  }
 }
 
 // A fallback says that something is missing, so it isn't shown for fields that nobody asked for, or
-// if one of them is elsewhere in the result.
+// if one of them is elsewhere in the result, or has a fallback already.
 fn fallback_for(section: Section, pattern: Pattern, request: Request) -> Str? {
   require section.start <= section.end <= pattern.parts.size
   claim if result is some(words) {
@@ -69,7 +85,7 @@ fn fallback_for(section: Section, pattern: Pattern, request: Request) -> Str? {
   for part in pattern.parts[section.start..section.end] {
     :slot(slot) = part else continue
     if not request.requested.has(slot.field) { continue }
-    if request.available.has(slot.field) { return none }
+    if request.available.has(slot.field) or request.stood_for.has(slot.field) { return none }
     is_requested = true
   }
 
@@ -134,6 +150,13 @@ pub spec fn shows_fallback(pattern: Pattern, unplaced: [Text], request: Request)
   any at in 0..pattern.parts.size { is_replaced(at, pattern, unplaced, request) }
 }
 
+// A fallback that the pattern shows stands for the requested fields of its section.
+pub spec fn stands_for(field: Text, pattern: Pattern, unplaced: [Text], request: Request) -> Bool {
+  request.requested.has(field) and any at, part in pattern.parts {
+    part is :slot(slot) and slot.field == field and is_replaced(at, pattern, unplaced, request)
+  }
+}
+
 // The part is in a section that gives way to its fallback.
 spec fn is_replaced(at: Int, pattern: Pattern, unplaced: [Text], request: Request) -> Bool {
   outermost_dropped(at, pattern, unplaced) is some(position)
@@ -181,14 +204,14 @@ pub spec fn stand_in(section: Section, pattern: Pattern, request: Request) -> [P
     section.holds(at) and part is :slot(slot) and request.requested.has(slot.field)
   }
 
-  is_wanted = any at, part in pattern.parts {
+  is_taken = any at, part in pattern.parts {
     section.holds(at)
       and part is :slot(slot)
       and request.requested.has(slot.field)
-      and request.available.has(slot.field)
+      and (request.available.has(slot.field) or request.stood_for.has(slot.field))
   }
 
-  if is_requested and not is_wanted { [Part.literal(words)] } else { [] }
+  if is_requested and not is_taken { [Part.literal(words)] } else { [] }
 }
 
 // Parts that no dropped section holds are all there, in order.

@@ -87,3 +87,38 @@ test "fallbacks for different fields are both shown" {
   expect choose([family, placed], "family title year place", missing: "year place").text()
     == `{family:long} (n.d.). {title:long} (no place).`
 }
+
+test "a fallback stands for the requested fields of its section and its inner sections" {
+  first = `{family:long}{[} {month:long}{[} {year:numeric}{]}{|} n.d.{]}`
+  second = `{title:long}{[} {place:long}{[} {month:long} {year:numeric}{]}{|} n.p.{]}`
+  expect choose([first, second], "family title year place", missing: "year place").text()
+    == `{family:long} n.d. {title:long}`
+
+  // The month wasn't requested, so nothing stands for it.
+  monthly = second.replace(` {year:numeric}`, "")
+  expect choose([first, monthly], "family title year place", missing: "year place").text()
+    == `{family:long} n.d. {title:long} n.p.`
+}
+
+test "a fallback that isn't shown stands for nothing" {
+  unchosen = `{family:short}{[} {year:numeric}{|} undated{]}`
+  expect choose([unchosen, `{family:long}:`, title], "family title year", missing: "year").text()
+    == `{title:long} (n.d.). {family:long}:`
+  expect choose(
+    [`{family:long} {given:long}`, unchosen, title],
+    "family given title year",
+    missing: "year",
+  ).text() == `{family:long} {given:long} {title:long} (n.d.).`
+
+  both = `{title:long}{[} {year:numeric} {place:long}{|} n.d., n.p.{]}`
+  placed = `{given:short}{[} {place:long}{|} n.p.{]}`
+  expect choose([family, both, placed], "family title given year place", missing: "year place")
+      .text()
+    == `{family:long} (n.d.). {title:long} {given:long} n.p.`
+}
+
+test "a section with its own fields is kept, though a fallback stands for an inner one" {
+  optional = `{[}{title:long}{[} ({year:numeric}){|} (n.d.){]}!{]}`
+  expect choose([family, optional], "family title year", missing: "year").text()
+    == `{family:long} (n.d.). {title:long}!`
+}

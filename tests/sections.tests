@@ -171,13 +171,12 @@ test "a join has no marks" {
   expect Catalog.new([], [`{a}{|}{b}`]) fails NotationError { mistake: :bad_field_name(""), .. }
 }
 
-test "each chosen pattern shows its own fallback" {
+test "only the first chosen pattern shows a fallback for a field, whatever their words" {
   patterns: List<Text> = [
     `{title:long}{[} {year:numeric}{|} n.d.{]}`,
     `{family:long}{[} {year:numeric}{|} undated{]}`,
   ]
-  expect worded(choose(patterns, "title family year", absent: "year"))
-    == "Tide Tables n.d. Okafor undated"
+  expect worded(choose(patterns, "title family year", absent: "year")) == "Tide Tables n.d. Okafor"
 }
 
 test "the citation in README.md reads as it says" {
