@@ -145,3 +145,41 @@ test "a lock that's too wide counts in a kept section, and not in a dropped one"
   expect choose([pattern], "given:narrow", request, absent: "middle").text()
     == `<{family:long}> {given:narrow}`
 }
+
+const locked = `{family:long}{[}, {given:long!}{]}.`
+
+const lock_reason =
+  `passed over "{family:long}{[}, {given:long!}{]}.", as it locks given wider than narrow`
+
+test "a reason names the pattern that a lock ruled out" {
+  choice = choose([locked], "given:narrow", "family:long given:long")
+  expect choice.text() == `{family:long} {given:narrow}`
+  expect reasons(choice) == [
+    only_an_initial,
+    lock_reason,
+    "no pattern could show family, so it's a bare slot",
+    "no pattern could show given, so it's a bare slot",
+    "used the separator where no join fitted",
+  ]
+}
+
+test "a lock in a dropped section gets no reason" {
+  choice = choose([locked], "given:narrow", "family:long given:long", absent: "given")
+  expect choice.text() == `{family:long}.`
+  expect reasons(choice) == [
+    "given was requested, but isn't available",
+    "chose \"{locked}\" (exact)",
+    "dropped a section that needs given",
+  ]
+}
+
+test "a lock gets a reason whatever is chosen, unless its pattern has an unwanted field" {
+  choice = choose(
+    [locked, `{given:long!} {title:long}`, `{family:long}, {given:narrow}`],
+    "given:narrow",
+    "family:long given:long",
+  )
+  expect choice.text() == `{family:long}, {given:narrow}`
+  expect reasons(choice)
+    == [only_an_initial, lock_reason, `chose "{family:long}, {given:narrow}" (exact)`]
+}
