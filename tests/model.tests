@@ -155,6 +155,10 @@ fn World.can_write(self, field: Field, width: Width) -> Bool {
   @limits.all(limit => limit.field != field or step_of(width) <= step_of(limit.widest))
 }
 
+fn World.is_too_wide(self, cell: Cell) -> Bool {
+  cell.is_locked and not @can_write(cell.field, cell.width)
+}
+
 // Narrows the wish a step at a time, until it can be written.
 fn World.limited(self, wish: Wish, edit reasons: List<Reason>) -> Wish {
   var width = wish.width
@@ -216,7 +220,7 @@ fn World.contender(self, number: Size, wishes: [Wish], take stood_for: List<Fiel
   var dropped = List<DroppedSection>()
   cells = own_cells(@trimmed(@patterns[number], wishes, edit dropped, edit stood_for))
   if cells.is_empty() and not wishes.is_empty() { return none }
-  if cells.any(cell => cell.is_locked and not @can_write(cell.field, cell.width)) { return none }
+  if cells.any(cell => @is_too_wide(cell)) { return none }
   left_over = wishes.count(wish => not cells.any(cell => cell.field == wish.field))
   var penalty = left_over * @penalties.left_over, mismatches = 0
   for cell in cells {
@@ -523,18 +527,20 @@ test "patterns with sections agree with the model, among others" {
   }
 }
 
+fn limited_world(edit rng: random.Rng) -> World {
+  var world = busy_world(edit rng)
+  for _ in 0..rng.below(4) {
+    world.patterns.insert(rng.below(world.patterns.size + 1), sectioned_pattern(edit rng))
+  }
+
+  world.limits =
+    some_fields(edit rng, 5).map(field => Limit { field, widest: some_width(edit rng) })
+  world
+}
+
 test "limits agree with the model, among locks, sections and joins" {
   var rng = random.new(4)
-  for _ in 0..5000 {
-    var world = busy_world(edit rng)
-    for _ in 0..rng.below(4) {
-      world.patterns.insert(rng.below(world.patterns.size + 1), sectioned_pattern(edit rng))
-    }
-
-    world.limits =
-      some_fields(edit rng, 5).map(field => Limit { field, widest: some_width(edit rng) })
-    tidied(world).check()
-  }
+  for _ in 0..5000 { tidied(limited_world(edit rng)).check() }
 }
 
 // Gives every section a fallback that names its fields, those of inner sections too.
@@ -561,5 +567,28 @@ test "no two fallbacks in a result stand for the same field" {
     written = world.real_choice().text()
     for wish in world.wishes { expect written.count("<{wish.field.name}>") <= 1 }
     world.check()
+  }
+}
+
+// Later rounds have only some of the wanted fields, so this tries a pattern on every such set.
+test "a pattern that only a lock rules out, in any round, is named in the reasons" {
+  var rng = random.new(6)
+  for _ in 0..2000 {
+    world = tidied(limited_world(edit rng))
+    reasons = world.real_choice().reasons.map(reason => "{reason}")
+    var rounds: List<List<Wish>> = [[]]
+    for wish in world.wishes {
+      if wish.is_available { rounds.append(rounds.map(wishes => wishes + [wish])) }
+    }
+
+    for number, nodes in world.patterns {
+      for wishes in rounds {
+        if World { ..world, limits: [] }.contender(number, wishes, []) is none { continue }
+        if world.contender(number, wishes, []) is not none { continue }
+        expect reasons.any(
+          reason => reason.starts_with("passed over \"{write_pattern(number, nodes)}\"")
+        )
+      }
+    }
   }
 }
