@@ -2,8 +2,6 @@
 
 ## Open questions
 - **Should a section be dropped just because a fallback stands for a field of its inner section?** Here it isn't, since rule 11 keeps a section whose own fields are all still to be placed. So after "(n.d.)" has been shown, `{[}{title:long}{[} ({year:numeric}){|} (n.d.){]}.{]}` still shows the title, and only loses its inner section and that one's fallback. Dropping it all would lose the title's wording.
-- **What should happen to a pattern that locks a field wider than its limit?** The ticket doesn't say. Using it would ask you for a value that you can't write (rule 14), and narrowing it would alter a lock (rule 4). So here it's passed over, like one that needs a field that you don't have, and it doesn't count as covering everything (rule 6). With only `{given:long!} {family:long}`, and given limited to narrow, you get two bare slots, and no reason mentions the lock.
-- **If that lock is in a section, should just the section be dropped?** Here it isn't, since rule 11 keeps a section whose fields are all still to be placed. So all of `{family:long}{[}, {given:long!}{]}` is passed over while given is limited and still to be placed.
 
 ## Rules that must always hold
 In these, a pattern is what's left of it once it's trimmed for the fields that are still to be placed. A field that I request wider than its limit counts as requested at its limit, and a pattern that locks one wider than its limit is passed over.
@@ -20,11 +18,12 @@ In these, a pattern is what's left of it once it's trimmed for the fields that a
 10. No pattern, request or penalty makes the package panic or loop forever, however deep its sections nest.
 11. A section is kept or dropped whole. It's kept just when its own fields are all still to be placed, and any section around it is kept.
 12. A fallback never appears in a result that shows any of its section's fields, or when I requested none of them.
-13. A catalog without sections gives the parts and reasons that it gave before there were sections.
+13. With no limits, a catalog without sections gives the parts and reasons that it gave before there were sections.
 14. I'm never asked to write a value in a width that's wider than its limit.
 15. With no limits and no fallbacks, the parts and reasons are those that I got before there were limits.
 16. A program that says `must not panic`, `must terminate` or both can make a catalog, choose from it, and be released.
 17. No two fallbacks in one result stand for the same field.
+18. If only a lock that's wider than a limit rules a pattern out, the reasons name that pattern.
 
 ## Other rules
 - A field's name is compared exactly, apart from spaces of any script around it in a pattern or a join. There it can't be empty, or hold a brace or any of `:|*!`.
@@ -36,8 +35,8 @@ In these, a pattern is what's left of it once it's trimmed for the fields that a
 - If a pattern has several mistakes, one with its braces is reported first, and otherwise the first that's met from the left. A section's lack of a slot, and then an empty fallback, are met at its `{]}`.
 - A fallback that's left out because another stands for one of its fields doesn't stand for the rest, so a later pattern can show one for those.
 - In the tie-break it doesn't matter how many fallbacks a pattern shows, or how many sections it dropped.
-- A lock belongs to its pattern. If that pattern isn't chosen, the lock has no effect.
-- A pattern that's passed over for a lock isn't a runner-up either.
+- A lock belongs to its pattern. If that pattern isn't chosen, the lock has no effect on the parts.
+- A pattern that's passed over for a lock isn't a runner-up either. If it's listed twice, it has that reason twice.
 - A limit goes by the order of the widths alone, so a month that's limited to narrow can still be asked for as a number.
 - An unlocked slot is adjusted even from a number to a word, so `{month:numeric}/{day:numeric}` can give January/8 if nothing is closer. A lock prevents that.
 - If several pairs fit a join that takes one piece for each side, the earliest piece that can be its left side is used, with the earliest other piece that fits its right.

@@ -41,7 +41,7 @@ demo/main.stet does dates, addresses and citations, and writes its values in eac
 | `Catalog.new(patterns, joins, separator, penalties)` | Reads your patterns, or fails with a `NotationError`. The last three are optional. |
 | `catalog.choose(requested, available, limits)` | Returns a `Choice`, for any request. The limits are optional. |
 | `choice.parts` | The result, as `:literal(text)` and `:slot(Slot { field, width, is_locked })`. |
-| `choice.reasons` | What was left out, limited, chosen, nearly chosen, dropped, adjusted, locked and joined. Print them, or match on them (choice.stet). |
+| `choice.reasons` | What was left out, limited, passed over for a lock, chosen, nearly chosen, dropped, adjusted, locked and joined. Print them, or match on them (choice.stet). |
 | `choice.render(value_of)` | Fills the slots by calling `value_of(field, width)`. It escapes nothing. |
 | `choice.text()` | Writes the parts in the notation of patterns. A requested name that no pattern can hold is percent-encoded after a `!`, as in `{!dc%3Atitle:long}`, and that text is refused as a pattern. |
 
@@ -108,6 +108,7 @@ Okafor, A.
 - **A field that's requested wider than its limit counts as requested at its limit,** for exactness, penalties, adjusting, bare slots and the reasons about widths. That's what "the requested width" means below.
 - **Each such field has a reason.** These come in the order requested, right after those about unavailable fields. To match on one, write `:limited(LimitedField { field, requested, limit })`.
 - **A pattern that locks a field wider than its limit is passed over,** since a lock is never altered. That goes for a lock in a section that's kept too, as a limit never drops a section. So beside `{given:long!} {family:long}`, list a pattern that suits an initial.
+- **Each such pattern has a reason,** like `passed over "{given:long!} {family:long}", as it locks given wider than narrow`, if it has only wanted fields once it's trimmed for all of them. That names its first such slot, and is given whatever is chosen, even that pattern itself in a later round. These come in the order listed, right after the reasons about limits. To match on one, write `:passed_over(WideLock { source, field, limit })`.
 - **A limit doesn't make a field requested or available,** and it's ignored for a field that isn't both.
 
 ## How it chooses

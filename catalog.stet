@@ -1,11 +1,11 @@
 // Chooses among a set of patterns, adjusts their widths and joins them.
-import ./choice { Choice, Contender, LimitedField, Mismatch, Reason }
+import ./choice { Choice, Contender, LimitedField, Mismatch, Reason, WideLock }
 import ./closeness { is_closest, is_score_of }
 import ./joining { Join, Piece, any_has_run, has_literal, has_slot, keeps_runs, times_in }
 import ./notation { NotationError }
 import ./parts {
-  Part, Slot, Width, can_write, covers, has_run, in_widths, is_exact, is_usable, is_usable_cover,
-  leaves, not_shown, shows_only, step, times_shown,
+  Part, Slot, Width, broken_limit, can_write, covers, has_run, in_widths, is_exact, is_usable,
+  is_usable_cover, leaves, not_shown, shows_only, step, times_shown,
 }
 import ./pattern { Pattern }
 import ./ranking { Penalties, Ranking, Scored }
@@ -138,7 +138,9 @@ pub fn Catalog.choose(
 
   wanted = wanted_fields(requested, available, limits)
   reasons.append(limited_fields(requested, available, limits))
-  pieces = @cover(wanted, Request { requested, available, limits }, edit reasons)
+  request = Request { requested, available, limits }
+  reasons.append(@wide_locks(wanted, request))
+  pieces = @cover(wanted, request, edit reasons)
   parts = @join(pieces, edit reasons)
   Choice { parts, reasons }
 }
@@ -178,6 +180,35 @@ fn limited_fields(
     if not available.has(field) or not width.is_wider_than(limit) { return none }
     Reason.limited(LimitedField { field, requested: width, limit })
   })
+}
+
+// A reason for each pattern that only a lock rules out, in the order listed. A later round keeps no
+// section that the first drops, so it meets no other such lock.
+fn Catalog.wide_locks(self, wanted: Map<Text, Width>, request: Request) -> List<Reason> {
+  claim chosen(result).is_empty()
+
+  if request.limits.is_empty() { return [] }
+  @patterns.filter_map(pattern => Reason.passed_over(try wide_lock(pattern, wanted, request)))
+}
+
+fn wide_lock(pattern: Pattern, wanted: Map<Text, Width>, request: Request) -> WideLock? {
+  // Trimming copies the parts, which would be slow for every pattern.
+  may_have_one = pattern.parts.any(
+    part => part is :slot(slot)
+      and broken_limit(slot, request.limits) is not none
+      and wanted.has(slot.field)
+  )
+  if not may_have_one { return none }
+
+  parts = trim(pattern, wanted, request).parts
+  if parts.any(part => part is :slot(slot) and not wanted.has(slot.field)) { return none }
+  for part in parts {
+    if part is :slot(slot) and broken_limit(slot, request.limits) is some(limit) {
+      return WideLock { source: pattern.source, field: slot.field, limit }
+    }
+  }
+
+  none
 }
 
 // Takes the closest pattern, then the closest for the fields that it left over, and so on. A field

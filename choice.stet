@@ -10,6 +10,7 @@ pub data Choice { parts: List<Part>, reasons: List<Reason> }
 pub type Reason =
   | unavailable(Text)
   | limited(LimitedField)
+  | passed_over(WideLock)
   | chose(Contender)
   | runner_up(Contender)
   | dropped(DroppedSection)
@@ -21,6 +22,9 @@ pub type Reason =
 
 // A field that was requested wider than its limit, and so is treated as requested at its limit.
 pub data LimitedField { field: Text, requested: Width, limit: Width }
+
+// A pattern as it was written, and the first field that it locks wider than that field's limit.
+pub data WideLock { source: Text, field: Text, limit: Width }
 
 // A pattern as it was written, and how it scored against the fields that were still to be placed.
 pub data Contender { source: Text, score: Candidate }
@@ -52,6 +56,8 @@ pub Reason is Shown {
       :unavailable(field) => "{field} was requested, but isn't available"
       :limited(LimitedField { field, requested, limit }) =>
         "{field} was requested as {requested.name}, but is only available up to {limit.name}"
+      :passed_over(WideLock { source, field, limit }) =>
+        "passed over \"{source}\", as it locks {field} wider than {limit.name}"
       :chose(contender) => "chose {contender.describe()}"
       :runner_up(contender) => "the runner-up was {contender.describe()}"
       :dropped(section) => {

@@ -28,6 +28,7 @@ pub type Width = parts.Width
 
 pub type Reason = choice.Reason
 pub type LimitedField = choice.LimitedField
+pub type WideLock = choice.WideLock
 pub type Contender = choice.Contender
 pub type Candidate = ranking.Candidate
 pub type Fit = ranking.Fit

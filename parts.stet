@@ -15,6 +15,13 @@ pub fn Width.is_wider_than(self, other: Width) -> Bool { Int(self) > Int(other) 
 // A place for a field's value.
 pub data Slot { field: Text, width: Width, is_locked: Bool = false }
 
+// Returns the field's limit, if the slot is locked in a wider width.
+pub fn broken_limit(slot: Slot, limits: Map<Text, Width>) -> Width? {
+  if not slot.is_locked { return none }
+  limit = try limits.get(slot.field)
+  if slot.width.is_wider_than(limit) { limit } else { none }
+}
+
 pub type Part = literal(Text) | slot(Slot)
 
 // Writes a part as it would appear in a pattern.

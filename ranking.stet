@@ -1,8 +1,8 @@
 // Scores patterns against the wanted fields, and finds the closest.
 import ./closeness { charge, has_true_counts, is_closest, is_score_of, standing }
 import ./parts {
-  Part, Slot, Width, can_write, covers, covers_by_count, is_exact, is_usable, is_usable_cover,
-  shows_only, times_shown,
+  Part, Slot, Width, broken_limit, can_write, covers, covers_by_count, is_exact, is_usable,
+  is_usable_cover, shows_only, times_shown,
 }
 import ./pattern { Pattern }
 import ./trimming { Request, DroppedSection, keeps_all, shows_fallback, trim, trimmed }
@@ -199,12 +199,7 @@ fn score(
     requested = try wanted.get(slot.field)
 
     // A lock is never altered, so this slot would ask for a value that the caller can't write.
-    if slot.is_locked
-        and limits.get(slot.field) is some(limit)
-        and slot.width.is_wider_than(limit) {
-      return none
-    }
-
+    if broken_limit(slot, limits) is not none { return none }
     shown += 1
     if slot.width != requested {
       mismatches += 1

@@ -1,5 +1,5 @@
 // Fields that are only available up to some width.
-import fieldpatterns { Catalog, Choice, LimitedField, Width }
+import fieldpatterns { Catalog, Choice, LimitedField, WideLock, Width }
 
 const names: List<Text> = [`{given:long} {family:long}`, `{family:long}, {given:narrow}`]
 const only_an_initial = "given was requested as long, but is only available up to narrow"
@@ -113,7 +113,7 @@ test "a pattern that locks a field wider than its limit is passed over, and isn'
   choice =
     choose([`{given:short!} {family:long}`, `{family:numeric}/{given:numeric}`], "given:narrow")
   expect choice.text() == `{family:long}/{given:narrow}`
-  expect choice.reasons is [:limited(_), :chose(_), :adjusted(_), :adjusted(_)]
+  expect choice.reasons is [:limited(_), :passed_over(_), :chose(_), :adjusted(_), :adjusted(_)]
 }
 
 test "a lock that's too wide isn't used even if nothing else covers everything" {
@@ -182,4 +182,25 @@ test "a lock gets a reason whatever is chosen, unless its pattern has an unwante
   expect choice.text() == `{family:long}, {given:narrow}`
   expect reasons(choice)
     == [only_an_initial, lock_reason, `chose "{family:long}, {given:narrow}" (exact)`]
+}
+
+test "each pattern's reason names its first lock that's too wide, in the order listed" {
+  first = `{[}{title:long!} {]}{family:short!} {given:long!}`
+  choice = choose(
+    [first, `{given:short!}`],
+    "given:narrow family:padded title:narrow",
+    "given:narrow family:numeric",
+  )
+  expect choice.reasons[..3] == [
+    :passed_over(WideLock { source: first, field: "family", limit: :padded }),
+    :passed_over(WideLock { source: `{given:short!}`, field: "given", limit: :narrow }),
+    :no_pattern("given"),
+  ]
+}
+
+test "a pattern that's passed over keeps its reason if it's chosen in a later round" {
+  choice = choose([locked, `<{given:narrow}>`], "given:narrow")
+  expect choice.text() == `<{given:narrow}> {family:long}.`
+  expect choice.reasons
+    is [:limited(_), :passed_over(_), :chose(_), :chose(_), :dropped(_), :separated]
 }

@@ -2,7 +2,7 @@
 // generated values, which reach the package as text.
 import fieldpatterns {
   Candidate, Catalog, Choice, Contender, DroppedSection, Fit, LimitedField, Mismatch, Penalties,
-  Reason, Width,
+  Reason, WideLock, Width,
 }
 import random
 
@@ -253,6 +253,19 @@ fn World.contender(self, number: Size, wishes: [Wish], take stood_for: List<Fiel
   }
 }
 
+// `wishes` are all of the wanted fields.
+fn World.wide_lock(self, number: Size, wishes: [Wish]) -> WideLock? {
+  var dropped = List<DroppedSection>(), stood_for = List<Field>()
+  cells = own_cells(@trimmed(@patterns[number], wishes, edit dropped, edit stood_for))
+  if cells.any(cell => wished_width(wishes, cell.field) is none) { return none }
+  first = try cells.first_where(cell => @is_too_wide(cell))
+  WideLock {
+    source: write_pattern(number, @patterns[number]),
+    field: first.field.written,
+    limit: (try @limits.first_where(limit => limit.field == first.field)).widest,
+  }
+}
+
 // The lowest standing wins.
 fn standing(score: Candidate) -> (Bool, Bool, i128, Int, Int, Bool, Bool) {
   (
@@ -394,6 +407,10 @@ fn World.check(self) {
     .filter(wish => not wish.is_available)
     .map(wish => Reason.unavailable(wish.field.written))
   wanted = @wishes.filter(wish => wish.is_available).map(wish => @limited(wish, edit reasons))
+  for number in 0..@patterns.size {
+    if @wide_lock(number, wanted) is some(lock) { reasons.push(:passed_over(lock)) }
+  }
+
   fragments = @fragments(wanted, [], edit reasons)
   var used_separator = false
   written = @linked(fragments, edit reasons, edit used_separator)
