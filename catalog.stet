@@ -192,12 +192,13 @@ fn Catalog.wide_locks(self, wanted: Map<Text, Width>, request: Request) -> List<
 }
 
 fn wide_lock(pattern: Pattern, wanted: Map<Text, Width>, request: Request) -> WideLock? {
-  // Trimming copies the parts, which would be slow for every pattern.
-  may_have_one = pattern.parts.any(
-    part => part is :slot(slot)
-      and broken_limit(slot, request.limits) is not none
-      and wanted.has(slot.field)
-  )
+  // It would be slow to trim every pattern, or even to go through its parts.
+  may_have_one = pattern.has_lock
+    and pattern.parts.any(
+      part => part is :slot(slot)
+        and broken_limit(slot, request.limits) is not none
+        and wanted.has(slot.field)
+    )
   if not may_have_one { return none }
 
   parts = trim(pattern, wanted, request).parts
@@ -266,7 +267,7 @@ fn Catalog.cover(
     // Locked slots come unaltered from the patterns chosen so far.
     invariant has_right_widths(pieces, wanted, @used(chosen(reasons), wanted, request))
 
-    pattern = trim(ranked.best.pattern, unplaced, so_far)
+    var pattern = trim(ranked.best.pattern, unplaced, so_far)
 
     // The proof adds this round's winner to those before it.
     spec earlier = chosen(reasons)
@@ -277,7 +278,7 @@ fn Catalog.cover(
     spec parts = pattern.parts
     were_left = unplaced.size
     pattern.place(edit unplaced)
-    so_far.stood_for.extend(pattern.stood_for)
+    stood_for = pattern.stood_for.take()
     pieces.push(pattern.adjusted(wanted))
     proof one_more_round(self, earlier, winner, wanted, request, before, unplaced)
 
@@ -286,6 +287,7 @@ fn Catalog.cover(
 
     // A winner places a field unless nothing is wanted. Testing that shows that the loop ends.
     if not (0 < unplaced.size < were_left) { break }
+    so_far.stood_for.extend(stood_for)
   }
 
   // Bare slots add no winner, so the list is complete here.

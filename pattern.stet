@@ -9,11 +9,13 @@ pub type Pattern {
   pub readonly source: Text,
   pub readonly parts: List<Part>,
   pub readonly sections: List<Section>,
+  pub readonly has_lock: Bool,
 } where sections.all(section => section.start <= section.end <= parts.size)
   claim every field: Text { times_shown(@parts, field) <= 1 }
   claim every section in @sections { section.start < section.end <= @parts.size }
   claim are_nested(@sections)
   claim list_own_fields(@sections, @parts)
+  claim @has_lock == @parts.any(part => part is :slot(slot) and slot.is_locked)
 
 // An optional section, which is `parts[start..end]` of its pattern. Its own fields are those
 // outside its inner sections, in the order written.
@@ -63,7 +65,8 @@ pub fn Pattern.parse(source: Str) -> Pattern {
     fail draft.error(:unclosed_section)
   }
 
-  Pattern { source, parts: draft.parts, sections: draft.sections }
+  has_lock = draft.parts.any(part => part is :slot(slot) and slot.is_locked)
+  Pattern { source, parts: draft.parts, sections: draft.sections, has_lock }
 }
 
 // A pattern that's being read.
