@@ -1,15 +1,18 @@
 // Chooses among a set of patterns, adjusts their widths and joins them.
 import ./choice { Choice, Contender, LimitedField, Mismatch, Reason, WideLock }
-import ./closeness { is_closest, is_score_of }
+import ./closeness { is_closest, is_score_of, standing }
 import ./joining { Join, Piece, any_has_run, has_literal, has_slot, keeps_runs, times_in }
 import ./notation { NotationError }
 import ./parts {
   Part, Slot, Width, broken_limit, can_write, covers, has_run, in_widths, is_exact, is_usable,
-  is_usable_cover, leaves, not_shown, shows_only, step, times_shown,
+  is_usable_cover, leaves, locks_fit, not_shown, shows_only, step, times_shown,
 }
 import ./pattern { Pattern }
 import ./ranking { Penalties, Ranking, Scored }
-import ./trimming { Request, Trimmed, keeps_all, shows_fallback, stand_in, trim, trimmed }
+import ./trimming {
+  Asked, Request, Trimmed, are_alike, has_same_inputs, keeps_all, shows_fallback, stand_in,
+  stands_for, trim, trimmed, trimmed_alike,
+}
 
 pub type Catalog {
   patterns: List<Pattern>,
@@ -80,10 +83,14 @@ pub fn Catalog.choose(
   // no field or no usable pattern is left. Only one list does that, so the claims below can rely on
   // it to have every pattern that was used. `used` has each as it was trimmed in its round.
   spec showable = wanted_fields(requested, available, limits)
-  spec asked = Request { requested, available, limits }
+  spec asked = Asked { requested, available, limits }
   claim any bare: Map<Text, Width> {
     @win_in_turn(chosen(result.reasons), showable, asked, bare)
-      and @is_finished(chosen(result.reasons), asked, bare)
+      and @is_finished(
+        chosen(result.reasons),
+        @request_after(chosen(result.reasons), showable, asked),
+        bare,
+      )
   }
 
   // Each chosen pattern is in the result, whole and unbroken. Only its unlocked widths may differ.
@@ -110,16 +117,26 @@ pub fn Catalog.choose(
     }
   }
 
-  // No section that has a field in the result can give way to its fallback.
+  // No section that has a field in the result can give way to its fallback, in any round.
   claim every pattern in @patterns {
     every section in pattern.sections {
       every at, part in pattern.parts {
         if section.holds(at) and part is :slot(slot) and times_shown(result.parts, slot.field) > 0 {
-          stand_in(section, pattern, asked).is_empty()
+          every stood_for: List<Text> {
+            stand_in(section, pattern, Asked { ..asked, stood_for }).is_empty()
+          }
         }
       }
     }
   }
+
+  // No two fallbacks stand for the same field.
+  claim every field: Text {
+    @fallbacks_for(field, chosen(result.reasons), showable, asked) <= 1
+  }
+
+  // The reasons name just the patterns that only a lock rules out, in the order listed.
+  claim passed_over(result.reasons) == @locked_out(showable, asked)
 
   // An exact pattern is returned just as it was trimmed.
   claim if @first_exact(showable, asked) is some(at) {
@@ -173,7 +190,7 @@ fn limited_fields(
   available: Set<Text>,
   limits: Map<Text, Width>,
 ) -> List<Reason> {
-  claim chosen(result).is_empty()
+  claim chosen(result).is_empty() and passed_over(result).is_empty()
 
   requested.filter_map((field, width) => {
     limit = try limits.get(field)
@@ -185,13 +202,20 @@ fn limited_fields(
 // A reason for each pattern that only a lock rules out, in the order listed. A later round keeps no
 // section that the first drops, so it meets no other such lock.
 fn Catalog.wide_locks(self, wanted: Map<Text, Width>, request: Request) -> List<Reason> {
+  spec asked = request.asked()
   claim chosen(result).is_empty()
+  claim passed_over(result) == @locked_out(wanted, asked)
 
   if request.limits.is_empty() { return [] }
   @patterns.filter_map(pattern => Reason.passed_over(try wide_lock(pattern, wanted, request)))
 }
 
 fn wide_lock(pattern: Pattern, wanted: Map<Text, Width>, request: Request) -> WideLock? {
+  spec asked = request.asked()
+  claim (result is not none)
+    == is_locked_out(trimmed(pattern, wanted.keys(), asked), wanted, request.limits)
+  claim if result is some(lock) { lock.source == pattern.source }
+
   // It would be slow to trim every pattern, or even to go through its parts.
   may_have_one = pattern.has_lock
     and pattern.parts.any(
@@ -220,6 +244,7 @@ fn Catalog.cover(
   request: Request,
   edit reasons: List<Reason>,
 ) -> List<Piece> {
+  spec asked = request.asked()
   proved require chosen(reasons).is_empty()
   proved require every field, width in wanted { can_write(field, width, request.limits) }
   claim every slot: Slot {
@@ -228,21 +253,23 @@ fn Catalog.cover(
 
   claim every field: Text { times_in(result, field) == Int(wanted.has(field)) }
   claim any bare: Map<Text, Width> {
-    @win_in_turn(chosen(reasons), wanted, request, bare)
-      and @is_finished(chosen(reasons), request, bare)
+    @win_in_turn(chosen(reasons), wanted, asked, bare)
+      and @is_finished(chosen(reasons), @request_after(chosen(reasons), wanted, asked), bare)
   }
 
-  claim has_no_other_literal(result, @used(chosen(reasons), wanted, request))
-  claim has_winners(result, wanted, @used(chosen(reasons), wanted, request))
-  claim has_right_widths(result, wanted, @used(chosen(reasons), wanted, request))
-  claim if @first_exact(wanted, request) is some(at) {
-    result.size == 1 and result[0] == trimmed(@patterns[at], wanted.keys(), request)
+  claim passed_over(reasons) == passed_over(old reasons)
+  claim has_no_other_literal(result, @used(chosen(reasons), wanted, asked))
+  claim has_winners(result, wanted, @used(chosen(reasons), wanted, asked))
+  claim has_right_widths(result, wanted, @used(chosen(reasons), wanted, asked))
+  claim if @first_exact(wanted, asked) is some(at) {
+    result.size == 1 and result[0] == trimmed(@patterns[at], wanted.keys(), asked)
   }
 
-  claim if @can_cover(wanted, request) {
-    result.size == 1 and @is_closest_cover(result[0], wanted, request)
+  claim if @can_cover(wanted, asked) {
+    result.size == 1 and @is_closest_cover(result[0], wanted, asked)
   }
 
+  prove if @first_exact(wanted, asked) is not none { @can_cover(wanted, asked) }
   var pieces = List<Piece>(), unplaced = copy wanted, so_far = copy request
   while ranking.rank(@patterns, unplaced, so_far, @penalties) is some(ranked) {
     decreases unplaced.size
@@ -251,21 +278,33 @@ fn Catalog.cover(
     }
 
     // Each pattern so far won its round.
-    invariant @win_in_turn(chosen(reasons), wanted, request, unplaced)
+    invariant @win_in_turn(chosen(reasons), wanted, asked, unplaced)
 
     // So the next is trimmed for just the fields that the claims say it is.
-    invariant unplaced.keys() == @left_by(chosen(reasons), wanted, request)
-    invariant if @can_cover(wanted, request) { pieces.is_empty() and identical(unplaced, wanted) }
+    invariant unplaced.keys() == @left_by(chosen(reasons), wanted, asked)
+    invariant has_same_inputs(so_far.asked(), asked)
+    invariant are_alike(so_far.asked(), @request_after(chosen(reasons), wanted, asked))
+    invariant if @can_cover(wanted, asked) {
+      pieces.is_empty() and identical(unplaced, wanted) and identical(so_far.asked(), asked)
+    }
+
+    // The rounds add no reason about a lock.
+    invariant passed_over(reasons) == passed_over(old reasons)
 
     // Each of them is a piece, and nothing else has added a literal.
-    invariant has_winners(pieces, wanted, @used(chosen(reasons), wanted, request))
-    invariant has_no_other_literal(pieces, @used(chosen(reasons), wanted, request))
+    invariant has_winners(pieces, wanted, @used(chosen(reasons), wanted, asked))
+    invariant has_no_other_literal(pieces, @used(chosen(reasons), wanted, asked))
 
     // Unplaced fields keep their requested widths, so each new piece gets the right ones too.
     invariant every field, width in unplaced { wanted.get(field) == width }
 
     // Locked slots come unaltered from the patterns chosen so far.
-    invariant has_right_widths(pieces, wanted, @used(chosen(reasons), wanted, request))
+    invariant has_right_widths(pieces, wanted, @used(chosen(reasons), wanted, asked))
+
+    // None of them asks for a width that the caller can't write.
+    invariant every slot: Slot {
+      if has_slot(pieces, slot) { can_write(slot.field, slot.width, request.limits) }
+    }
 
     var pattern = trim(ranked.best.pattern, unplaced, so_far)
 
@@ -274,28 +313,56 @@ fn Catalog.cover(
     spec before = unplaced
     spec winner = Contender { source: ranked.best.pattern.source, score: ranked.best.score }
     explain(ranked, pattern, unplaced, edit reasons)
-    prove @parts_of(winner, before.keys(), request) == pattern.parts
+    prove @parts_of(winner, before.keys(), so_far.asked()) == pattern.parts
     spec parts = pattern.parts
+    spec round = so_far.asked()
+    prove @wins(winner, before, round)
+    prove is_usable(parts, before, request.limits)
+
+    // A pattern that covers everything leaves nothing for a second round.
+    prove if @can_cover(wanted, asked) {
+      covers(parts, wanted) and @is_closest_cover(in_widths(parts, wanted), wanted, asked)
+    } by {
+      first_round(self, winner, wanted, asked)
+    }
+
+    prove if @first_exact(wanted, asked) is some(at) {
+      at == winner.score.pattern and is_exact(parts, wanted)
+    } by {
+      first_of_exact(self, winner.score.pattern, wanted, asked)
+    }
+
     were_left = unplaced.size
     pattern.place(edit unplaced)
     stood_for = pattern.stood_for.take()
     pieces.push(pattern.adjusted(wanted))
-    proof one_more_round(self, earlier, winner, wanted, request, before, unplaced)
+    prove every field: Text {
+      stood_for.has(field) == @has_fallback(winner, field, before.keys(), round)
+    }
 
-    // A pattern that covers everything leaves nothing for a second round.
-    prove if @can_cover(wanted, request) { unplaced.is_empty() } by { prove covers(parts, wanted) }
+    proof one_more_round(self, earlier, winner, wanted, asked, round, before, unplaced)
+
+    prove if @can_cover(wanted, asked) { unplaced.is_empty() } by {
+      nothing_left(parts, before, unplaced)
+    }
 
     // A winner places a field unless nothing is wanted. Testing that shows that the loop ends.
     if not (0 < unplaced.size < were_left) { break }
-    so_far.stood_for.extend(stood_for)
+    so_far.record(stood_for)
+    prove chosen(reasons) == earlier + [winner]
+    prove are_alike(so_far.asked(), @request_after(earlier + [winner], wanted, asked))
   }
+
+  // The last round may not have been recorded, but then nothing is left.
+  proof usable_alike(self, unplaced, so_far.asked(), @request_after(chosen(reasons), wanted, asked))
 
   // Bare slots add no winner, so the list is complete here.
   spec winners = chosen(reasons)
   for field, width in unplaced {
     invariant chosen(reasons) == winners
-    invariant has_no_other_literal(pieces, @used(winners, wanted, request))
-    invariant has_winners(pieces, wanted, @used(winners, wanted, request))
+    invariant passed_over(reasons) == passed_over(old reasons)
+    invariant has_no_other_literal(pieces, @used(winners, wanted, asked))
+    invariant has_winners(pieces, wanted, @used(winners, wanted, asked))
     invariant every other: Text {
       times_in(pieces, other) + Int(_rest.has(other)) == Int(wanted.has(other))
     }
@@ -310,6 +377,7 @@ fn Catalog.cover(
 // Adds the reasons for one round.
 fn explain(ranked: Ranking, winner: Trimmed, wanted: Map<Text, Width>, edit reasons: List<Reason>) {
   proved require shows_only(winner.parts, wanted)
+  claim passed_over(reasons) == passed_over(old reasons)
   claim chosen(reasons)
     == chosen(old reasons)
       + [Contender { source: ranked.best.pattern.source, score: ranked.best.score }]
@@ -326,7 +394,7 @@ fn contender(scored: Scored) -> Contender {
 
 fn mismatches(pattern: Trimmed, wanted: Map<Text, Width>) -> List<Reason> {
   proved require shows_only(pattern.parts, wanted)
-  claim chosen(result).is_empty()
+  claim chosen(result).is_empty() and passed_over(result).is_empty()
 
   pattern.parts.filter_map(part => {
     :slot(slot) = part else return none
@@ -349,6 +417,7 @@ fn Catalog.join(self, take pieces: List<Piece>, edit reasons: List<Reason>) -> L
   }
 
   claim chosen(reasons) == chosen(old reasons)
+  claim passed_over(reasons) == passed_over(old reasons)
   claim if (old pieces).size == 1 { result == (old pieces)[0] }
 
   var has_separator = false
@@ -383,13 +452,33 @@ spec fn chosen(reasons: [Reason]) -> [Contender] {
   reasons.filter_map(reason => if reason is :chose(winner) { winner } else { none })
 }
 
+// The parts show only wanted fields, but lock one wider than its limit.
+spec fn is_locked_out(parts: [Part], wanted: Map<Text, Width>, limits: Map<Text, Width>) -> Bool {
+  shows_only(parts, wanted) and not locks_fit(parts, limits)
+}
+
+spec fn Catalog.locked_out(self, wanted: Map<Text, Width>, request: Asked) -> [Text] {
+  @patterns.filter_map(
+    pattern => if is_locked_out(trimmed(pattern, wanted.keys(), request), wanted, request.limits) {
+      pattern.source
+    } else {
+      none
+    }
+  )
+}
+
+// The patterns that the reasons name as passed over, in order.
+spec fn passed_over(reasons: [Reason]) -> [Text] {
+  reasons.filter_map(reason => if reason is :passed_over(lock) { lock.source } else { none })
+}
+
 // Each winner is the closest pattern for the fields that those before it left over, and the last
 // one leaves `unplaced`.
 spec fn Catalog.win_in_turn(
   self,
   winners: [Contender],
   wanted: Map<Text, Width>,
-  request: Request,
+  request: Asked,
   unplaced: Map<Text, Width>,
 ) -> Bool {
   opaque
@@ -398,16 +487,17 @@ spec fn Catalog.win_in_turn(
 
   last = winners.last() else return identical(unplaced, wanted)
   earlier = winners[..winners.size - 1]
+  round = @request_after(earlier, wanted, request)
   any before: Map<Text, Width> {
     @win_in_turn(earlier, wanted, request, before)
       and (earlier.is_empty() or not before.is_empty())
-      and @wins(last, before, request)
-      and leaves(@parts_of(last, before.keys(), request), before, unplaced)
+      and @wins(last, before, round)
+      and leaves(@parts_of(last, before.keys(), round), before, unplaced)
   }
 }
 
 // The winner is the closest pattern, and is quoted and scored correctly.
-spec fn Catalog.wins(self, winner: Contender, wanted: Map<Text, Width>, request: Request) -> Bool {
+spec fn Catalog.wins(self, winner: Contender, wanted: Map<Text, Width>, request: Asked) -> Bool {
   @patterns.get(winner.score.pattern) is some(pattern)
     and is_closest(winner.score.pattern, @patterns, wanted, request, @penalties)
     and is_score_of(winner.score, pattern, wanted, request, @penalties)
@@ -418,7 +508,7 @@ spec fn Catalog.wins(self, winner: Contender, wanted: Map<Text, Width>, request:
 spec fn Catalog.is_finished(
   self,
   winners: [Contender],
-  request: Request,
+  request: Asked,
   unplaced: Map<Text, Width>,
 ) -> Bool {
   (unplaced.is_empty() and not winners.is_empty()) or every pattern in @patterns {
@@ -427,7 +517,7 @@ spec fn Catalog.is_finished(
 }
 
 // The winner's pattern, trimmed for these fields.
-spec fn Catalog.parts_of(self, winner: Contender, unplaced: [Text], request: Request) -> [Part] {
+spec fn Catalog.parts_of(self, winner: Contender, unplaced: [Text], request: Asked) -> [Part] {
   pattern = @patterns.get(winner.score.pattern) else return []
   trimmed(pattern, unplaced, request)
 }
@@ -437,13 +527,14 @@ spec fn Catalog.used(
   self,
   winners: [Contender],
   wanted: Map<Text, Width>,
-  request: Request,
+  request: Asked,
 ) -> [[Part]] {
   opaque
 
   last = winners.last() else return []
   earlier = winners[..winners.size - 1]
-  @used(earlier, wanted, request) + [@parts_of(last, @left_by(earlier, wanted, request), request)]
+  round = @request_after(earlier, wanted, request)
+  @used(earlier, wanted, request) + [@parts_of(last, @left_by(earlier, wanted, request), round)]
 }
 
 // The wanted fields that these winners leave over.
@@ -451,13 +542,68 @@ spec fn Catalog.left_by(
   self,
   winners: [Contender],
   wanted: Map<Text, Width>,
-  request: Request,
+  request: Asked,
 ) -> [Text] {
   opaque
 
+  decreases winners.size
+
   last = winners.last() else return wanted.keys()
-  before = @left_by(winners[..winners.size - 1], wanted, request)
-  not_shown(@parts_of(last, before, request), before)
+  earlier = winners[..winners.size - 1]
+  before = @left_by(earlier, wanted, request)
+  not_shown(@parts_of(last, before, @request_after(earlier, wanted, request)), before)
+}
+
+// The request, with the fields that these winners' fallbacks stand for.
+spec fn Catalog.request_after(
+  self,
+  winners: [Contender],
+  wanted: Map<Text, Width>,
+  request: Asked,
+) -> Asked {
+  opaque
+
+  decreases winners.size
+  claim has_same_inputs(result, request)
+
+  last = winners.last() else return request
+  earlier = winners[..winners.size - 1]
+  unplaced = @left_by(earlier, wanted, request)
+  round = @request_after(earlier, wanted, request)
+  stood_for = round.stood_for
+    + request.requested.keys().filter(field => @has_fallback(last, field, unplaced, round))
+  Asked { ..request, stood_for }
+}
+
+// How many of these winners show a fallback that stands for the field. A pattern has a field once
+// at most, so it can't show two.
+spec fn Catalog.fallbacks_for(
+  self,
+  field: Text,
+  winners: [Contender],
+  wanted: Map<Text, Width>,
+  request: Asked,
+) -> Int {
+  opaque
+
+  claim 0 <= result <= Int(@request_after(winners, wanted, request).stood_for.has(field))
+
+  last = winners.last() else return 0
+  earlier = winners[..winners.size - 1]
+  round = @request_after(earlier, wanted, request)
+  @fallbacks_for(field, earlier, wanted, request)
+    + Int(@has_fallback(last, field, @left_by(earlier, wanted, request), round))
+}
+
+spec fn Catalog.has_fallback(
+  self,
+  winner: Contender,
+  field: Text,
+  unplaced: [Text],
+  request: Asked,
+) -> Bool {
+  @patterns.get(winner.score.pattern) is some(pattern)
+    and stands_for(field, pattern, unplaced, request)
 }
 
 spec fn has_winners(pieces: [Piece], wanted: Map<Text, Width>, winners: [[Part]]) -> Bool {
@@ -494,7 +640,7 @@ spec fn has_right_widths(pieces: [Piece], wanted: Map<Text, Width>, winners: [[P
 
 // Of the exact patterns, the first that shows a fallback, or else the first that drops no section,
 // or else the first.
-spec fn Catalog.first_exact(self, wanted: Map<Text, Width>, request: Request) -> Int? {
+spec fn Catalog.first_exact(self, wanted: Map<Text, Width>, request: Asked) -> Int? {
   fields = wanted.keys()
   with_fallback = @patterns.find_where(
     pattern => is_exact(trimmed(pattern, fields, request), wanted)
@@ -508,7 +654,7 @@ spec fn Catalog.first_exact(self, wanted: Map<Text, Width>, request: Request) ->
     else @patterns.find_where(pattern => is_exact(trimmed(pattern, fields, request), wanted))
 }
 
-spec fn Catalog.can_cover(self, wanted: Map<Text, Width>, request: Request) -> Bool {
+spec fn Catalog.can_cover(self, wanted: Map<Text, Width>, request: Asked) -> Bool {
   any pattern in @patterns {
     is_usable_cover(trimmed(pattern, wanted.keys(), request), wanted, request.limits)
   }
@@ -519,7 +665,7 @@ spec fn Catalog.is_closest_cover(
   self,
   parts: [Part],
   wanted: Map<Text, Width>,
-  request: Request,
+  request: Asked,
 ) -> Bool {
   any at, pattern in @patterns {
     is_closest(at, @patterns, wanted, request, @penalties)
@@ -528,24 +674,115 @@ spec fn Catalog.is_closest_cover(
   }
 }
 
+// `round` is the request as the code has it, after the earlier winners.
 proof fn one_more_round(
   catalog: Catalog,
   earlier: [Contender],
   last: Contender,
   wanted: Map<Text, Width>,
-  request: Request,
+  request: Asked,
+  round: Asked,
   before: Map<Text, Width>,
   after: Map<Text, Width>,
 ) {
+  spec parts = catalog.parts_of(last, before.keys(), round)
+  spec next = catalog.request_after(earlier + [last], wanted, request)
+
   require catalog.win_in_turn(earlier, wanted, request, before)
   require earlier.is_empty() or not before.is_empty()
-  require catalog.wins(last, before, request)
-  require leaves(catalog.parts_of(last, before.keys(), request), before, after)
+  require are_alike(round, catalog.request_after(earlier, wanted, request))
+  require catalog.wins(last, before, round)
+  require leaves(parts, before, after)
   require before.keys() == catalog.left_by(earlier, wanted, request)
 
-  spec parts = catalog.parts_of(last, before.keys(), request)
   claim catalog.win_in_turn(earlier + [last], wanted, request, after)
   claim catalog.left_by(earlier + [last], wanted, request) == not_shown(parts, before.keys())
   claim catalog.used(earlier + [last], wanted, request)
     == catalog.used(earlier, wanted, request) + [parts]
+  claim every field: Text {
+    next.stood_for.has(field)
+      == (round.stood_for.has(field) or catalog.has_fallback(last, field, before.keys(), round))
+  }
+
+  wins_alike(catalog, last, before, round, catalog.request_after(earlier, wanted, request))
+  trimmed_alike(
+    catalog.patterns[last.score.pattern],
+    before.keys(),
+    round,
+    catalog.request_after(earlier, wanted, request),
+  )
+}
+
+// If any pattern covers everything, the winner does.
+proof fn first_round(
+  catalog: Catalog,
+  winner: Contender,
+  wanted: Map<Text, Width>,
+  request: Asked,
+) {
+  spec parts = catalog.parts_of(winner, wanted.keys(), request)
+
+  require catalog.wins(winner, wanted, request) and catalog.can_cover(wanted, request)
+
+  claim covers(parts, wanted)
+  claim catalog.is_closest_cover(in_widths(parts, wanted), wanted, request)
+}
+
+// The exact pattern that comes first by the tie-breaks is the one that `first_exact` finds.
+proof fn first_of_exact(catalog: Catalog, best: Int, wanted: Map<Text, Width>, request: Asked) {
+  spec fields = wanted.keys()
+
+  require 0 <= best < catalog.patterns.size
+  require is_exact(trimmed(catalog.patterns[best], fields, request), wanted)
+  require every at, pattern in catalog.patterns {
+    if is_exact(trimmed(pattern, fields, request), wanted) {
+      (
+        not shows_fallback(catalog.patterns[best], fields, request),
+        not keeps_all(catalog.patterns[best], fields),
+        best,
+      ) <= (not shows_fallback(pattern, fields, request), not keeps_all(pattern, fields), at)
+    }
+  }
+
+  claim catalog.first_exact(wanted, request) == best
+}
+
+proof fn nothing_left(parts: [Part], before: Map<Text, Width>, after: Map<Text, Width>) {
+  require covers(parts, before) and leaves(parts, before, after)
+  claim after.is_empty()
+
+  prove every field, _ in after { times_shown(parts, field) > 0 }
+}
+
+proof fn wins_alike(
+  catalog: Catalog,
+  winner: Contender,
+  wanted: Map<Text, Width>,
+  a: Asked,
+  b: Asked,
+) {
+  require are_alike(a, b) and catalog.wins(winner, wanted, a)
+  claim catalog.wins(winner, wanted, b)
+
+  prove every pattern in catalog.patterns {
+    trimmed(pattern, wanted.keys(), a) == trimmed(pattern, wanted.keys(), b)
+      and shows_fallback(pattern, wanted.keys(), a) == shows_fallback(pattern, wanted.keys(), b)
+  } by {
+    trimmed_alike(pattern, wanted.keys(), a, b)
+  }
+
+  prove every at, pattern in catalog.patterns {
+    standing(pattern, at, wanted, a, catalog.penalties)
+      == standing(pattern, at, wanted, b, catalog.penalties)
+  }
+}
+
+proof fn usable_alike(catalog: Catalog, wanted: Map<Text, Width>, a: Asked, b: Asked) {
+  claim every pattern in catalog.patterns {
+    if are_alike(a, b) {
+      trimmed(pattern, wanted.keys(), a) == trimmed(pattern, wanted.keys(), b)
+    }
+  } by {
+    trimmed_alike(pattern, wanted.keys(), a, b)
+  }
 }

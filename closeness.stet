@@ -3,7 +3,7 @@
 import ./parts { Part, Width, covers, is_exact, is_usable, step, times_shown }
 import ./pattern { Pattern }
 import ./ranking { Candidate, Fit, Penalties }
-import ./trimming { Request, keeps_all, shows_fallback, trimmed }
+import ./trimming { Asked, keeps_all, shows_fallback, trimmed }
 
 // Once they're all trimmed, the pattern at this position can be used, and comes before every other
 // that can.
@@ -11,7 +11,7 @@ pub spec fn is_closest(
   position: Int,
   patterns: [Pattern],
   wanted: Map<Text, Width>,
-  request: Request,
+  request: Asked,
   penalties: Penalties,
 ) -> Bool {
   0 <= position < patterns.size
@@ -29,7 +29,7 @@ pub spec fn standing(
   pattern: Pattern,
   position: Int,
   wanted: Map<Text, Width>,
-  request: Request,
+  request: Asked,
   penalties: Penalties,
 ) -> (Int, Int, Int, Int, Int, Int, Int) {
   parts = trimmed(pattern, wanted.keys(), request)
@@ -51,7 +51,7 @@ pub spec fn is_score_of(
   candidate: Candidate,
   pattern: Pattern,
   wanted: Map<Text, Width>,
-  request: Request,
+  request: Asked,
   penalties: Penalties,
 ) -> Bool {
   parts = trimmed(pattern, wanted.keys(), request)

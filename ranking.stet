@@ -5,7 +5,7 @@ import ./parts {
   is_usable_cover, shows_only, times_shown,
 }
 import ./pattern { Pattern }
-import ./trimming { Request, DroppedSection, keeps_all, shows_fallback, trim, trimmed }
+import ./trimming { Asked, Request, DroppedSection, keeps_all, shows_fallback, trim, trimmed }
 
 // What each kind of mismatch costs. The penalties only order patterns that have the same Fit.
 pub data Penalties {
@@ -52,15 +52,16 @@ pub fn rank(
   request: Request,
   penalties: Penalties,
 ) -> Ranking? {
+  spec asked = request.asked()
   spec fields = wanted.keys()
   spec are_writable = every field, width in wanted { can_write(field, width, request.limits) }
   claim if result is some(ranked) {
-    is_closest(ranked.best.score.pattern, patterns, wanted, request, penalties)
+    is_closest(ranked.best.score.pattern, patterns, wanted, asked, penalties)
       and ranked.best.pattern == patterns[ranked.best.score.pattern]
-      and is_score_of(ranked.best.score, ranked.best.pattern, wanted, request, penalties)
+      and is_score_of(ranked.best.score, ranked.best.pattern, wanted, asked, penalties)
   } else {
     every pattern in patterns {
-      not is_usable(trimmed(pattern, fields, request), wanted, request.limits)
+      not is_usable(trimmed(pattern, fields, asked), wanted, request.limits)
     }
   }
 
@@ -69,22 +70,22 @@ pub fn rank(
   }
 
   claim every pattern in patterns {
-    if is_usable_cover(trimmed(pattern, fields, request), wanted, request.limits) {
-      result is some(ranked) and covers(trimmed(ranked.best.pattern, fields, request), wanted)
+    if is_usable_cover(trimmed(pattern, fields, asked), wanted, request.limits) {
+      result is some(ranked) and covers(trimmed(ranked.best.pattern, fields, asked), wanted)
     }
   }
 
   // Of the exact patterns, the first that shows a fallback wins, or else the first that dropped no
   // section, or else the first.
   claim every at, pattern in patterns {
-    if are_writable and is_exact(trimmed(pattern, fields, request), wanted) {
+    if are_writable and is_exact(trimmed(pattern, fields, asked), wanted) {
       result is some(ranked)
-        and is_exact(trimmed(ranked.best.pattern, fields, request), wanted)
+        and is_exact(trimmed(ranked.best.pattern, fields, asked), wanted)
         and (
-          not shows_fallback(ranked.best.pattern, fields, request),
+          not shows_fallback(ranked.best.pattern, fields, asked),
           not keeps_all(ranked.best.pattern, fields),
           ranked.best.score.pattern,
-        ) <= (not shows_fallback(pattern, fields, request), not keeps_all(pattern, fields), at)
+        ) <= (not shows_fallback(pattern, fields, asked), not keeps_all(pattern, fields), at)
     }
   }
 
@@ -93,18 +94,18 @@ pub fn rank(
     invariant if best is some(found) {
       found.score.pattern < position
         and found.pattern == patterns[found.score.pattern]
-        and found.score.describes(found.pattern, wanted, request, penalties)
+        and found.score.describes(found.pattern, wanted, asked, penalties)
     }
 
     invariant every at in 0..position {
-      if is_usable(trimmed(patterns[at], fields, request), wanted, request.limits) {
+      if is_usable(trimmed(patterns[at], fields, asked), wanted, request.limits) {
         best is some(found)
-          and found.score.key() <= standing(patterns[at], at, wanted, request, penalties)
+          and found.score.key() <= standing(patterns[at], at, wanted, asked, penalties)
       }
     }
 
     invariant every pattern_before in patterns[..position] {
-      if is_usable_cover(trimmed(pattern_before, fields, request), wanted, request.limits) {
+      if is_usable_cover(trimmed(pattern_before, fields, asked), wanted, request.limits) {
         best is some(found) and found.score.fit != :partial
       }
     }
@@ -144,11 +145,12 @@ fn compete(
   request: Request,
   penalties: Penalties,
 ) -> Candidate? {
+  spec asked = request.asked()
   claim if result is some(candidate) {
-    candidate.pattern == position and candidate.describes(pattern, wanted, request, penalties)
+    candidate.pattern == position and candidate.describes(pattern, wanted, asked, penalties)
   }
 
-  spec parts = trimmed(pattern, wanted.keys(), request)
+  spec parts = trimmed(pattern, wanted.keys(), asked)
   claim (result is not none) == is_usable(parts, wanted, request.limits)
   claim if is_usable_cover(parts, wanted, request.limits) { result is not none }
 
@@ -246,7 +248,7 @@ spec fn Candidate.describes(
   self,
   pattern: Pattern,
   wanted: Map<Text, Width>,
-  request: Request,
+  request: Asked,
   penalties: Penalties,
 ) -> Bool {
   is_score_of(self, pattern, wanted, request, penalties)

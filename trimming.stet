@@ -11,6 +11,16 @@ pub data Request {
   stood_for: Set<Text> = Set(),
 }
 
+// Notes that a fallback now stands for these fields.
+pub fn Request.record(edit self, fields: [Text]) {
+  claim has_same_inputs(@asked(), (old self).asked())
+  claim every field: Text {
+    @asked().stood_for.has(field) == ((old self).asked().stood_for.has(field) or fields.has(field))
+  }
+
+  @stood_for.extend(fields)
+}
+
 // What's left of a pattern in one round, its outermost dropped sections in the order written, and
 // the fields that its fallbacks stand for.
 pub data Trimmed { parts: List<Part>, dropped: List<DroppedSection>, stood_for: List<Text> }
@@ -19,18 +29,19 @@ pub data Trimmed { parts: List<Part>, dropped: List<DroppedSection>, stood_for: 
 pub data DroppedSection { needs: List<Text>, used_fallback: Bool }
 
 pub fn trim(pattern: Pattern, unplaced: Map<Text, Width>, request: Request) -> Trimmed {
-  claim result.parts == trimmed(pattern, unplaced.keys(), request)
+  spec asked = request.asked()
+  claim result.parts == trimmed(pattern, unplaced.keys(), asked)
   claim result.dropped.is_empty() == keeps_all(pattern, unplaced.keys())
   claim result.dropped.any(section => section.used_fallback)
-    == shows_fallback(pattern, unplaced.keys(), request)
+    == shows_fallback(pattern, unplaced.keys(), asked)
   claim every field: Text {
-    result.stood_for.has(field) == stands_for(field, pattern, unplaced.keys(), request)
+    result.stood_for.has(field) == stands_for(field, pattern, unplaced.keys(), asked)
   }
 
   // The parts before `done` have been copied or dropped.
   var parts = List<Part>(), dropped = List<DroppedSection>(), stood_for = List<Text>(), done = 0
   for position, section in pattern.sections {
-    invariant parts == trimmed_up_to(done, pattern, unplaced.keys(), request)
+    invariant parts == trimmed_up_to(done, pattern, unplaced.keys(), asked)
     invariant every earlier in 0..position {
       has_own_fields(pattern, earlier, unplaced.keys()) or pattern.sections[earlier].end <= done
     }
@@ -40,14 +51,21 @@ pub fn trim(pattern: Pattern, unplaced: Map<Text, Width>, request: Request) -> T
     }
 
     invariant if dropped.is_empty() { done == 0 }
+    invariant dropped.any(earlier => earlier.used_fallback)
+      == any at in 0..done { is_replaced(at, pattern, unplaced.keys(), asked) }
+    invariant every field: Text {
+      stood_for.has(field)
+        == (request.requested.has(field)
+          and any at in 0..done { is_replaced_slot(field, at, pattern, unplaced.keys(), asked) })
+    }
 
     if section.start < done { continue }  // It's inside one that was dropped.
     needs = section.own_fields.filter(field => not unplaced.has(field))
     prove needs.is_empty() == has_own_fields(pattern, position, unplaced.keys())
     if needs.is_empty() { continue }
 
-    proof kept_whole(done, section.start, pattern, unplaced.keys(), request)
-    proof dropped_whole(position, section.end, pattern, unplaced.keys(), request)
+    proof kept_whole(done, section.start, pattern, unplaced.keys(), asked)
+    proof dropped_whole(position, section.end, pattern, unplaced.keys(), asked)
     parts.extend(pattern.parts[done..section.start])
     done = section.end
     fallback = fallback_for(section, pattern, request)
@@ -58,13 +76,20 @@ pub fn trim(pattern: Pattern, unplaced: Map<Text, Width>, request: Request) -> T
     }
   }
 
-  proof kept_whole(done, pattern.parts.size, pattern, unplaced.keys(), request)
+  proof kept_whole(done, pattern.parts.size, pattern, unplaced.keys(), asked)
   parts.extend(pattern.parts[done..])
   Trimmed { parts, dropped, stood_for }
 }
 
 // Adds the field of each slot, if it was requested.
 fn add_requested(edit fields: List<Text>, parts: [Part], request: Request) {
+  claim every field: Text {
+    fields.has(field)
+      == ((old fields).has(field)
+        or (request.requested.has(field)
+          and any part in parts { part is :slot(slot) and slot.field == field }))
+  }
+
   for part in parts {
     if part is :slot(slot) and request.requested.has(slot.field) { fields.push(slot.field) }
   }
@@ -74,10 +99,11 @@ fn add_requested(edit fields: List<Text>, parts: [Part], request: Request) {
 // if one of them is elsewhere in the result, or has a fallback already.
 fn fallback_for(section: Section, pattern: Pattern, request: Request) -> Str? {
   require section.start <= section.end <= pattern.parts.size
+  spec asked = request.asked()
   claim if result is some(words) {
-    stand_in(section, pattern, request) == [Part.literal(words)]
+    stand_in(section, pattern, asked) == [Part.literal(words)]
   } else {
-    stand_in(section, pattern, request).is_empty()
+    stand_in(section, pattern, asked).is_empty()
   }
 
   words = try section.fallback
@@ -129,12 +155,34 @@ pub fn Trimmed.adjusted(take self, wanted: Map<Text, Width>) -> List<Part> {
   parts
 }
 
+// A request as the claims see it. They have to work out what it is in each round, and a proof can
+// build a list but not a Set.
+pub spec data Asked {
+  requested: Map<Text, Width>,
+  available: Set<Text>,
+  limits: Map<Text, Width>,
+  stood_for: List<Text> = [],
+}
+
+pub spec fn Request.asked(self) -> Asked {
+  Asked {
+    requested: @requested,
+    available: @available,
+    limits: @limits,
+    stood_for: @stood_for.keys(),
+  }
+}
+
 // The rule for trimming, in the terms of README.md. It judges each part by itself, and shares no
 // code with `trim`.
-pub spec fn trimmed(pattern: Pattern, unplaced: [Text], request: Request) -> [Part] {
+pub spec fn trimmed(pattern: Pattern, unplaced: [Text], request: Asked) -> [Part] {
   opaque
 
   claim every field: Text { times_shown(result, field) <= 1 }
+  claim every slot: Slot {
+    if result.has(:slot(slot)) { pattern.parts.has(:slot(slot)) }
+  }
+
   claim if pattern.sections.is_empty() { result == pattern.parts } by {
     kept_whole(0, pattern.parts.size, pattern, unplaced, request)
   }
@@ -146,30 +194,55 @@ pub spec fn keeps_all(pattern: Pattern, unplaced: [Text]) -> Bool {
   every position in 0..pattern.sections.size { has_own_fields(pattern, position, unplaced) }
 }
 
-pub spec fn shows_fallback(pattern: Pattern, unplaced: [Text], request: Request) -> Bool {
+pub spec fn shows_fallback(pattern: Pattern, unplaced: [Text], request: Asked) -> Bool {
+  opaque
+
+  claim if keeps_all(pattern, unplaced) { not result }
+
   any at in 0..pattern.parts.size { is_replaced(at, pattern, unplaced, request) }
 }
 
 // A fallback that the pattern shows stands for the requested fields of its section.
-pub spec fn stands_for(field: Text, pattern: Pattern, unplaced: [Text], request: Request) -> Bool {
-  request.requested.has(field) and any at, part in pattern.parts {
-    part is :slot(slot) and slot.field == field and is_replaced(at, pattern, unplaced, request)
+pub spec fn stands_for(field: Text, pattern: Pattern, unplaced: [Text], request: Asked) -> Bool {
+  opaque
+
+  claim if result {
+    request.requested.has(field) and not request.stood_for.has(field)
   }
+
+  request.requested.has(field)
+    and any at in 0..pattern.parts.size { is_replaced_slot(field, at, pattern, unplaced, request) }
+}
+
+spec fn is_replaced_slot(
+  field: Text,
+  at: Int,
+  pattern: Pattern,
+  unplaced: [Text],
+  request: Asked,
+) -> Bool {
+  pattern.parts.get(at) is some(:slot(slot))
+    and slot.field == field
+    and is_replaced(at, pattern, unplaced, request)
 }
 
 // The part is in a section that gives way to its fallback.
-spec fn is_replaced(at: Int, pattern: Pattern, unplaced: [Text], request: Request) -> Bool {
+spec fn is_replaced(at: Int, pattern: Pattern, unplaced: [Text], request: Asked) -> Bool {
   outermost_dropped(at, pattern, unplaced) is some(position)
     and not stand_in(pattern.sections[position], pattern, request).is_empty()
 }
 
 // What's left of the parts before `end`.
-spec fn trimmed_up_to(end: Int, pattern: Pattern, unplaced: [Text], request: Request) -> [Part] {
+spec fn trimmed_up_to(end: Int, pattern: Pattern, unplaced: [Text], request: Asked) -> [Part] {
   decreases end
   claim if 0 <= end <= pattern.parts.size {
     every field: Text {
       times_shown(result, field) <= times_shown(pattern.parts[..end], field)
     }
+  }
+
+  claim every slot: Slot {
+    if result.has(:slot(slot)) { pattern.parts.has(:slot(slot)) }
   }
 
   part = pattern.parts.get(end - 1) else return []
@@ -198,7 +271,7 @@ spec fn has_own_fields(pattern: Pattern, position: Int, unplaced: [Text]) -> Boo
 }
 
 // What an outermost dropped section gives way to: its fallback, or nothing.
-pub spec fn stand_in(section: Section, pattern: Pattern, request: Request) -> [Part] {
+pub spec fn stand_in(section: Section, pattern: Pattern, request: Asked) -> [Part] {
   words = section.fallback else return []
   is_requested = any at, part in pattern.parts {
     section.holds(at) and part is :slot(slot) and request.requested.has(slot.field)
@@ -215,7 +288,7 @@ pub spec fn stand_in(section: Section, pattern: Pattern, request: Request) -> [P
 }
 
 // Parts that no dropped section holds are all there, in order.
-proof fn kept_whole(start: Int, end: Int, pattern: Pattern, unplaced: [Text], request: Request) {
+proof fn kept_whole(start: Int, end: Int, pattern: Pattern, unplaced: [Text], request: Asked) {
   require 0 <= start <= end <= pattern.parts.size
   require every position, section in pattern.sections {
     has_own_fields(pattern, position, unplaced) or section.end <= start or end <= section.start
@@ -224,6 +297,7 @@ proof fn kept_whole(start: Int, end: Int, pattern: Pattern, unplaced: [Text], re
   decreases end
   claim trimmed_up_to(end, pattern, unplaced, request)
     == trimmed_up_to(start, pattern, unplaced, request) + pattern.parts[start..end]
+  claim every at in start..end { not is_replaced(at, pattern, unplaced, request) }
 
   if start < end { kept_whole(start, end - 1, pattern, unplaced, request) }
 }
@@ -234,7 +308,7 @@ proof fn dropped_whole(
   end: Int,
   pattern: Pattern,
   unplaced: [Text],
-  request: Request,
+  request: Asked,
 ) {
   require 0 <= position < pattern.sections.size
 
@@ -251,7 +325,52 @@ proof fn dropped_whole(
   claim trimmed_up_to(end, pattern, unplaced, request)
     == trimmed_up_to(section.start, pattern, unplaced, request)
       + stand_in(section, pattern, request)
+  claim every at in section.start..end {
+    is_replaced(at, pattern, unplaced, request)
+      == (not stand_in(section, pattern, request).is_empty())
+  }
 
   prove outermost_dropped(end - 1, pattern, unplaced) == position
   if section.start < end - 1 { dropped_whole(position, end - 1, pattern, unplaced, request) }
+}
+
+// The two differ at most in the order of the fields that fallbacks stand for.
+pub spec fn are_alike(a: Asked, b: Asked) -> Bool {
+  has_same_inputs(a, b) and every field: Text { a.stood_for.has(field) == b.stood_for.has(field) }
+}
+
+pub spec fn has_same_inputs(a: Asked, b: Asked) -> Bool {
+  identical(a.requested, b.requested)
+    and identical(a.available, b.available)
+    and identical(a.limits, b.limits)
+}
+
+pub proof fn trimmed_alike(pattern: Pattern, unplaced: [Text], a: Asked, b: Asked) {
+  require are_alike(a, b)
+  claim trimmed(pattern, unplaced, a) == trimmed(pattern, unplaced, b)
+  claim shows_fallback(pattern, unplaced, a) == shows_fallback(pattern, unplaced, b)
+  claim every field: Text {
+    stands_for(field, pattern, unplaced, a) == stands_for(field, pattern, unplaced, b)
+  }
+
+  prove every section in pattern.sections {
+    stand_in(section, pattern, a) == stand_in(section, pattern, b)
+  }
+
+  prove every at in 0..pattern.parts.size {
+    is_replaced(at, pattern, unplaced, a) == is_replaced(at, pattern, unplaced, b)
+  }
+
+  alike_up_to(pattern.parts.size, pattern, unplaced, a, b)
+}
+
+proof fn alike_up_to(end: Int, pattern: Pattern, unplaced: [Text], a: Asked, b: Asked) {
+  require every section in pattern.sections {
+    stand_in(section, pattern, a) == stand_in(section, pattern, b)
+  }
+
+  decreases end
+  claim trimmed_up_to(end, pattern, unplaced, a) == trimmed_up_to(end, pattern, unplaced, b)
+
+  if end > 0 { alike_up_to(end - 1, pattern, unplaced, a, b) }
 }
