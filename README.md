@@ -1,7 +1,7 @@
 # fieldpatterns
 Dates, addresses and citations need different wording depending on which parts are present. Give this package your patterns, the fields that you want and the fields that you have. It picks the closest pattern, adjusts its widths and attaches whatever is missing. You get literals and slots, with the reasons for the choice.
 
-Add it to your program with `stet add PATH/TO/THIS/FOLDER local/fieldpatterns`.
+Add it to your program with `stet add PATH/TO/THIS/FOLDER local/fieldpatterns`. A program that says `must not panic`, `must terminate` or both can use it, and be released.
 
 ```stet
 import local/fieldpatterns { Catalog, Width }
@@ -73,7 +73,7 @@ A pattern is passed over if a field of it is missing, unless that field is in a 
 Sections nest to any depth, as in `{hour:numeric}{[}:{minute:padded!}{[}:{second:padded!}{]}{]}`. A section's *own* slots are those outside its inner sections, and it needs at least one. A field may still appear only once in the whole pattern. A fallback can't be empty, or hold a slot or a mark. Spaces may surround a mark inside its braces, plain brackets are text, and joins have no sections.
 
 - **A section is kept** if all its own fields are still to be placed, and any section around it is kept. Otherwise it's dropped whole, with its text and its inner sections. A dropped slot's width and lock have no effect, and if its field is still to be placed, it's left over like any other.
-- **A fallback is shown** in place of a dropped section that's inside no other dropped one, if at least one of its fields was requested, and none is both requested and available. Fields of its inner sections count. So "n.d." isn't shown for a year that you didn't request, or that appears elsewhere.
+- **A fallback is shown** in place of a dropped section that's inside no other dropped one, if at least one of its fields was requested, none is both requested and available, and no earlier fallback stands for any. Fields of its inner sections count. So "n.d." isn't shown for a year that you didn't request, or that appears elsewhere.
 - **A fallback is shown once.** When a chosen pattern shows one, it *stands for* the requested fields of its section, those of inner sections too. If a later pattern drops a section that has any of them, itself or in an inner section, it doesn't show that section's fallback. So two patterns give "Okafor (n.d.). Tide Tables."
 - **Each outermost dropped section has a reason,** such as `dropped a section that needs month, year`, which ends `, and used its fallback` if it did. To match on it, write `:dropped(DroppedSection { needs, used_fallback })`.
 
@@ -115,7 +115,7 @@ Okafor, A.
 1. The *wanted* fields are those that are both requested and available. Each pattern is *trimmed* for them, by dropping sections as described above, and then competes as if you had written it that way. One that still has any other field, or a lock that's wider than its field's limit, is passed over.
 2. An exact pattern comes first, then one that has all the wanted fields in other widths, and then one that has only some. Within each kind, the lowest penalty wins. A tie goes to the pattern that leaves fewer fields over, then to the one with fewer mismatched widths, then to one that shows a fallback, then to one that dropped no section, and then to the first listed.
 3. The winner's slots take the requested widths, apart from those that it locks.
-4. Fields that it left over go through the same steps, with every pattern trimmed afresh for them, and each winner makes another piece. A field that no pattern can show becomes a bare slot. A winner is never taken back to suit the leftovers, so list a pattern for any combination whose wording matters.
+4. Fields that it left over go through the same steps, with every pattern trimmed afresh for them and for the fallbacks shown so far, and each winner makes another piece. A field that no pattern can show becomes a bare slot. A winner is never taken back to suit the leftovers, so list a pattern for any combination whose wording matters.
 5. Each join, in the order listed, is used as described above. It takes a trimmed pattern as one piece, by the fields that it kept. Pieces that remain are put one after another with the separator, which is a space by default. They keep the order in which they were chosen, with bare slots last in the order requested. If the separator was used there or within a side, the last reason says so, even if it's empty.
 
 | `Penalties` | Default | Charged |
@@ -131,13 +131,14 @@ With 10,000 patterns, choosing for 6 fields took under 1 ms, and for 1,000 field
 **Choosing,** for every catalog, request and set of limits (the claims on `Catalog.choose`). Here each pattern has been trimmed for the fields that are still to be placed, and a field that's requested wider than its limit counts as requested at that limit:
 - Each field that is requested and available has exactly one slot, and no other field has any.
 - No slot, locked or not, is wider than its field's limit.
-- If a pattern is exact, an exact one is returned unchanged, whatever the penalties. Of several, it's the first listed that dropped no section, or the first listed if they all dropped one.
+- If a pattern is exact, an exact one is returned unchanged, whatever the penalties. Of several, it's the first listed that shows a fallback, or else the first that dropped no section, or else the first.
 - If a pattern has all the wanted fields and no others, and no lock that's wider than a limit, the result is the closest such pattern, with nothing attached.
 - Each chosen pattern is the closest for the fields that were still left, by the penalties and tie-breaks above (closeness.stet). A field is left bare only when no pattern can be used for what's left.
 - The `chose` reasons name exactly those patterns, in order, each with its text and its true score.
 - Each chosen pattern is in the result unbroken, with its literals and slots in the order that you wrote them. Its locked slots are unaltered, and every other slot has the requested width.
 - No text is made up: each literal matches one in a chosen pattern, one in a join that the reasons name, or the separator.
-- `choose` never loops forever. Even so, `stet add` lists one loop that may not end, and `stet release` refuses a program that calls `choose` and says `must terminate` (REVIEWS.md).
+- No two of the chosen patterns show fallbacks that stand for the same field.
+- The `passed_over` reasons name just the patterns that only a lock rules out when they're trimmed for all the wanted fields, in the order listed. That this covers every later round too is only tested.
 
 **Trimming,** for every pattern that has been read and every request (the claims on `trim`, and one on `Catalog.choose`):
 - A literal or a slot is kept just when every section around it has all its own fields still to be placed, and what's kept stays in order.
@@ -152,7 +153,7 @@ With 10,000 patterns, choosing for 6 fields took under 1 ms, and for 1,000 field
 - It holds the patterns and joins that you gave, in your order, with your separator and penalties. It fails just when one of those patterns or joins is refused. Which ones are refused is only tested.
 - If a pattern is accepted, its literals, fields, widths and locks are those that its text spells outside its marks and fallbacks, in order. It has one section for each `{[}`, and they nest properly. Reading where each begins and ends, and its fallback, is only tested, and all that's proved about sections relies on that reading.
 
-**Nothing in the package panics,** whatever the texts, the request, the limits and the penalties are. That leaves out running out of memory, and your own `value_of`. A score's `penalty` is an `i128`, so that no sum can overflow.
+**Nothing in the package panics or loops forever,** whatever the texts, the request, the limits and the penalties are. That leaves out running out of memory, and your own `value_of`. A score's `penalty` is an `i128`, so that no sum can overflow.
 
 ## What's only tested
 These are compared with a plain model, on generated catalogs (tests/model.tests):
@@ -160,11 +161,14 @@ These are compared with a plain model, on generated catalogs (tests/model.tests)
 - The order of the pieces, within a side and in the result, and where the separator goes.
 - That a join's literals and the separator appear as often as they should, and that no literal is repeated.
 - Reading where each section begins and ends, and its fallback, from a pattern's text.
-- Every reason other than `chose`, including the limited fields, the runner-up and the dropped sections, and the order of the reasons.
-- That with no limits, the parts and reasons are what they were before there were limits.
+- The field and the limit that a `passed_over` reason names.
+- Every reason other than `chose` and `passed_over`, including the limited fields, the runner-up and the dropped sections, and the order of the reasons.
+- That with no limits and no fallbacks, the parts and reasons are what they were before there were limits.
 
 These are tested by examples, and most by generated text too:
 - Which texts are refused, and with which mistake.
 - Reading a join's sides and literals from its text.
 - The default penalties and separator.
 - `render`, `text`, and the wording of reasons and errors.
+
+test/strict.sh adds the package to a new program, and releases that with `must not panic`, `must terminate` and both.

@@ -5,7 +5,7 @@ import ./parts {
   is_usable_cover, shows_only, times_shown,
 }
 import ./pattern { Pattern }
-import ./trimming { Asked, Request, DroppedSection, keeps_all, shows_fallback, trim, trimmed }
+import ./trimming { Asked, DroppedSection, Request, keeps_all, shows_fallback, trim, trimmed }
 
 // What each kind of mismatch costs. The penalties only order patterns that have the same Fit.
 pub data Penalties {
