@@ -1,6 +1,6 @@
 // Chooses among a set of patterns, adjusts their widths and joins them.
 import ./choice { Choice, Contender, LimitedField, Mismatch, Reason, WideLock }
-import ./closeness { is_closest, is_score_of, standing }
+import ./closeness { is_closest, is_score_of }
 import ./joining { Join, Piece, any_has_run, has_literal, has_slot, keeps_runs, times_in }
 import ./notation { NotationError }
 import ./parts {
@@ -750,8 +750,6 @@ proof fn first_of_exact(catalog: Catalog, best: Int, wanted: Map<Text, Width>, r
 proof fn nothing_left(parts: [Part], before: Map<Text, Width>, after: Map<Text, Width>) {
   require covers(parts, before) and leaves(parts, before, after)
   claim after.is_empty()
-
-  prove every field, _ in after { times_shown(parts, field) > 0 }
 }
 
 proof fn wins_alike(
@@ -769,11 +767,6 @@ proof fn wins_alike(
       and shows_fallback(pattern, wanted.keys(), a) == shows_fallback(pattern, wanted.keys(), b)
   } by {
     trimmed_alike(pattern, wanted.keys(), a, b)
-  }
-
-  prove every at, pattern in catalog.patterns {
-    standing(pattern, at, wanted, a, catalog.penalties)
-      == standing(pattern, at, wanted, b, catalog.penalties)
   }
 }
 

@@ -353,24 +353,7 @@ pub proof fn trimmed_alike(pattern: Pattern, unplaced: [Text], a: Asked, b: Aske
     stands_for(field, pattern, unplaced, a) == stands_for(field, pattern, unplaced, b)
   }
 
-  prove every section in pattern.sections {
-    stand_in(section, pattern, a) == stand_in(section, pattern, b)
-  }
-
   prove every at in 0..pattern.parts.size {
     is_replaced(at, pattern, unplaced, a) == is_replaced(at, pattern, unplaced, b)
   }
-
-  alike_up_to(pattern.parts.size, pattern, unplaced, a, b)
-}
-
-proof fn alike_up_to(end: Int, pattern: Pattern, unplaced: [Text], a: Asked, b: Asked) {
-  require every section in pattern.sections {
-    stand_in(section, pattern, a) == stand_in(section, pattern, b)
-  }
-
-  decreases end
-  claim trimmed_up_to(end, pattern, unplaced, a) == trimmed_up_to(end, pattern, unplaced, b)
-
-  if end > 0 { alike_up_to(end - 1, pattern, unplaced, a, b) }
 }
