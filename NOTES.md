@@ -1,33 +1,21 @@
 # Notes
 
-## Open questions
-- **Should a section be dropped just because a fallback stands for a field of its inner section?** Here it isn't, since rule 11 keeps a section whose own fields are all still to be placed. So after "(n.d.)" has been shown, `{[}{title:long}{[} ({year:numeric}){|} (n.d.){]}.{]}` still shows the title, and only loses its inner section and that one's fallback. Dropping it all would lose the title's wording.
-
 ## Rules that must always hold
 In these, a pattern is what's left of it once it's trimmed for the fields that are still to be placed. A field that I request wider than its limit counts as requested at its limit, and a pattern that locks one wider than its limit is passed over.
 
-1. Every field that I request and have appears exactly once.
-2. No slot refers to a field that I don't have, or didn't request.
-3. If one of my patterns is exact, I get an exact one with nothing adjusted or attached, whatever the penalties are.
-4. A width that a pattern locks is never altered.
-5. Every other slot has the width that I requested.
-6. Patterns are composed only when none covers everything, and I get the closest one by my penalties.
-7. A pattern that is used keeps its wording: its literals and slots stay together, in their order.
-8. The reasons name every pattern that was used, each outermost section that it dropped, each use of a join, and each requested field that I don't have.
-9. When a join whose sides list fields and share none is used, no piece that fits a side is left outside that side.
-10. No pattern, request or penalty makes the package panic or loop forever, however deep its sections nest.
-11. A section is kept or dropped whole. It's kept just when its own fields are all still to be placed, and any section around it is kept.
-12. A fallback never appears in a result that shows any of its section's fields, or when I requested none of them.
-13. With no limits, a catalog without sections gives the parts and reasons that it gave before there were sections.
-14. I'm never asked to write a value in a width that's wider than its limit.
-15. With no limits and no fallbacks, the parts and reasons are those that I got before there were limits.
-16. A program that says `must not panic`, `must terminate` or both can make a catalog, choose from it, and be released.
-17. No two fallbacks in one result stand for the same field.
-18. If only a lock that's wider than a limit rules a pattern out, the reasons name that pattern.
+1. Every field that I request and have appears exactly once, and no slot refers to any other.
+2. I get the closest pattern by my penalties, and patterns are composed only when none covers everything. If one is exact, I get an exact one with nothing adjusted or attached, whatever the penalties are.
+3. A width that a pattern locks is never altered, and every other slot has the width that I requested. No slot is wider than its field's limit.
+4. A pattern that is used keeps its wording: its literals and slots stay together, in their order.
+5. A section is kept or dropped whole. It's kept just when its own fields are all still to be placed, and any section around it is kept.
+6. A fallback never appears in a result that shows any of its section's fields, or when I requested none of them. No two fallbacks in one result stand for the same field.
+7. When a join whose sides list fields and share none is used, no piece that fits a side is left outside that side.
+8. The reasons name each requested field that I don't have, each pattern that only a lock wider than a limit rules out, every pattern that was used, each outermost section that it dropped, and each use of a join.
+9. No pattern, request or penalty makes the package panic or loop forever, however deep its sections nest. A program that says `must not panic`, `must terminate` or both can make a catalog, choose from it, and be released.
 
 ## Other rules
 - A field's name is compared exactly, apart from spaces of any script around it in a pattern or a join. There it can't be empty, or hold a brace or any of `:|*!`.
-- Fields aren't declared, so a misspelled one isn't refused. It shows in the reasons as unavailable, or as having no pattern.
+- Fields aren't declared, so a misspelled one isn't refused. In a request, it shows in the reasons as unavailable, or as having no pattern. In a pattern, it counts as a field that wasn't requested. In a join or a limit, it matches nothing, and no reason points it out.
 - A requested name that no pattern can hold, such as `dc:title`, gets a bare slot and isn't refused.
 - There's no limit on the size of a request or a catalog.
 - A mark is alone in its braces, apart from spaces of any script. So `{[:long}` is a slot for a field named `[`, and in a join `{[}` is a side that lists it.
