@@ -1,4 +1,5 @@
-import fieldpatterns { Catalog, Choice, Mismatch, NotationError, Penalties, Slot, Width }
+import fieldpatterns { Catalog, Choice, Mismatch, NotationError, Penalties, Slot }
+import ./helpers { choose, reasons }
 
 fn dates(penalties: Penalties = Penalties {}) -> Catalog {
   Catalog.new(
@@ -18,17 +19,6 @@ fn dates(penalties: Penalties = Penalties {}) -> Catalog {
     separator: "; ",
     penalties: penalties,
   )
-}
-
-// The request is written as "month:long day:numeric". All of it is available but for `absent`.
-fn choose(catalog: Catalog, request: Str, absent: Str = "") -> Choice {
-  var requested = Map<Text, Width>()
-  for word in request.words() {
-    (field, width) = word.cut(':')
-    requested[field] = Width.from_name(width else "") else panic("the test has a bad width")
-  }
-
-  catalog.choose(requested, Set.of(requested.keys().filter(field => not absent.words().has(field))))
 }
 
 test "an exact pattern is returned as it was written" (penalties: Penalties) {
@@ -60,8 +50,8 @@ test "a locked width stays, while its neighbor is adjusted" {
   }))
 }
 
-test "an absent field changes the wording" {
-  choice = choose(dates(), "year:numeric month:long day:numeric", absent: "day")
+test "a missing field changes the wording" {
+  choice = choose(dates(), "year:numeric month:long day:numeric", missing: "day")
   expect choice.text() == `{month:long} {year:numeric}`
   expect choice.reasons[0] == :unavailable("day")
 }
@@ -101,7 +91,7 @@ test "a no-break space before the colon doesn't hide an exact pattern" {
 
 test "each unavailable field has a reason, in the order requested" {
   choice =
-    choose(dates(), "zone:short hour:numeric era:long minute:padded", absent: "era minute zone")
+    choose(dates(), "zone:short hour:numeric era:long minute:padded", missing: "era minute zone")
   expect choice.reasons
     is [:unavailable("zone"), :unavailable("era"), :unavailable("minute"), :chose(_)]
 }
@@ -149,7 +139,7 @@ test "a low penalty for leftovers prefers small patterns that fit well" {
 }
 
 test "a pattern without slots is used only when there's nothing to show" {
-  expect choose(dates(), "year:numeric", absent: "year").text() == "undated"
+  expect choose(dates(), "year:numeric", missing: "year").text() == "undated"
   expect choose(dates(), "year:numeric").text() == `{year:numeric}`
   expect choose(Catalog.new([]), "") == Choice { parts: [], reasons: [] }
 }
@@ -165,7 +155,7 @@ test "the first mistake is the one that's reported" {
 
 test "the reasons read as sentences" {
   request = "year:numeric month:long day:numeric hour:numeric minute:numeric zone:short era:long second:padded"
-  expect choose(dates(), request, absent: "second").reasons.map(reason => "{reason}") == [
+  expect reasons(choose(dates(), request, missing: "second")) == [
     "second was requested, but isn't available",
     `chose "{month:short} {day:numeric}, {year:numeric}" (4 fields left over, penalty 401)`,
     `the runner-up was "{month:numeric}/{day:numeric}/{year:numeric}" (4 fields left over, penalty 424)`,

@@ -1,26 +1,15 @@
 // Which fallbacks are shown, when several patterns could be used.
-import fieldpatterns { Catalog, Choice, Width }
+import fieldpatterns { Catalog }
+import ./helpers { choose, reasons }
 
 const full = `{family:long}{[}, {given:narrow}{]}{[} ({year:numeric}){|} (n.d.){]}. {title:long}.`
 const short = `{family:long}, {title:long}`
 const family = `{family:long}{[} ({year:numeric}){|} (n.d.){]}.`
 const title = `{title:long}{[} ({year:numeric}){|} (n.d.){]}.`
 
-// Year is requested as numeric and the rest as long. All are available but for `missing`.
-fn choose(patterns: [Text], fields: Str, missing: Str = "") -> Choice {
-  requested = Map.of(
-    fields.words().list(),
-    field => ("{field}", if field == "year" { Width.numeric } else { Width.long }),
-  )
-  available = Set.of(requested.keys().filter(field => not missing.words().has(field)))
-  Catalog.new(patterns).choose(requested, available)
-}
-
-fn reasons(choice: Choice) -> List<Text> { choice.reasons.map(reason => "{reason}") }
-
 test "a plainer pattern doesn't hide a fallback" {
   (first, second) = each((full, short), (short, full))
-  choice = choose([first, second], "family title year", missing: "year")
+  choice = choose(Catalog.new([first, second]), "family title year", missing: "year")
   expect choice.text() == `{family:long} (n.d.). {title:long}.`
   expect reasons(choice) == [
     "year was requested, but isn't available",
@@ -33,7 +22,7 @@ test "a plainer pattern doesn't hide a fallback" {
 
 test "the plainer pattern wins when there's no fallback to show" {
   (first, second) = each((full, short), (short, full))
-  choice = choose([first, second], "family title")
+  choice = choose(Catalog.new([first, second]), "family title")
   expect choice.text() == short
   expect reasons(choice) == ["chose \"{short}\" (exact)", "the runner-up was \"{full}\" (exact)"]
 }
@@ -41,22 +30,25 @@ test "the plainer pattern wins when there's no fallback to show" {
 test "a fallback only breaks a tie, and one is as good as two" {
   one = `{title:long}{[} {year:numeric}{|} n.d.{]}`
   two = one + `{[} {place:long}{|} n.p.{]}`
-  fields = "title year place"
-  expect choose([one, two], fields, missing: "year place").text() == `{title:long} n.d.`
-  expect choose([two, one], fields, missing: "year place").text() == `{title:long} n.d. n.p.`
-  expect choose([one.replace("long", "short"), `<{title:long}>`], fields, missing: "year place")
-      .text()
-    == `<{title:long}>`
+  near = one.replace("long", "short")
+  (catalog, shown) = each(
+    (Catalog.new([one, two]), `{title:long} n.d.`),
+    (Catalog.new([two, one]), `{title:long} n.d. n.p.`),
+    (Catalog.new([near, `<{title:long}>`]), `<{title:long}>`),
+  )
+
+  expect choose(catalog, "title year place", missing: "year place").text() == shown
 }
 
 test "a fallback breaks a tie for the runner-up too" {
   near = `{title:short}{[} {year:numeric}{|} n.d.{]}`
-  choice = choose([`{title:short}`, near, `{title:long}`], "title year", missing: "year")
+  catalog = Catalog.new([`{title:short}`, near, `{title:long}`])
+  choice = choose(catalog, "title year", missing: "year")
   expect reasons(choice).last() == "the runner-up was \"{near}\" (near, penalty 1)"
 }
 
 test "a missing year has one fallback, as a year would have one slot" {
-  choice = choose([family, title], "family title year", missing: "year")
+  choice = choose(Catalog.new([family, title]), "family title year", missing: "year")
   expect choice.text() == `{family:long} (n.d.). {title:long}.`
   expect reasons(choice) == [
     "year was requested, but isn't available",
@@ -70,7 +62,8 @@ test "a missing year has one fallback, as a year would have one slot" {
 }
 
 test "a fallback that wouldn't be shown again wins no tie" {
-  choice = choose([family, title, `{title:long}!`], "family title year", missing: "year")
+  catalog = Catalog.new([family, title, `{title:long}!`])
+  choice = choose(catalog, "family title year", missing: "year")
   expect choice.text() == `{family:long} (n.d.). {title:long}!`
   expect reasons(choice)[1..] == [
     "chose \"{family}\" (1 field left over, penalty 100)",
@@ -84,41 +77,42 @@ test "a fallback that wouldn't be shown again wins no tie" {
 
 test "fallbacks for different fields are both shown" {
   placed = `{title:long}{[}, {place:long}{|} (no place){]}.`
-  expect choose([family, placed], "family title year place", missing: "year place").text()
+  catalog = Catalog.new([family, placed])
+  expect choose(catalog, "family title year place", missing: "year place").text()
     == `{family:long} (n.d.). {title:long} (no place).`
 }
 
 test "a fallback stands for the requested fields of its section and its inner sections" {
   first = `{family:long}{[} {month:long}{[} {year:numeric}{]}{|} n.d.{]}`
   second = `{title:long}{[} {place:long}{[} {month:long} {year:numeric}{]}{|} n.p.{]}`
-  expect choose([first, second], "family title year place", missing: "year place").text()
+  fields = "family title year place"
+  expect choose(Catalog.new([first, second]), fields, missing: "year place").text()
     == `{family:long} n.d. {title:long}`
 
   // The month wasn't requested, so nothing stands for it.
   monthly = second.replace(` {year:numeric}`, "")
-  expect choose([first, monthly], "family title year place", missing: "year place").text()
+  expect choose(Catalog.new([first, monthly]), fields, missing: "year place").text()
     == `{family:long} n.d. {title:long} n.p.`
 }
 
 test "a fallback that isn't shown stands for nothing" {
   unchosen = `{family:short}{[} {year:numeric}{|} undated{]}`
-  expect choose([unchosen, `{family:long}:`, title], "family title year", missing: "year").text()
+  beaten = Catalog.new([unchosen, `{family:long}:`, title])
+  expect choose(beaten, "family title year", missing: "year").text()
     == `{title:long} (n.d.). {family:long}:`
-  expect choose(
-    [`{family:long} {given:long}`, unchosen, title],
-    "family given title year",
-    missing: "year",
-  ).text() == `{family:long} {given:long} {title:long} (n.d.).`
+
+  crowded_out = Catalog.new([`{family:long} {given:long}`, unchosen, title])
+  expect choose(crowded_out, "family given:long title year", missing: "year").text()
+    == `{family:long} {given:long} {title:long} (n.d.).`
 
   both = `{title:long}{[} {year:numeric} {place:long}{|} n.d., n.p.{]}`
-  placed = `{given:short}{[} {place:long}{|} n.p.{]}`
-  expect choose([family, both, placed], "family title given year place", missing: "year place")
-      .text()
+  repeated = Catalog.new([family, both, `{given:short}{[} {place:long}{|} n.p.{]}`])
+  expect choose(repeated, "family title given:long year place", missing: "year place").text()
     == `{family:long} (n.d.). {title:long} {given:long} n.p.`
 }
 
 test "a section with its own fields is kept, though a fallback stands for an inner one" {
   optional = `{[}{title:long}{[} ({year:numeric}){|} (n.d.){]}!{]}`
-  expect choose([family, optional], "family title year", missing: "year").text()
+  expect choose(Catalog.new([family, optional]), "family title year", missing: "year").text()
     == `{family:long} (n.d.). {title:long}!`
 }

@@ -1,38 +1,9 @@
 // Joins whose sides list fields and share none, so that each side takes every piece that fits it.
-import fieldpatterns { Catalog, Choice, Reason, Width }
+import fieldpatterns { Catalog, Choice }
+import ./helpers { choose, worded }
 
 const time = `{hour:numeric}:{minute:padded!}`
 const date_at_time = `{month|day|year} at {hour|minute}`
-
-// Each field's value, and the width that it's requested in.
-table example(field: Str) -> (Str, Width) {
-  "year"      => ("2027", :numeric)
-  "month"     => ("January", :long)
-  "day"       => ("8", :numeric)
-  "hour"      => ("9", :numeric)
-  "minute"    => ("05", :padded)
-  "zone"      => ("UTC", :short)
-  "street"    => ("Alder Way", :long)
-  "unit"      => ("4", :numeric)
-  "city"      => ("Salem", :long)
-  "state"     => ("OR", :short)
-  "zip"       => ("97301", :numeric)
-  "title"     => ("Tide Tables", :long)
-  "place"     => ("Leith", :long)
-  "publisher" => ("Gull Press", :long)
-  "a"         => ("A", :long)
-  "b"         => ("B", :long)
-  "c"         => ("C", :long)
-  else        => ("?", :long)
-}
-
-// The fields are requested in the order written, and all are available.
-fn choose(catalog: Catalog, fields: Str) -> Choice {
-  requested = Map.of(fields.words().list(), field => ("{field}", example(field).1))
-  catalog.choose(requested, Set.of(requested.keys()))
-}
-
-fn worded(choice: Choice) -> Text { choice.render((field, _) => example(field).0) }
 
 fn joins_named(choice: Choice) -> List<Text> {
   choice.reasons.filter_map(reason => if reason is :joined(source) { copy source } else { none })
@@ -104,7 +75,7 @@ test "a join with a field on both sides takes one piece at a time" {
 
 test "a piece of several fields goes by the one that's listed first, and isn't reordered" {
   catalog = Catalog.new([`{year:numeric}-{month:long}`], [date_at_time])
-  expect worded(choose(catalog, "day year month hour")) == "2027-January 8 at 9"
+  expect worded(choose(catalog, "day year month hour")) == "1998-January 8 at 9"
 }
 
 test "a name that's listed twice counts at its first place" {
@@ -139,19 +110,19 @@ fn dates() -> Catalog {
 }
 
 test "without a time the join isn't used, so a bare year and day stay as requested" {
-  expect worded(choose(dates(), "year day")) == "2027 8"
+  expect worded(choose(dates(), "year day")) == "1998 8"
 }
 
 test "one join keeps a date before its time, whatever is missing" {
   (date_fields, date) = each(
     ("", ""),
-    ("year", "2027"),
+    ("year", "1998"),
     ("month", "January"),
     ("day", "8"),
-    ("year month", "January 2027"),
-    ("year day", "8 2027"),
+    ("year month", "January 1998"),
+    ("year day", "8 1998"),
     ("month day", "January 8"),
-    ("year month day", "January 8, 2027"),
+    ("year month day", "January 8, 1998"),
   )
 
   (time_fields, clock) = each(("hour", "9"), ("minute", "05"), ("hour minute", "9:05"))

@@ -1,33 +1,14 @@
 // Fields that are only available up to some width.
-import fieldpatterns { Catalog, Choice, LimitedField, WideLock, Width }
+import fieldpatterns { Catalog, LimitedField, WideLock }
+import ./helpers { choose, reasons, widths }
 
 const names: List<Text> = [`{given:long} {family:long}`, `{family:long}, {given:narrow}`]
+const both_long = "given:long family:long"
 const only_an_initial = "given was requested as long, but is only available up to narrow"
 
-// Reads widths that are written as "month:long day:numeric".
-fn widths(written: Str) -> Map<Text, Width> {
-  Map.of(written.words().list(), word => {
-    (field, width) = word.cut(':')
-    ("{field}", Width.from_name(width else "") else panic("the test has a bad width"))
-  })
-}
-
-// All of the request is available but for `absent`.
-fn choose(
-  patterns: [Text],
-  limits: Str,
-  request: Str = "given:long family:long",
-  absent: Str = "",
-) -> Choice {
-  requested = widths(request)
-  available = Set.of(requested.keys().filter(field => not absent.words().has(field)))
-  Catalog.new(patterns).choose(requested, available, widths(limits))
-}
-
-fn reasons(choice: Choice) -> List<Text> { choice.reasons.map(reason => "{reason}") }
-
 test "a limit makes the pattern for initials exact" {
-  choice = choose(names, "given:narrow")
+  catalog = Catalog.new(names)
+  choice = choose(catalog, both_long, limits: "given:narrow")
   expect choice.text() == `{family:long}, {given:narrow}`
   expect reasons(choice) == [
     only_an_initial,
@@ -35,11 +16,11 @@ test "a limit makes the pattern for initials exact" {
     `the runner-up was "{given:long} {family:long}" (near, penalty 2)`,
   ]
 
-  expect reasons(choose(names, ""))[0] == `chose "{given:long} {family:long}" (exact)`
+  expect reasons(choose(catalog, both_long))[0] == `chose "{given:long} {family:long}" (exact)`
 }
 
 test "a slot is adjusted to its limit" {
-  choice = choose([`{given:long} {family:long}`], "given:narrow")
+  choice = choose(Catalog.new([`{given:long} {family:long}`]), both_long, limits: "given:narrow")
   expect choice.text() == `{given:narrow} {family:long}`
   expect reasons(choice) == [
     only_an_initial,
@@ -49,11 +30,8 @@ test "a slot is adjusted to its limit" {
 }
 
 test "penalties are measured from the limit" {
-  choice = choose(
-    [`{month:long} {year:numeric}`, `{month:numeric}/{year:numeric}`],
-    "month:padded",
-    "month:long year:numeric",
-  )
+  catalog = Catalog.new([`{month:long} {year:numeric}`, `{month:numeric}/{year:numeric}`])
+  choice = choose(catalog, "month:long year:numeric", limits: "month:padded")
   expect choice.text() == `{month:padded}/{year:numeric}`
   expect reasons(choice) == [
     "month was requested as long, but is only available up to padded",
@@ -64,7 +42,13 @@ test "penalties are measured from the limit" {
 }
 
 test "bare slots take their limits, whose reasons follow the unavailable fields as requested" {
-  choice = choose([], "state:short given:narrow", "given:long year:numeric state:long", "year")
+  catalog = Catalog.new([])
+  choice = choose(
+    catalog,
+    "given:long year:numeric state:long",
+    missing: "year",
+    limits: "state:short given:narrow",
+  )
   expect choice.text() == `{given:narrow} {state:short}`
   expect reasons(choice) == [
     "year was requested, but isn't available",
@@ -77,7 +61,8 @@ test "bare slots take their limits, whose reasons follow the unavailable fields 
 }
 
 test "a limit drops no section" {
-  choice = choose([`{family:long}{[}, {given:long}{]}`], "given:narrow")
+  catalog = Catalog.new([`{family:long}{[}, {given:long}{]}`])
+  choice = choose(catalog, both_long, limits: "given:narrow")
   expect choice.text() == `{family:long}, {given:narrow}`
   expect reasons(choice) == [
     only_an_initial,
@@ -87,7 +72,8 @@ test "a limit drops no section" {
 }
 
 test "a field that's requested at or below its limit gets no reason" {
-  choice = choose(names, each("given:short", "given:narrow"), "given:narrow family:long")
+  catalog = Catalog.new(names)
+  choice = choose(catalog, "given:narrow family:long", limits: each("given:short", "given:narrow"))
   expect choice.text() == `{family:long}, {given:narrow}`
   expect reasons(choice) == [
     `chose "{family:long}, {given:narrow}" (exact)`,
@@ -98,41 +84,46 @@ test "a field that's requested at or below its limit gets no reason" {
 test "a limit is ignored for a field that isn't both requested and available" {
   (request, fields) = each(("given:long family:long", "family"), ("family:long", "given family"))
   available = Set.of(fields.words().map(field => "{field}"))
-  choice = Catalog.new(names).choose(widths(request), available, widths("given:narrow"))
+  catalog = Catalog.new(names)
+  choice = catalog.choose(widths(request), available, widths("given:narrow"))
   expect choice.text() == `{family:long}`
   expect choice.reasons.last() == :no_pattern("family")
-  expect choice == Catalog.new(names).choose(widths(request), available)
+  expect choice == catalog.choose(widths(request), available)
 }
 
 test "a caller can match on the reason for a limit" {
-  expect choose(names, "given:narrow").reasons[0]
+  expect choose(Catalog.new(names), both_long, limits: "given:narrow").reasons[0]
     is :limited(LimitedField { field: "given", requested: :long, limit: :narrow })
 }
 
 test "a pattern that locks a field wider than its limit is passed over, and isn't a runner-up" {
-  choice =
-    choose([`{given:short!} {family:long}`, `{family:numeric}/{given:numeric}`], "given:narrow")
+  catalog = Catalog.new([`{given:short!} {family:long}`, `{family:numeric}/{given:numeric}`])
+  choice = choose(catalog, both_long, limits: "given:narrow")
   expect choice.text() == `{family:long}/{given:narrow}`
   expect choice.reasons is [:limited(_), :passed_over(_), :chose(_), :adjusted(_), :adjusted(_)]
 }
 
 test "a lock that's too wide isn't used even if nothing else covers everything" {
   request = each("given:long family:long", "given:narrow family:long")
-  choice = choose([`{family:long}, {given:long!}`, `<{family:long}>`], "given:narrow", request)
+  catalog = Catalog.new([`{family:long}, {given:long!}`, `<{family:long}>`])
+  choice = choose(catalog, request, limits: "given:narrow")
   expect choice.text() == `<{family:long}> {given:narrow}`
 }
 
 test "a lock that's too wide isn't used for a leftover" {
-  choice = choose([`<{family:long}>`, `({given:long!})`], "given:narrow")
+  catalog = Catalog.new([`<{family:long}>`, `({given:long!})`])
+  choice = choose(catalog, both_long, limits: "given:narrow")
   expect choice.text() == `<{family:long}> {given:narrow}`
 }
 
 test "a lock at or below its limit is kept, whatever was requested" {
-  expect choose([`{given:narrow!}`], "given:narrow", "given:long").reasons[1].text()
+  expect choose(Catalog.new([`{given:narrow!}`]), "given:long", limits: "given:narrow").reasons[1]
+      .text()
     == `chose "{given:narrow!}" (exact)`
-  expect choose([`{given:short!}`], "given:short", "given:narrow").text() == `{given:short!}`
+  expect choose(Catalog.new([`{given:short!}`]), "given:narrow", limits: "given:short").text()
+    == `{given:short!}`
 
-  choice = choose([`{given:narrow!}`], "given:short", "given:long")
+  choice = choose(Catalog.new([`{given:narrow!}`]), "given:long", limits: "given:short")
   expect choice.text() == `{given:narrow!}`
   expect reasons(choice).last() == "given is locked as narrow, so isn't short"
 }
@@ -140,9 +131,10 @@ test "a lock at or below its limit is kept, whatever was requested" {
 test "a lock that's too wide counts in a kept section, and not in a dropped one" {
   pattern = `<{family:long}{[}, {given:long!} {middle:long}{|} et al.{]}>`
   request = "family:long given:long middle:long"
-  expect choose([pattern], "given:narrow", request).text()
+  catalog = Catalog.new([pattern])
+  expect choose(catalog, request, limits: "given:narrow").text()
     == `{family:long} {given:narrow} {middle:long}`
-  expect choose([pattern], "given:narrow", request, absent: "middle").text()
+  expect choose(catalog, request, missing: "middle", limits: "given:narrow").text()
     == `<{family:long}> {given:narrow}`
 }
 
@@ -152,7 +144,7 @@ const lock_reason =
   `passed over "{family:long}{[}, {given:long!}{]}.", as it locks given wider than narrow`
 
 test "a reason names the pattern that a lock ruled out" {
-  choice = choose([locked], "given:narrow", "family:long given:long")
+  choice = choose(Catalog.new([locked]), "family:long given:long", limits: "given:narrow")
   expect choice.text() == `{family:long} {given:narrow}`
   expect reasons(choice) == [
     only_an_initial,
@@ -164,7 +156,8 @@ test "a reason names the pattern that a lock ruled out" {
 }
 
 test "a lock in a dropped section gets no reason" {
-  choice = choose([locked], "given:narrow", "family:long given:long", absent: "given")
+  catalog = Catalog.new([locked])
+  choice = choose(catalog, "family:long given:long", missing: "given", limits: "given:narrow")
   expect choice.text() == `{family:long}.`
   expect reasons(choice) == [
     "given was requested, but isn't available",
@@ -174,11 +167,8 @@ test "a lock in a dropped section gets no reason" {
 }
 
 test "a lock gets a reason whatever is chosen, unless its pattern has an unwanted field" {
-  choice = choose(
-    [locked, `{given:long!} {title:long}`, `{family:long}, {given:narrow}`],
-    "given:narrow",
-    "family:long given:long",
-  )
+  catalog = Catalog.new([locked, `{given:long!} {title:long}`, `{family:long}, {given:narrow}`])
+  choice = choose(catalog, "family:long given:long", limits: "given:narrow")
   expect choice.text() == `{family:long}, {given:narrow}`
   expect reasons(choice)
     == [only_an_initial, lock_reason, `chose "{family:long}, {given:narrow}" (exact)`]
@@ -186,10 +176,11 @@ test "a lock gets a reason whatever is chosen, unless its pattern has an unwante
 
 test "each pattern's reason names its first lock that's too wide, in the order listed" {
   first = `{[}{title:long!} {]}{family:short!} {given:long!}`
+  catalog = Catalog.new([first, `{given:short!}`])
   choice = choose(
-    [first, `{given:short!}`],
-    "given:narrow family:padded title:narrow",
+    catalog,
     "given:narrow family:numeric",
+    limits: "given:narrow family:padded title:narrow",
   )
   expect choice.reasons[..3] == [
     :passed_over(WideLock { source: first, field: "family", limit: :padded }),
@@ -199,7 +190,7 @@ test "each pattern's reason names its first lock that's too wide, in the order l
 }
 
 test "a pattern that's passed over keeps its reason if it's chosen in a later round" {
-  choice = choose([locked, `<{given:narrow}>`], "given:narrow")
+  choice = choose(Catalog.new([locked, `<{given:narrow}>`]), both_long, limits: "given:narrow")
   expect choice.text() == `<{given:narrow}> {family:long}.`
   expect choice.reasons
     is [:limited(_), :passed_over(_), :chose(_), :chose(_), :dropped(_), :separated]

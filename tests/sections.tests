@@ -1,55 +1,31 @@
 // Patterns with optional sections.
-import fieldpatterns { Catalog, Choice, DroppedSection, NotationError, Width }
+import fieldpatterns { Catalog, DroppedSection, NotationError }
+import ./helpers { choose, example, reasons, worded }
 
 const cite = `{family:long}{[}, {given:narrow!}{]}{[} ({year:numeric}){|} (n.d.){]}.{[} {title:long}.{]}{[} {publisher:long}.{]}`
 const time = `{hour:numeric}{[}:{minute:padded!}{[}:{second:padded!}{]}{]}`
 
-// Each field's value, and the width that it's requested in.
-table example(field: Str) -> (Str, Width) {
-  "family"    => ("Okafor", :long)
-  "given"     => ("A.", :narrow)
-  "year"      => ("1998", :numeric)
-  "title"     => ("Tide Tables", :long)
-  "publisher" => ("Gull Press", :long)
-  "month"     => ("May", :long)
-  "medium"    => ("Map", :long)
-  "hour"      => ("9", :numeric)
-  "minute"    => ("05", :padded)
-  "second"    => ("07", :numeric)
-  else        => ("?", :long)
-}
-
-// The fields are requested in the order written, and all are available but for `absent`.
-fn choose(patterns: [Text], fields: Str, absent: Str = "", joins: [Text] = []) -> Choice {
-  requested = Map.of(fields.words().list(), field => ("{field}", example(field).1))
-  available = Set.of(requested.keys().filter(field => not absent.words().has(field)))
-  Catalog.new(patterns, joins).choose(requested, available)
-}
-
-fn worded(choice: Choice) -> Text { choice.render((field, _) => example(field).0) }
-
-// Leaves out the reasons about unavailable fields.
-fn reasons(choice: Choice) -> List<Text> {
-  choice.reasons.filter(reason => reason is not :unavailable(_)).map(reason => "{reason}")
-}
-
 test "one citation pattern is exact whichever field is missing" {
-  (absent, wording, dropped) = each(
+  (missing, wording, dropped) = each(
     ("", "Okafor, A. (1998). Tide Tables. Gull Press.", ""),
     ("given", "Okafor (1998). Tide Tables. Gull Press.", "given"),
     ("title", "Okafor, A. (1998). Gull Press.", "title"),
     ("year", "Okafor, A. (n.d.). Tide Tables. Gull Press.", "year, and used its fallback"),
   )
 
-  choice = choose([cite], "family given year title publisher", absent)
+  choice = choose(Catalog.new([cite]), "family given year title publisher", missing)
   var expected: List<Text> = ["chose \"{cite}\" (exact)"]
-  if not dropped.is_empty() { expected.push("dropped a section that needs {dropped}") }
+  if not missing.is_empty() {
+    expected.insert(0, "{missing} was requested, but isn't available")
+    expected.push("dropped a section that needs {dropped}")
+  }
+
   expect worded(choice) == wording
   expect reasons(choice) == expected
 }
 
 test "no fallback is shown for a field that wasn't requested" {
-  choice = choose([cite], "family title")
+  choice = choose(Catalog.new([cite]), "family title")
   expect worded(choice) == "Okafor. Tide Tables."
   expect choice.text() == `{family:long}. {title:long}.`
   expect reasons(choice) == [
@@ -61,22 +37,27 @@ test "no fallback is shown for a field that wasn't requested" {
 }
 
 test "a kept section's lock holds, and is charged for" {
-  choice = choose([time], "hour minute second")
+  choice = choose(Catalog.new([time]), "hour minute second")
   expect worded(choice) == "9:05:07"
   expect reasons(choice)
     == ["chose \"{time}\" (near, penalty 11)", "second is locked as padded, so isn't numeric"]
 }
 
 test "a dropped slot's width and lock have no effect" {
-  choice = choose([time], "hour minute second", absent: "second")
+  choice = choose(Catalog.new([time]), "hour minute second", missing: "second")
   expect worded(choice) == "9:05"
-  expect reasons(choice) == ["chose \"{time}\" (exact)", "dropped a section that needs second"]
+  expect reasons(choice) == [
+    "second was requested, but isn't available",
+    "chose \"{time}\" (exact)",
+    "dropped a section that needs second",
+  ]
 }
 
 test "an inner section goes with the one around it, and its field is left over" {
-  choice = choose([time], "hour minute second", absent: "minute")
+  choice = choose(Catalog.new([time]), "hour minute second", missing: "minute")
   expect choice.text() == `{hour:numeric} {second:numeric}`
   expect reasons(choice) == [
+    "minute was requested, but isn't available",
     "chose \"{time}\" (1 field left over, penalty 100)",
     "dropped a section that needs minute",
     "no pattern could show second, so it's a bare slot",
@@ -86,16 +67,17 @@ test "an inner section goes with the one around it, and its field is left over" 
 
 test "a section of two fields falls back only if neither is shown" {
   dated = `{title:long}{[} ({month:long} {year:numeric}){|} (n.d.){]}`
-  neither = choose([dated], "title month year", absent: "month year")
+  catalog = Catalog.new([dated])
+  neither = choose(catalog, "title month year", missing: "month year")
   expect worded(neither) == "Tide Tables (n.d.)"
-  expect reasons(neither)[1..]
+  expect reasons(neither)[3..]
     == ["dropped a section that needs month, year, and used its fallback"]
   expect neither.reasons.last()
     == :dropped(DroppedSection { needs: ["month", "year"], used_fallback: true })
 
-  one = choose([dated], "title month year", absent: "month")
+  one = choose(catalog, "title month year", missing: "month")
   expect worded(one) == "Tide Tables 1998"
-  expect reasons(one)[1..] == [
+  expect reasons(one)[2..] == [
     "dropped a section that needs month",
     "no pattern could show year, so it's a bare slot",
     "used the separator where no join fitted",
@@ -105,7 +87,7 @@ test "a section of two fields falls back only if neither is shown" {
 test "no fallback is shown for a field that an earlier pattern placed" {
   first = `{title:long} ({year:numeric}).`
   second = `{family:long}{[} ({year:numeric}){|} (n.d.){]}.`
-  choice = choose([first, second], "title year family")
+  choice = choose(Catalog.new([first, second]), "title year family")
   expect worded(choice) == "Tide Tables (1998). Okafor."
   expect reasons(choice) == [
     "chose \"{first}\" (1 field left over, penalty 100)",
@@ -118,28 +100,31 @@ test "no fallback is shown for a field that an earlier pattern placed" {
 
 test "a pattern that dropped no section wins a tie, but only a tie" {
   first = `{family:long}{[}, {given:long}{]}`
-  choice = choose([first, `by {family:long}`], "family")
+  choice = choose(Catalog.new([first, `by {family:long}`]), "family")
   expect worded(choice) == "by Okafor"
   expect reasons(choice)
     == [`chose "by {family:long}" (exact)`, "the runner-up was \"{first}\" (exact)"]
-  expect worded(choose([first, `by {family:short}`], "family")) == "Okafor"
+  expect worded(choose(Catalog.new([first, `by {family:short}`]), "family")) == "Okafor"
 }
 
 test "a pattern with no slots left is used only when there's nothing to show" {
   year = `{[}{year:numeric}{|}n.d.{]}`
-  alone = choose([year], "year", absent: "year")
+  alone = choose(Catalog.new([year]), "year", missing: "year")
   expect alone.parts == [:literal("n.d.")]
-  expect reasons(alone)
-    == ["chose \"{year}\" (exact)", "dropped a section that needs year, and used its fallback"]
+  expect reasons(alone) == [
+    "year was requested, but isn't available",
+    "chose \"{year}\" (exact)",
+    "dropped a section that needs year, and used its fallback",
+  ]
 
-  titled = choose([year], "year title", absent: "year")
+  titled = choose(Catalog.new([year]), "year title", missing: "year")
   expect worded(titled) == "Tide Tables"
   expect titled.reasons == [:unavailable("year"), :no_pattern("title")]
 
-  expect choose([year], "").parts.is_empty()
-  expect choose([year], "").reasons is [:chose(_), :dropped(_)]
-  expect worded(choose([year, "undated"], "year", absent: "year")) == "n.d."
-  expect worded(choose([year, "undated"], "")) == "undated"
+  expect choose(Catalog.new([year]), "").parts.is_empty()
+  expect choose(Catalog.new([year]), "").reasons is [:chose(_), :dropped(_)]
+  expect worded(choose(Catalog.new([year, "undated"]), "year", missing: "year")) == "n.d."
+  expect worded(choose(Catalog.new([year, "undated"]), "")) == "undated"
 }
 
 test "a mistake with a section refuses the catalog" {
@@ -150,24 +135,26 @@ test "a mistake with a section refuses the catalog" {
 }
 
 test "plain brackets are text" {
-  expect worded(choose([`{title:long} [{medium:long}]`], "title medium")) == "Tide Tables [Map]"
-  expect choose([`{title:long} [{medium:long}]`], "title medium", absent: "medium").reasons
+  catalog = Catalog.new([`{title:long} [{medium:long}]`])
+  expect worded(choose(catalog, "title medium")) == "Tide Tables [Map]"
+  expect choose(catalog, "title medium", missing: "medium").reasons
     == [:unavailable("medium"), :no_pattern("title")]
 }
 
 test "dropped sections come after the runner-up, and before the widths" {
-  choice = choose([`{title:short}{[} {year:numeric}{]}`, `{title:narrow}`], "title")
+  choice = choose(Catalog.new([`{title:short}{[} {year:numeric}{]}`, `{title:narrow}`]), "title")
   expect choice.reasons is [:chose(_), :runner_up(_), :dropped(_), :adjusted(_)]
 }
 
 test "a join takes a trimmed pattern as one piece, by the fields that it kept" {
   joins: List<Text> = [`{month} at {hour|minute}`]
-  expect worded(choose([time], "month hour minute", joins: joins)) == "May at 9:05"
-  expect worded(choose([time], "month hour minute second", joins: joins)) == "9:05:07 May"
+  catalog = Catalog.new([time], joins)
+  expect worded(choose(catalog, "month hour minute")) == "January at 9:05"
+  expect worded(choose(catalog, "month hour minute second")) == "9:05:07 January"
 }
 
 test "a join has no marks" {
-  expect choose([], "] [", joins: [`{[} and {]}`]).text() == `{[:long} and {]:long}`
+  expect choose(Catalog.new([], [`{[} and {]}`]), "] [").text() == `{[:long} and {]:long}`
   expect Catalog.new([], [`{a}{|}{b}`]) fails NotationError { mistake: :bad_field_name(""), .. }
 }
 
@@ -176,17 +163,19 @@ test "only the first chosen pattern shows a fallback for a field, whatever their
     `{title:long}{[} {year:numeric}{|} n.d.{]}`,
     `{family:long}{[} {year:numeric}{|} undated{]}`,
   ]
-  expect worded(choose(patterns, "title family year", absent: "year")) == "Tide Tables n.d. Okafor"
+  catalog = Catalog.new(patterns)
+  expect worded(choose(catalog, "title family year", missing: "year")) == "Tide Tables n.d. Okafor"
 }
 
 test "the citation in README.md reads as it says" {
   pattern = cite.trim_suffix(`{[} {publisher:long}.{]}`)
   fields = "family given year title"
-  expect worded(choose([pattern], fields)) == "Okafor, A. (1998). Tide Tables."
-  expect worded(choose([pattern], fields, absent: "given")) == "Okafor (1998). Tide Tables."
-  expect worded(choose([pattern], fields, absent: "year")) == "Okafor, A. (n.d.). Tide Tables."
-  expect worded(choose([pattern], "family title")) == "Okafor. Tide Tables."
-  expect worded(choose([pattern], "family given title")) == "Okafor, A.. Tide Tables."
+  catalog = Catalog.new([pattern])
+  expect worded(choose(catalog, fields)) == "Okafor, A. (1998). Tide Tables."
+  expect worded(choose(catalog, fields, missing: "given")) == "Okafor (1998). Tide Tables."
+  expect worded(choose(catalog, fields, missing: "year")) == "Okafor, A. (n.d.). Tide Tables."
+  expect worded(choose(catalog, "family title")) == "Okafor. Tide Tables."
+  expect worded(choose(catalog, "family given title")) == "Okafor, A.. Tide Tables."
 }
 
 test "punctuation dangles only if it's placed against the advice in README.md" {
@@ -217,6 +206,6 @@ test "punctuation dangles only if it's placed against the advice in README.md" {
     ),
   )
 
-  expect worded(choose([good], field)) == example(field).0
-  expect worded(choose([bad], field)) == dangling
+  expect worded(choose(Catalog.new([good]), field)) == example(field).0
+  expect worded(choose(Catalog.new([bad]), field)) == dangling
 }
