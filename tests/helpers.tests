@@ -1,5 +1,5 @@
 // What the tests by example share.
-import fieldpatterns { Catalog, Choice, Width }
+import fieldpatterns { Catalog, Choice, Penalties, Width }
 
 // Each field's value, and the width that it's requested in unless a test gives another.
 pub table example(field: Str) -> (Str, Width) {
@@ -47,3 +47,27 @@ pub fn choose(catalog: Catalog, fields: Str, missing: Str = "", limits: Str = ""
 pub fn worded(choice: Choice) -> Text { choice.render((field, _) => example(field).0) }
 
 pub fn reasons(choice: Choice) -> List<Text> { choice.reasons.map(reason => "{reason}") }
+
+// Dates and times, with a lock, some joins and a pattern that has no slots.
+pub fn dates(penalties: Penalties = Penalties {}) -> Catalog {
+  Catalog.new(
+    [
+      `{month:short} {day:numeric}, {year:numeric}`,
+      `{month:numeric}/{day:numeric}/{year:numeric}`,
+      `{month:long} {year:numeric}`,
+      `{hour:numeric}:{minute:padded!}`,
+      `{hour:numeric} o'clock`,
+      "undated",
+    ],
+    joins: [
+      `{hour|minute} ({zone})`,
+      `{weekday}, {year|month|day}`,
+      `{weekday|year|month|day} at {hour|minute|zone}`,
+    ],
+    separator: "; ",
+    penalties: penalties,
+  )
+}
+
+// A citation in which everything but the family name is optional.
+pub const cite = `{family:long}{[}, {given:narrow!}{]}{[} ({year:numeric}){|} (n.d.){]}.{[} {title:long}.{]}{[} {publisher:long}.{]}`

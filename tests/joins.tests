@@ -1,6 +1,6 @@
-// Joins whose sides list fields and share none, so that each side takes every piece that fits it.
+// How pieces are put together, by joins and by the separator.
 import fieldpatterns { Catalog, Choice }
-import ./helpers { choose, worded }
+import ./helpers { choose, dates, worded }
 
 const time = `{hour:numeric}:{minute:padded!}`
 const date_at_time = `{month|day|year} at {hour|minute}`
@@ -8,6 +8,53 @@ const date_at_time = `{month|day|year} at {hour|minute}`
 fn joins_named(choice: Choice) -> List<Text> {
   choice.reasons.filter_map(reason => if reason is :joined(source) { copy source } else { none })
 }
+
+test "leftovers are attached where their joins put them" {
+  choice = choose(
+    dates(),
+    "zone:short minute:padded hour:numeric weekday:long year:numeric month:long day:numeric",
+  )
+  expect choice.text()
+    == `{weekday:long}, {month:long} {day:numeric}, {year:numeric}`
+      + ` at {hour:numeric}:{minute:padded!} ({zone:short})`
+  expect choice.reasons.count(reason => reason is :joined(_)) == 3
+  expect not choice.reasons.has(:separated)
+}
+
+test "what no join fits follows the closest pattern, in the order requested" {
+  choice = choose(dates(), "season:long era:short hour:numeric")
+  expect choice.text() == `{hour:numeric} o'clock; {season:long}; {era:short}`
+  expect choice.reasons is [:chose(_), :no_pattern("season"), :no_pattern("era"), :separated]
+}
+
+test "a join takes a trimmed pattern as one piece, by the fields that it kept" {
+  clock = `{hour:numeric}{[}:{minute:padded!}{[}:{second:padded!}{]}{]}`
+  catalog = Catalog.new([clock], [`{month} at {hour|minute}`])
+  expect worded(choose(catalog, "month hour minute")) == "January at 9:05"
+  expect worded(choose(catalog, "month hour minute second")) == "9:05:07 January"
+}
+
+test "a join with a star takes one piece at a time" {
+  join = `{*}, {place|publisher}`
+  choice = choose(Catalog.new([], [join]), "title place publisher")
+  expect worded(choice) == "Tide Tables, Leith, Gull Press"
+  expect joins_named(choice) == [join, join]
+}
+
+test "a join with a field on both sides takes one piece at a time" {
+  join = `{a|b|c}, {a|b|c}`
+  choice = choose(Catalog.new([], [join]), "a b c")
+  expect worded(choice) == "A, B, C"
+  expect joins_named(choice) == [join, join]
+}
+
+test "a join has a reason for each time that it's used" {
+  choice = choose(Catalog.new([], [`{*}, {*}`]), "a:long b:long c:long d:long")
+  expect choice.text() == `{a:long}, {b:long}, {c:long}, {d:long}`
+  expect choice.reasons.count(reason => reason == :joined(`{*}, {*}`)) == 3
+}
+
+// From here on, a join's sides list fields and share none, so each takes every piece that fits it.
 
 test "a join leaves no part of a date stranded" {
   choice = choose(Catalog.new([time], [date_at_time]), "month day hour minute")
@@ -59,20 +106,6 @@ test "a join gathers nothing unless both sides have a piece" {
   expect joins_named(choice).is_empty()
 }
 
-test "a join with a star takes one piece at a time" {
-  join = `{*}, {place|publisher}`
-  choice = choose(Catalog.new([], [join]), "title place publisher")
-  expect worded(choice) == "Tide Tables, Leith, Gull Press"
-  expect joins_named(choice) == [join, join]
-}
-
-test "a join with a field on both sides takes one piece at a time" {
-  join = `{a|b|c}, {a|b|c}`
-  choice = choose(Catalog.new([], [join]), "a b c")
-  expect worded(choice) == "A, B, C"
-  expect joins_named(choice) == [join, join]
-}
-
 test "a piece of several fields goes by the one that's listed first, and isn't reordered" {
   catalog = Catalog.new([`{year:numeric}-{month:long}`], [date_at_time])
   expect worded(choose(catalog, "day year month hour")) == "1998-January 8 at 9"
@@ -102,7 +135,7 @@ test "a pattern without slots isn't joined to itself" {
   expect choice.reasons is [:chose(_)]
 }
 
-fn dates() -> Catalog {
+fn dates_with_one_join() -> Catalog {
   Catalog.new(
     [`{month:short} {day:numeric}, {year:numeric}`, `{month:long} {year:numeric}`, time],
     [date_at_time],
@@ -110,7 +143,7 @@ fn dates() -> Catalog {
 }
 
 test "without a time the join isn't used, so a bare year and day stay as requested" {
-  expect worded(choose(dates(), "year day")) == "1998 8"
+  expect worded(choose(dates_with_one_join(), "year day")) == "1998 8"
 }
 
 test "one join keeps a date before its time, whatever is missing" {
@@ -126,6 +159,6 @@ test "one join keeps a date before its time, whatever is missing" {
   )
 
   (time_fields, clock) = each(("hour", "9"), ("minute", "05"), ("hour minute", "9:05"))
-  expect worded(choose(dates(), "{date_fields} {time_fields}"))
+  expect worded(choose(dates_with_one_join(), "{date_fields} {time_fields}"))
     == if date.is_empty() { clock } else { "{date} at {clock}" }
 }
