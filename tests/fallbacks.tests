@@ -1,5 +1,5 @@
 // When a fallback is shown, that it's shown once, and the ties that it breaks.
-import fieldpatterns { Catalog, DroppedSection }
+import fieldpatterns { Catalog, DroppedSection, Slot }
 import ./helpers { choose, cite, reasons, worded }
 
 const full = `{family:long}{[}, {given:narrow}{]}{[} ({year:numeric}){|} (n.d.){]}. {title:long}.`
@@ -52,6 +52,11 @@ test "no fallback is shown for a field that an earlier pattern placed" {
   ]
 }
 
+test "a fallback isn't merged with the literal beside it" {
+  expect choose(Catalog.new([family]), "family year", missing: "year").parts
+    == [:slot(Slot { field: "family", width: :long }), :literal(" (n.d.)"), :literal(".")]
+}
+
 test "a missing year has one fallback, as a year would have one slot" {
   choice = choose(Catalog.new([family, title]), "family title year", missing: "year")
   expect choice.text() == `{family:long} (n.d.). {title:long}.`
@@ -73,6 +78,12 @@ test "only the first chosen pattern shows a fallback for a field, whatever their
   ]
   catalog = Catalog.new(patterns)
   expect worded(choose(catalog, "title family year", missing: "year")) == "Tide Tables n.d. Okafor"
+}
+
+test "a fallback stays with the pattern that was chosen first, though a join puts that last" {
+  catalog = Catalog.new([family, title], [`{title} by {family}`])
+  expect choose(catalog, "family title year", missing: "year").text()
+    == `{title:long}. by {family:long} (n.d.).`
 }
 
 test "fallbacks for different fields are both shown" {

@@ -81,6 +81,13 @@ test "a field that's requested at or below its limit gets no reason" {
   ]
 }
 
+test "a number is narrower than any word, so a limit of narrow leaves it alone" {
+  choice = choose(Catalog.new([`{month:long}`]), "month:numeric", limits: "month:narrow")
+  expect choice.text() == `{month:numeric}`
+  expect reasons(choice)
+    == [`chose "{month:long}" (near, penalty 24)`, "adjusted month from long to numeric"]
+}
+
 test "a limit is ignored for a field that isn't both requested and available" {
   (request, fields) = each(("given:long family:long", "family"), ("family:long", "given family"))
   available = Set.of(fields.words().map(field => "{field}"))
@@ -186,6 +193,19 @@ test "each pattern's reason names its first lock that's too wide, in the order l
     :passed_over(WideLock { source: first, field: "family", limit: :padded }),
     :passed_over(WideLock { source: `{given:short!}`, field: "given", limit: :narrow }),
     :no_pattern("given"),
+  ]
+}
+
+test "a pattern that's listed twice is passed over twice" {
+  catalog = Catalog.new([`{given:long!}`, `{given:long!}`])
+  choice = choose(catalog, "given:long", limits: "given:narrow")
+  passed_over = `passed over "{given:long!}", as it locks given wider than narrow`
+  expect choice.text() == `{given:narrow}`
+  expect reasons(choice) == [
+    only_an_initial,
+    passed_over,
+    passed_over,
+    "no pattern could show given, so it's a bare slot",
   ]
 }
 

@@ -40,3 +40,41 @@ test "the reasons read as sentences" {
     "used the separator where no join fitted",
   ]
 }
+
+test "every kind of reason comes in its place" {
+  too_wide = `{given:long!} {family:long}`
+  closest = `{family:short}, {given:numeric!}{[} ({year:numeric}){|} (n.d.){]}`
+  catalog = Catalog.new([too_wide, closest, `{family:long}`], [`{family|given}: {title}`])
+  choice =
+    choose(catalog, "family given:long year title place", missing: "year", limits: "given:narrow")
+  expect choice.text() == `{family:long}, {given:numeric!} (n.d.): {title:long} {place:long}`
+  expect reasons(choice) == [
+    "year was requested, but isn't available",
+    "given was requested as long, but is only available up to narrow",
+    "passed over \"{too_wide}\", as it locks given wider than narrow",
+    "chose \"{closest}\" (2 fields left over, penalty 233)",
+    `the runner-up was "{family:long}" (3 fields left over, penalty 300)`,
+    "dropped a section that needs year, and used its fallback",
+    "adjusted family from short to long",
+    "given is locked as numeric, so isn't narrow",
+    "no pattern could show title, so it's a bare slot",
+    "no pattern could show place, so it's a bare slot",
+    `joined two pieces with "{family|given}: {title}"`,
+    "used the separator where no join fitted",
+  ]
+}
+
+test "a name that no pattern can hold is encoded in the text, but not in the reasons" {
+  choice = choose(Catalog.new([]), "dc:title:long", limits: "dc:title:short")
+  expect choice.text() == `{!dc%3Atitle:short}`
+  expect reasons(choice) == [
+    "dc:title was requested as long, but is only available up to short",
+    "no pattern could show dc:title, so it's a bare slot",
+  ]
+}
+
+test "no reason names a field that's misspelled in a join or a limit" {
+  choice = choose(Catalog.new([], [`{mnth} of {year}`]), "month year", limits: "mnth:numeric")
+  expect choice.text() == `{month:long} {year:numeric}`
+  expect choice.reasons == [:no_pattern("month"), :no_pattern("year"), :separated]
+}
