@@ -156,7 +156,7 @@ With 10,000 patterns, choosing for 6 fields took under 1 ms, and for 1,000 field
 **Nothing in the package panics or loops forever,** whatever the texts, the request, the limits and the penalties are. That leaves out running out of memory, and your own `value_of`. A score's `penalty` is an `i128`, so that no sum can overflow.
 
 ## What's only tested
-These are compared with a plain model, on generated catalogs (tests/model.tests):
+These are compared with a plain model, on generated catalogs (tests/generated.tests):
 - Whether a piece fits a side, that each join gets its turn in order, and which pieces a join takes if it doesn't gather.
 - The order of the pieces, within a side and in the result, and where the separator goes.
 - That a join's literals and the separator appear as often as they should, and that no literal is repeated.

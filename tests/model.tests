@@ -1,149 +1,19 @@
-// Compares the package with a slow, plain model that shares none of its code. The model works on
-// generated values, which reach the package as text.
+// A slow, plain model of the package's rules, which shares none of its code.
 import fieldpatterns {
-  Candidate, Catalog, Choice, Contender, DroppedSection, Fit, LimitedField, Mismatch, Penalties,
-  Reason, WideLock, Width,
+  Candidate, Contender, DroppedSection, Fit, LimitedField, Mismatch, Reason, WideLock, Width,
 }
-import random
-
-// There are few fields, so that patterns often overlap. Most of the names are easy to mix up.
-table Field | written: Str {
-  a         | "postCode"
-  b         | "postcode"
-  c         | "post code"
-  d         | "post"
-  e         | "年"
-}
-
-data Cell { field: Field, width: Width, is_locked: Bool }
-data Wish { field: Field, width: Width, is_available: Bool }
-data Limit { field: Field, widest: Width }
-
-// A pattern is a tree here. An empty fallback stands for none.
-type Node = cell(Cell) | words(Text) | section(List<Node>, Text)
-
-// An empty side stands for `*`.
-data Link { left: List<Field>, right: List<Field> }
-
-data World {
-  patterns: List<List<Node>>,
-  links: List<Link>,
-  wishes: List<Wish>,
-  // These are available too, unless a wish says otherwise.
-  spare: List<Field>,
-  limits: List<Limit> = [],
-  separator: Text,
-  penalties: Penalties,
+import ./worlds {
+  Cell, Field, Link, Node, Wish, World, all_cells, escaped, own_cells, write_cell, write_join,
+  write_link, write_pattern,
 }
 
 data Fragment { fields: List<Field>, written: Text }
-
-// Drops repeated fields, since a pattern that has one is refused and a request can't hold one.
-fn tidied(world: World) -> World {
-  World {
-    ..world,
-    patterns: world.patterns.map(nodes => {
-      var seen = List<Field>()
-      tidied_nodes(nodes, edit seen)
-    }),
-    wishes: world.wishes.group_by(wish => wish.field).map((_, same) => same[0]),
-    limits: world.limits.group_by(limit => limit.field).map((_, same) => same[0]),
-  }
-}
-
-// A section with no slot of its own is refused too, so its contents take its place.
-fn tidied_nodes(nodes: [Node], edit seen: List<Field>) -> List<Node> {
-  var found = List<Node>()
-  for node in nodes {
-    match node {
-      :cell(cell) => if not seen.has(cell.field) {
-        seen.push(cell.field)
-        found.push(node)
-      }
-      :words(_) => found.push(node)
-      :section(inner, fallback) => {
-        tidy = tidied_nodes(inner, edit seen)
-        if own_cells(tidy).is_empty() {
-          found.append(tidy)
-        } else {
-          found.push(:section(tidy, fallback))
-        }
-      }
-    }
-  }
-
-  found
-}
-
-fn own_cells(nodes: [Node]) -> List<Cell> {
-  nodes.filter_map(node => if node is :cell(cell) { cell } else { none })
-}
-
-fn all_cells(nodes: [Node]) -> List<Cell> {
-  var cells = own_cells(nodes)
-  for node in nodes {
-    if node is :section(inner, _) { cells.append(all_cells(inner)) }
-  }
-
-  cells
-}
-
-fn escaped(words: Str) -> Text { words.replace(`{`, `{{`).replace(`}`, `}}`) }
-
-fn write_cell(cell: Cell) -> Text {
-  "\{{cell.field.written}:{cell.width.name}{if cell.is_locked { "!" } else { "" }}}"
-}
-
-fn write_nodes(nodes: [Node]) -> Text {
-  var written: Text = ""
-  for node in nodes {
-    written.add(match node {
-      :cell(cell) => write_cell(cell)
-      :words(words) => escaped(words)
-      :section(inner, fallback) => {
-        mark = if fallback.is_empty() { "" } else { `{|}` }
-        "\{[}{write_nodes(inner)}{mark}{escaped(fallback)}\{]}"
-      }
-    })
-  }
-
-  written
-}
-
-// Each pattern and join carries its number, so the result shows which ones were used.
-fn write_pattern(number: Int, nodes: [Node]) -> Text { "p{number}({write_nodes(nodes)})" }
-
-fn write_join(number: Int, left: Str, right: Str) -> Text { "j{number}[{left}+{right}]" }
-
-fn write_side(fields: [Field]) -> Text {
-  if fields.is_empty() { `{*}` } else { "\{{fields.map(field => "{field.written}").join("|")}}" }
-}
-
-fn write_link(number: Int, link: Link) -> Text {
-  write_join(number, write_side(link.left), write_side(link.right))
-}
-
-fn World.real_choice(self) -> Choice {
-  var patterns = List<Text>(), joins = List<Text>()
-  for number, nodes in @patterns { patterns.push(write_pattern(number, nodes)) }
-  for number, link in @links { joins.push(write_link(number, link)) }
-
-  requested = Map.of(@wishes, wish => ("{wish.field.written}", wish.width))
-  var available =
-    Set.of(@wishes.filter(wish => wish.is_available).map(wish => "{wish.field.written}"))
-  for field in @spare {
-    if not requested.has(field.written) { available.add(field.written) }
-  }
-
-  limits = Map.of(@limits, limit => ("{limit.field.written}", limit.widest))
-  Catalog.new(patterns, joins, @separator, @penalties).choose(requested, available, limits)
-}
 
 fn wished_width(wishes: [Wish], field: Field) -> Width? {
   (try wishes.first_where(wish => wish.field == field)).width
 }
 
-table step_of(width: Width) -> Int {
+pub table step_of(width: Width) -> Int {
   :numeric => 1
   :padded  => 2
   :narrow  => 3
@@ -401,211 +271,27 @@ fn World.linked(
   @separated(fragments, edit used_separator)
 }
 
-fn World.check(self) {
-  choice = @real_choice()
-  var reasons = @wishes
+// The parts, in the notation of patterns, and the reasons.
+pub data Answer { written: Text, reasons: List<Reason> }
+
+pub fn answer_for(world: World) -> Answer {
+  var reasons = world.wishes
     .filter(wish => not wish.is_available)
     .map(wish => Reason.unavailable(wish.field.written))
-  wanted = @wishes.filter(wish => wish.is_available).map(wish => @limited(wish, edit reasons))
-  for number in 0..@patterns.size {
-    if @wide_lock(number, wanted) is some(lock) { reasons.push(:passed_over(lock)) }
+  wanted =
+    world.wishes.filter(wish => wish.is_available).map(wish => world.limited(wish, edit reasons))
+  for number in 0..world.patterns.size {
+    if world.wide_lock(number, wanted) is some(lock) { reasons.push(:passed_over(lock)) }
   }
 
-  fragments = @fragments(wanted, [], edit reasons)
+  fragments = world.fragments(wanted, [], edit reasons)
   var used_separator = false
-  written = @linked(fragments, edit reasons, edit used_separator)
+  written = world.linked(fragments, edit reasons, edit used_separator)
   if used_separator { reasons.push(:separated) }
-  expect choice.text() == written
-  expect choice.reasons == reasons
-
-  // These don't rely on the model.
-  expect not choice.parts.has(:literal(""))
-  shown = choice.parts.filter_map(part => if part is :slot(slot) { copy slot.field } else { none })
-  expect shown.sorted() == wanted.map(wish => "{wish.field.written}").sorted()
-  for limit in @limits {
-    expect not choice.parts.any(
-      part => part is :slot(slot)
-        and slot.field == limit.field.written
-        and step_of(slot.width) > step_of(limit.widest)
-    )
-  }
+  Answer { written, reasons }
 }
 
-test "any catalog and request agree with the model" (world: World) {
-  tidied(world).check()
-  tidied(World { ..world, limits: [] }).check()
-}
-
-fn some_fields(edit rng: random.Rng, most: Int) -> List<Field> {
-  var fields = copy Field.all[..]
-  rng.shuffle(edit fields)
-  fields.first_items(rng.below(most + 1))
-}
-
-fn some_width(edit rng: random.Rng) -> Width { Width.all[rng.below(Width.all.size)] }
-
-fn some_cell(edit rng: random.Rng, field: Field) -> Node {
-  :cell(Cell { field, width: some_width(edit rng), is_locked: rng.below(3) == 0 })
-}
-
-fn plain_pattern(edit rng: random.Rng) -> List<Node> {
-  var nodes = List<Node>()
-  for field in some_fields(edit rng, 3) {
-    if not nodes.is_empty() { nodes.push(:words("-")) }
-    nodes.push(some_cell(edit rng, field))
-  }
-
-  nodes
-}
-
-// Small patterns, large requests and low penalties make compositions and ties common.
-fn busy_world(edit rng: random.Rng) -> World {
-  World {
-    patterns: List.filled_by(rng.below(9), _ => plain_pattern(edit rng)),
-    links: List.filled_by(rng.below(5), _ => Link {
-      left: some_fields(edit rng, 4),
-      right: some_fields(edit rng, 4),
-    }),
-    wishes: some_fields(edit rng, 7)
-      .map(field => Wish { field, width: some_width(edit rng), is_available: rng.below(6) > 0 }),
-    spare: some_fields(edit rng, 5),
-    separator: ["; ", "", `}{`][rng.below(3)],
-    penalties: Penalties {
-      width_step: u32(rng.below(3)),
-      number_word: u32(rng.below(4)),
-      locked: u32(rng.below(4)),
-      left_over: u32(rng.below(8)),
-    },
-  }
-}
-
-test "busy catalogs agree with the model" {
-  var rng = random.new(1)
-  for _ in 0..5000 { busy_world(edit rng).check() }
-}
-
-// Deals some fields to two sides that share none, and may list a name more than once.
-fn gathering_link(edit rng: random.Rng) -> Link {
-  var fields = copy Field.all[..]
-  rng.shuffle(edit fields)
-  cut = 1 + rng.below(fields.size - 1)
-  Link {
-    left: List.filled_by(1 + rng.below(6), _ => fields[rng.below(cut)]),
-    right: List.filled_by(1 + rng.below(6), _ => fields[cut + rng.below(fields.size - cut)]),
-  }
-}
-
-// Two sides that are drawn separately seldom share no field and have several pieces to take.
-test "joins that gather agree with the model, among other joins" {
-  var rng = random.new(2)
-  for _ in 0..5000 {
-    var world = busy_world(edit rng)
-    world.patterns.truncate(rng.below(4))
-    world.links.truncate(rng.below(3))
-    for _ in 0..=rng.below(3) {
-      world.links.insert(rng.below(world.links.size + 1), gathering_link(edit rng))
-    }
-
-    world.check()
-  }
-}
-
-// Wraps runs of nodes in sections, so that these nest, touch, and begin or end together.
-fn sectioned_pattern(edit rng: random.Rng) -> List<Node> {
-  var nodes = List<Node>()
-  for field in some_fields(edit rng, 5) {
-    nodes.push(some_cell(edit rng, field))
-    if rng.below(2) == 0 { nodes.push(:words("after {field.name}")) }
-  }
-
-  for number in 0..rng.below(7) {
-    start = rng.below(nodes.size + 1)
-    end = start + rng.below(nodes.size - start + 1)
-    section = Node.section(nodes[start..end], if rng.below(3) == 0 { "" } else { "no {number}" })
-    nodes.remove_range(start, end)
-    nodes.insert(start, section)
-  }
-
-  nodes
-}
-
-test "patterns with sections agree with the model, among others" {
-  var rng = random.new(3)
-  for _ in 0..5000 {
-    var world = busy_world(edit rng)
-    world.patterns.truncate(rng.below(4))
-    for _ in 0..=rng.below(4) {
-      world.patterns.insert(rng.below(world.patterns.size + 1), sectioned_pattern(edit rng))
-    }
-
-    // A fallback needs a field that's missing.
-    for edit wish in world.wishes { wish.is_available = rng.below(3) > 0 }
-    tidied(world).check()
-  }
-}
-
-fn limited_world(edit rng: random.Rng) -> World {
-  var world = busy_world(edit rng)
-  for _ in 0..rng.below(4) {
-    world.patterns.insert(rng.below(world.patterns.size + 1), sectioned_pattern(edit rng))
-  }
-
-  world.limits =
-    some_fields(edit rng, 5).map(field => Limit { field, widest: some_width(edit rng) })
-  world
-}
-
-test "limits agree with the model, among locks, sections and joins" {
-  var rng = random.new(4)
-  for _ in 0..5000 { tidied(limited_world(edit rng)).check() }
-}
-
-// Gives every section a fallback that names its fields, those of inner sections too.
-fn labeled(nodes: [Node]) -> List<Node> {
-  nodes.map(node => {
-    :section(inner, _) = node else return node
-    names = all_cells(inner).map(cell => "<{cell.field.name}>")
-    Node.section(labeled(inner), names.join(""))
-  })
-}
-
-// Most patterns need one field outside their sections, so that a result is often made of several.
-test "no two fallbacks in a result stand for the same field" {
-  var rng = random.new(5)
-  for _ in 0..5000 {
-    var world = busy_world(edit rng)
-    world.patterns = List.filled_by(2 + rng.below(5), _ => {
-      plain_pattern(edit rng).first_items(1) + sectioned_pattern(edit rng)
-    })
-
-    for edit wish in world.wishes { wish.is_available = rng.below(3) > 0 }
-    world = tidied(world)
-    world.patterns = world.patterns.map(nodes => labeled(nodes))
-    written = world.real_choice().text()
-    for wish in world.wishes { expect written.count("<{wish.field.name}>") <= 1 }
-    world.check()
-  }
-}
-
-// Later rounds have only some of the wanted fields, so this tries a pattern on every such set.
-test "a pattern that only a lock rules out, in any round, is named in the reasons" {
-  var rng = random.new(6)
-  for _ in 0..2000 {
-    world = tidied(limited_world(edit rng))
-    reasons = world.real_choice().reasons.map(reason => "{reason}")
-    var rounds: List<List<Wish>> = [[]]
-    for wish in world.wishes {
-      if wish.is_available { rounds.append(rounds.map(wishes => wishes + [wish])) }
-    }
-
-    for number, nodes in world.patterns {
-      for wishes in rounds {
-        if World { ..world, limits: [] }.contender(number, wishes, []) is none { continue }
-        if world.contender(number, wishes, []) is not none { continue }
-        expect reasons.any(
-          reason => reason.starts_with("passed over \"{write_pattern(number, nodes)}\"")
-        )
-      }
-    }
-  }
+// Whether the pattern could be chosen in a round that has these wishes still to place.
+pub fn can_use(world: World, number: Size, wishes: [Wish]) -> Bool {
+  world.contender(number, wishes, []) is not none
 }
