@@ -1,5 +1,5 @@
 // Compares the package with the model, on generated catalogs and requests.
-import fieldpatterns { Penalties, Width }
+import fieldpatterns { Part, Penalties, Width }
 import random
 import ./model { answer_for, can_use, step_of }
 import ./worlds { Cell, Field, Limit, Link, Node, Wish, World, all_cells, own_cells, write_pattern }
@@ -9,17 +9,19 @@ fn World.check(self) {
   answer = answer_for(self)
   expect choice.text() == answer.written
   expect choice.reasons == answer.reasons
+  @check_parts(choice.parts)
+}
 
-  // These don't rely on the model.
-  expect not choice.parts.has(:literal(""))
-  shown = choice.parts.filter_map(part => if part is :slot(slot) { copy slot.field } else { none })
-  expect shown.sorted()
-    == @wishes.filter(wish => wish.is_available).map(wish => "{wish.field.written}").sorted()
+// These hold whatever the model's answer is.
+fn World.check_parts(self, parts: [Part]) {
+  expect not parts.has(:literal(""))
+
+  slots = parts.filter_map(part => if part is :slot(slot) { copy slot } else { none })
+  wanted = @wishes.filter(wish => wish.is_available).map(wish => "{wish.field.written}")
+  expect slots.map(slot => copy slot.field).sorted() == wanted.sorted()
   for limit in @limits {
-    expect not choice.parts.any(
-      part => part is :slot(slot)
-        and slot.field == limit.field.written
-        and step_of(slot.width) > step_of(limit.widest)
+    expect not slots.any(
+      slot => slot.field == limit.field.written and step_of(slot.width) > step_of(limit.widest)
     )
   }
 }
