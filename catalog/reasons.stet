@@ -1,0 +1,96 @@
+// Makes the reasons about fields, about locks and about each round.
+part of catalog
+
+// A reason for each requested field that isn't available, in the order requested.
+fn unavailable_fields(requested: Map<Text, Width>, available: Set<Text>) -> List<Reason> {
+  claim chosen(result).is_empty() and passed_over(result).is_empty()
+
+  requested.filter_map((field, _) => if available.has(field) {
+    none
+  } else {
+    Reason.unavailable(field)
+  })
+}
+
+// A reason for each available field that's requested wider than its limit, in the order requested.
+fn limited_fields(
+  requested: Map<Text, Width>,
+  available: Set<Text>,
+  limits: Map<Text, Width>,
+) -> List<Reason> {
+  claim chosen(result).is_empty() and passed_over(result).is_empty()
+
+  requested.filter_map((field, width) => {
+    limit = try limits.get(field)
+    if not available.has(field) or not width.is_wider_than(limit) { return none }
+    Reason.limited(LimitedField { field, requested: width, limit })
+  })
+}
+
+// A reason for each pattern that only a lock rules out, in the order listed. A later round keeps no
+// section that the first drops, so it meets no other such lock.
+fn Catalog.wide_locks(self, wanted: Map<Text, Width>, request: Request) -> List<Reason> {
+  spec asked = request.asked()
+  claim chosen(result).is_empty()
+  claim passed_over(result) == @locked_out(wanted, asked)
+
+  if request.limits.is_empty() { return [] }
+  @patterns.filter_map(pattern => Reason.passed_over(try wide_lock(pattern, wanted, request)))
+}
+
+fn wide_lock(pattern: Pattern, wanted: Map<Text, Width>, request: Request) -> WideLock? {
+  spec asked = request.asked()
+  claim (result is not none)
+    == is_locked_out(trimmed(pattern, wanted.keys(), asked), wanted, request.limits)
+  claim if result is some(lock) { lock.source == pattern.source }
+
+  // It would be slow to trim every pattern, or even to go through its parts.
+  may_have_one = pattern.has_lock
+    and pattern.parts.any(
+      part => part is :slot(slot)
+        and broken_limit(slot, request.limits) is not none
+        and wanted.has(slot.field)
+    )
+  if not may_have_one { return none }
+
+  parts = trim(pattern, wanted, request).parts
+  if parts.any(part => part is :slot(slot) and not wanted.has(slot.field)) { return none }
+  for part in parts {
+    if part is :slot(slot) and broken_limit(slot, request.limits) is some(limit) {
+      return WideLock { source: pattern.source, field: slot.field, limit }
+    }
+  }
+
+  none
+}
+
+// Adds the reasons for one round.
+fn explain(ranked: Ranking, winner: Trimmed, wanted: Map<Text, Width>, edit reasons: List<Reason>) {
+  proved require shows_only(winner.parts, wanted)
+  claim passed_over(reasons) == passed_over(old reasons)
+  claim chosen(reasons)
+    == chosen(old reasons)
+      + [Contender { source: ranked.best.pattern.source, score: ranked.best.score }]
+
+  reasons.push(:chose(contender(ranked.best)))
+  if ranked.runner_up is some(second) { reasons.push(:runner_up(contender(second))) }
+  for section in winner.dropped { reasons.push(:dropped(section)) }
+  reasons.append(mismatches(winner, wanted))
+}
+
+fn contender(scored: Scored) -> Contender {
+  Contender { source: scored.pattern.source, score: scored.score }
+}
+
+fn mismatches(pattern: Trimmed, wanted: Map<Text, Width>) -> List<Reason> {
+  proved require shows_only(pattern.parts, wanted)
+  claim chosen(result).is_empty() and passed_over(result).is_empty()
+
+  pattern.parts.filter_map(part => {
+    :slot(slot) = part else return none
+    requested = try wanted.get(slot.field)
+    mismatch = Mismatch { field: slot.field, written: slot.width, requested }
+    if mismatch.written == mismatch.requested { return none }
+    if slot.is_locked { Reason.kept_locked(mismatch) } else { Reason.adjusted(mismatch) }
+  })
+}
