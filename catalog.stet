@@ -16,7 +16,7 @@ import ./pattern { Pattern }
 import ./ranking { Penalties, Ranking, Scored }
 import ./trimming {
   Asked, Request, Trimmed, are_alike, has_same_inputs, keeps_all, shows_fallback, stand_in,
-  stands_for, trim, trimmed, trimmed_alike,
+  stands_for, trim, trimmed_parts, trimmed_alike,
 }
 
 pub type Catalog {

@@ -55,12 +55,12 @@ pub spec fn times_shown(parts: [Part], field: Text) -> Int {
   parts.count(part => part is :slot(slot) and slot.field == field)
 }
 
-// The same literals and slots in the same order, with the wanted width in each unlocked slot.
-pub spec fn in_widths(parts: [Part], wanted: Map<Text, Width>) -> [Part] {
+// The same literals and slots in the same order, with the requested width in each unlocked slot.
+pub spec fn in_widths(parts: [Part], unplaced: Map<Text, Width>) -> [Part] {
   parts.map(
     part => if part is :slot(slot)
         and not slot.is_locked
-        and wanted.get(slot.field) is some(width) {
+        and unplaced.get(slot.field) is some(width) {
       Part.slot(Slot { field: slot.field, width, is_locked: false })
     } else {
       part
@@ -95,9 +95,9 @@ proof fn run_at(parts: [Part], run: [Part], at: Int) {
   claim has_run(parts, run)
 }
 
-pub spec fn shows_only(parts: [Part], wanted: Map<Text, Width>) -> Bool {
+pub spec fn shows_only(parts: [Part], unplaced: Map<Text, Width>) -> Bool {
   every part in parts {
-    if part is :slot(slot) { wanted.has(slot.field) }
+    if part is :slot(slot) { unplaced.has(slot.field) }
   }
 }
 
@@ -113,29 +113,29 @@ pub spec fn can_write(field: Text, width: Width, limits: Map<Text, Width>) -> Bo
 }
 
 // The caller can fill every slot, and that places at least one field, if there's any to place.
-pub spec fn is_usable(parts: [Part], wanted: Map<Text, Width>, limits: Map<Text, Width>) -> Bool {
-  shows_only(parts, wanted)
+pub spec fn is_usable(parts: [Part], unplaced: Map<Text, Width>, limits: Map<Text, Width>) -> Bool {
+  shows_only(parts, unplaced)
     and locks_fit(parts, limits)
-    and (wanted.is_empty() or any part in parts { part is :slot(_) })
+    and (unplaced.is_empty() or any part in parts { part is :slot(_) })
 }
 
-// The parts show all of the wanted fields, and no others.
-pub spec fn covers(parts: [Part], wanted: Map<Text, Width>) -> Bool {
-  shows_only(parts, wanted) and every field, _ in wanted { times_shown(parts, field) > 0 }
+// The parts show all of the unplaced fields, and no others.
+pub spec fn covers(parts: [Part], unplaced: Map<Text, Width>) -> Bool {
+  shows_only(parts, unplaced) and every field, _ in unplaced { times_shown(parts, field) > 0 }
 }
 
 // The parts cover everything, and the caller can write their locked widths.
 pub spec fn is_usable_cover(
   parts: [Part],
-  wanted: Map<Text, Width>,
+  unplaced: Map<Text, Width>,
   limits: Map<Text, Width>,
 ) -> Bool {
-  covers(parts, wanted) and locks_fit(parts, limits)
+  covers(parts, unplaced) and locks_fit(parts, limits)
 }
 
-pub spec fn is_exact(parts: [Part], wanted: Map<Text, Width>) -> Bool {
-  covers(parts, wanted) and every part in parts {
-    if part is :slot(slot) { wanted.get(slot.field) == slot.width }
+pub spec fn is_exact(parts: [Part], unplaced: Map<Text, Width>) -> Bool {
+  covers(parts, unplaced) and every part in parts {
+    if part is :slot(slot) { unplaced.get(slot.field) == slot.width }
   }
 }
 
@@ -154,16 +154,16 @@ pub spec fn leaves(parts: [Part], before: Map<Text, Width>, after: Map<Text, Wid
   }
 }
 
-// Counting a pattern's slots is enough to tell how many of the wanted fields it lacks.
-pub proof fn covers_by_count(parts: [Part], wanted: Map<Text, Width>) {
-  require shows_only(parts, wanted)
+// Counting a pattern's slots is enough to tell how many of the unplaced fields it lacks.
+pub proof fn covers_by_count(parts: [Part], unplaced: Map<Text, Width>) {
+  require shows_only(parts, unplaced)
   require every field: Text { times_shown(parts, field) <= 1 }
-  claim parts.count(part => part is :slot(_)) <= wanted.size
-  claim covers(parts, wanted) == (parts.count(part => part is :slot(_)) == wanted.size)
-  claim wanted.keys().count(field => times_shown(parts, field) == 0)
-    == wanted.size - parts.count(part => part is :slot(_))
+  claim parts.count(part => part is :slot(_)) <= unplaced.size
+  claim covers(parts, unplaced) == (parts.count(part => part is :slot(_)) == unplaced.size)
+  claim unplaced.keys().count(field => times_shown(parts, field) == 0)
+    == unplaced.size - parts.count(part => part is :slot(_))
 
-  slots_by_field(parts, wanted.keys())
+  slots_by_field(parts, unplaced.keys())
 }
 
 proof fn slots_by_field(parts: [Part], fields: [Text]) {

@@ -1,11 +1,11 @@
-// Scores patterns against the wanted fields, and finds the closest.
+// Scores patterns against the fields that are still to be placed, and finds the closest.
 import ./closeness { charge, has_true_counts, is_closest, is_score_of, standing }
 import ./parts {
   Part, Slot, Width, broken_limit, can_write, covers, covers_by_count, is_exact, is_usable,
   is_usable_cover, shows_only, times_shown,
 }
 import ./pattern { Pattern }
-import ./trimming { Asked, DroppedSection, Request, keeps_all, shows_fallback, trim, trimmed }
+import ./trimming { Asked, DroppedSection, Request, keeps_all, shows_fallback, trim, trimmed_parts }
 
 // What each kind of mismatch costs. The penalties only order patterns that have the same Fit.
 pub data Penalties {
@@ -15,12 +15,13 @@ pub data Penalties {
   number_word: u32 = 20,
   // Added if those widths differ and the slot is locked.
   locked: u32 = 10,
-  // For each wanted field that the pattern doesn't show.
+  // For each field that's still to be placed, and that the pattern doesn't show.
   left_over: u32 = 100,
 }
 
-// How a pattern fits the wanted fields, best first. An exact pattern shows them all in the
-// requested widths, a near one shows them all but differs in a width, and a partial one shows some.
+// How a pattern fits the fields that are still to be placed, best first. An exact pattern shows
+// them all in the requested widths, a near one shows them all but differs in a width, and a partial
+// one shows some.
 pub type Fit = exact | near | partial
 
 // A pattern that could be used, once it's trimmed.
@@ -30,7 +31,7 @@ pub data Candidate {
   fit: Fit,
   // An i128, since the largest request times the largest penalty doesn't fit in an Int.
   penalty: i128,
-  // How many of the wanted fields it lacks.
+  // How many of the fields that are still to be placed it lacks.
   left_over: Int,
   // How many of its slots have widths that aren't the requested ones.
   mismatches: Int,
@@ -40,6 +41,9 @@ pub data Candidate {
   shows_fallback: Bool = false,
 }
 
+// Callers know this as `pattern`. Inside the package, that name always means a Pattern.
+internal fn Candidate.position(self) -> Size { @pattern }
+
 // A pattern with its score, so that there's no need to look it up again.
 pub data Scored { pattern: read Pattern, score: Candidate }
 
@@ -48,43 +52,43 @@ pub data Ranking { best: Scored, runner_up: Scored? }
 // Returns none if no pattern can be used for these fields.
 pub fn rank(
   patterns: [Pattern],
-  wanted: Map<Text, Width>,
+  unplaced: Map<Text, Width>,
   request: Request,
   penalties: Penalties,
 ) -> Ranking? {
   spec asked = request.asked()
-  spec fields = wanted.keys()
-  spec are_writable = every field, width in wanted { can_write(field, width, request.limits) }
+  spec fields = unplaced.keys()
+  spec are_writable = every field, width in unplaced { can_write(field, width, request.limits) }
   claim if result is some(ranked) {
-    is_closest(ranked.best.score.pattern, patterns, wanted, asked, penalties)
-      and ranked.best.pattern == patterns[ranked.best.score.pattern]
-      and is_score_of(ranked.best.score, ranked.best.pattern, wanted, asked, penalties)
+    is_closest(ranked.best.score.position(), patterns, unplaced, asked, penalties)
+      and ranked.best.pattern == patterns[ranked.best.score.position()]
+      and is_score_of(ranked.best.score, ranked.best.pattern, unplaced, asked, penalties)
   } else {
     every pattern in patterns {
-      not is_usable(trimmed(pattern, fields, asked), wanted, request.limits)
+      not is_usable(trimmed_parts(pattern, fields, asked), unplaced, request.limits)
     }
   }
 
   claim if result is some(ranked) and ranked.runner_up is some(second) {
-    second.score.pattern < patterns.size
+    second.score.position() < patterns.size
   }
 
   claim every pattern in patterns {
-    if is_usable_cover(trimmed(pattern, fields, asked), wanted, request.limits) {
-      result is some(ranked) and covers(trimmed(ranked.best.pattern, fields, asked), wanted)
+    if is_usable_cover(trimmed_parts(pattern, fields, asked), unplaced, request.limits) {
+      result is some(ranked) and covers(trimmed_parts(ranked.best.pattern, fields, asked), unplaced)
     }
   }
 
   // Of the exact patterns, the first that shows a fallback wins, or else the first that dropped no
   // section, or else the first.
   claim every at, pattern in patterns {
-    if are_writable and is_exact(trimmed(pattern, fields, asked), wanted) {
+    if are_writable and is_exact(trimmed_parts(pattern, fields, asked), unplaced) {
       result is some(ranked)
-        and is_exact(trimmed(ranked.best.pattern, fields, asked), wanted)
+        and is_exact(trimmed_parts(ranked.best.pattern, fields, asked), unplaced)
         and (
           not shows_fallback(ranked.best.pattern, fields, asked),
           not keeps_all(ranked.best.pattern, fields),
-          ranked.best.score.pattern,
+          ranked.best.score.position(),
         ) <= (not shows_fallback(pattern, fields, asked), not keeps_all(pattern, fields), at)
     }
   }
@@ -92,25 +96,25 @@ pub fn rank(
   var best: Scored? = none, runner_up: Scored? = none
   for position, pattern in patterns {
     invariant if best is some(found) {
-      found.score.pattern < position
-        and found.pattern == patterns[found.score.pattern]
-        and found.score.describes(found.pattern, wanted, asked, penalties)
+      found.score.position() < position
+        and found.pattern == patterns[found.score.position()]
+        and found.score.describes(found.pattern, unplaced, asked, penalties)
     }
 
     invariant every at in 0..position {
-      if is_usable(trimmed(patterns[at], fields, asked), wanted, request.limits) {
+      if is_usable(trimmed_parts(patterns[at], fields, asked), unplaced, request.limits) {
         best is some(found)
-          and found.score.key() <= standing(patterns[at], at, wanted, asked, penalties)
+          and found.score.key() <= standing(patterns[at], at, unplaced, asked, penalties)
       }
     }
 
     invariant every pattern_before in patterns[..position] {
-      if is_usable_cover(trimmed(pattern_before, fields, asked), wanted, request.limits) {
+      if is_usable_cover(trimmed_parts(pattern_before, fields, asked), unplaced, request.limits) {
         best is some(found) and found.score.fit != :partial
       }
     }
 
-    candidate = compete(pattern, position, wanted, request, penalties) else continue
+    candidate = compete(pattern, position, unplaced, request, penalties) else continue
     if candidate.beats(best?.score) {
       runner_up = best
       best = Scored { pattern, score: candidate }
@@ -125,7 +129,7 @@ pub fn rank(
 // The fit comes first, so that no choice of penalties can unseat an exact pattern.
 fn Candidate.beats(self, rival: Candidate?) -> Bool {
   other = rival else return true
-  (Int(@fit), @penalty, @left_over, @mismatches, not @shows_fallback, @has_dropped, @pattern)
+  (Int(@fit), @penalty, @left_over, @mismatches, not @shows_fallback, @has_dropped, @position())
     < (
       Int(other.fit),
       other.penalty,
@@ -133,7 +137,7 @@ fn Candidate.beats(self, rival: Candidate?) -> Bool {
       other.mismatches,
       not other.shows_fallback,
       other.has_dropped,
-      other.pattern,
+      other.position(),
     )
 }
 
@@ -141,64 +145,64 @@ fn Candidate.beats(self, rival: Candidate?) -> Bool {
 fn compete(
   pattern: Pattern,
   position: Size,
-  wanted: Map<Text, Width>,
+  unplaced: Map<Text, Width>,
   request: Request,
   penalties: Penalties,
 ) -> Candidate? {
   spec asked = request.asked()
   claim if result is some(candidate) {
-    candidate.pattern == position and candidate.describes(pattern, wanted, asked, penalties)
+    candidate.position() == position and candidate.describes(pattern, unplaced, asked, penalties)
   }
 
-  spec parts = trimmed(pattern, wanted.keys(), asked)
-  claim (result is not none) == is_usable(parts, wanted, request.limits)
-  claim if is_usable_cover(parts, wanted, request.limits) { result is not none }
+  spec parts = trimmed_parts(pattern, unplaced.keys(), asked)
+  claim (result is not none) == is_usable(parts, unplaced, request.limits)
+  claim if is_usable_cover(parts, unplaced, request.limits) { result is not none }
 
   // Trimming copies the parts, which would be slow for each pattern in each round.
   if pattern.sections.is_empty() {
-    return score(pattern.parts, [], position, wanted, request.limits, penalties)
+    return score(pattern.parts, [], position, unplaced, request.limits, penalties)
   }
 
-  left = trim(pattern, wanted, request)
-  score(left.parts, left.dropped, position, wanted, request.limits, penalties)
+  trimmed = trim(pattern, unplaced, request)
+  score(trimmed.parts, trimmed.dropped, position, unplaced, request.limits, penalties)
 }
 
-// Returns none if the parts show a field that isn't wanted, or lock one wider than its limit. Parts
-// without slots can only be used when nothing is wanted.
+// Returns none if the parts show a field that isn't still to be placed, or lock one wider than its
+// limit. Parts without slots can only be used when there's nothing to place.
 fn score(
   parts: [Part],
   dropped: [DroppedSection],
   position: Size,
-  wanted: Map<Text, Width>,
+  unplaced: Map<Text, Width>,
   limits: Map<Text, Width>,
   penalties: Penalties,
 ) -> Candidate? {
   proved require every field: Text { times_shown(parts, field) <= 1 }
   claim if result is some(candidate) {
-    candidate.pattern == position
+    candidate.position() == position
       and candidate.has_dropped == (not dropped.is_empty())
       and candidate.shows_fallback == dropped.any(section => section.used_fallback)
-      and has_true_counts(candidate, parts, wanted, penalties)
+      and has_true_counts(candidate, parts, unplaced, penalties)
       and if candidate.fit == :exact {
         candidate.penalty == 0 and candidate.left_over == 0 and candidate.mismatches == 0
       }
   }
 
-  claim (result is not none) == is_usable(parts, wanted, limits)
-  claim if is_usable_cover(parts, wanted, limits) { result is not none }
+  claim (result is not none) == is_usable(parts, unplaced, limits)
+  claim if is_usable_cover(parts, unplaced, limits) { result is not none }
 
   var shown = 0, mismatches = 0, penalty: i128 = 0
-  proof if shows_only(parts, wanted) { covers_by_count(parts, wanted) }
+  proof if shows_only(parts, unplaced) { covers_by_count(parts, unplaced) }
   for at, part in parts {
     invariant shown == parts[..at].count(earlier => earlier is :slot(_))
     invariant mismatches == parts[..at].count(
-      earlier => earlier is :slot(each) and wanted.get(each.field) != each.width
+      earlier => earlier is :slot(each) and unplaced.get(each.field) != each.width
     )
-    invariant penalty == parts[..at].sum(earlier => charge(earlier, wanted, penalties))
+    invariant penalty == parts[..at].sum(earlier => charge(earlier, unplaced, penalties))
     invariant if mismatches == 0 { penalty == 0 }
 
     :slot(slot) = part else continue
-    requested = try wanted.get(slot.field)
+    requested = try unplaced.get(slot.field)
 
     // A lock is never altered, so this slot would ask for a value that the caller can't write.
     if broken_limit(slot, limits) is not none { return none }
@@ -209,7 +213,7 @@ fn score(
     }
   }
 
-  left_over = wanted.size - shown
+  left_over = unplaced.size - shown
   if shown == 0 and left_over > 0 { return none }
   penalty += i128(left_over) * penalties.left_over
   fit: Fit = if left_over > 0 { :partial } else if mismatches > 0 { :near } else { :exact }
@@ -239,7 +243,7 @@ spec fn Candidate.key(self) -> (Int, Int, Int, Int, Int, Int, Int) {
     @mismatches,
     Int(not @shows_fallback),
     Int(@has_dropped),
-    Int(@pattern),
+    Int(@position()),
   )
 }
 
@@ -247,11 +251,11 @@ spec fn Candidate.key(self) -> (Int, Int, Int, Int, Int, Int, Int) {
 spec fn Candidate.describes(
   self,
   pattern: Pattern,
-  wanted: Map<Text, Width>,
+  unplaced: Map<Text, Width>,
   request: Asked,
   penalties: Penalties,
 ) -> Bool {
-  is_score_of(self, pattern, wanted, request, penalties)
-    and @key() == standing(pattern, @pattern, wanted, request, penalties)
+  is_score_of(self, pattern, unplaced, request, penalties)
+    and @key() == standing(pattern, @position(), unplaced, request, penalties)
     and if @fit == :exact { @penalty == 0 and @left_over == 0 and @mismatches == 0 }
 }

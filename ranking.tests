@@ -4,12 +4,12 @@ data Scores { best: Candidate, runner_up: Candidate? }
 
 // Ranks the patterns for a long month and a numeric day.
 fn ranked(sources: [Str], penalties: Penalties = Penalties {}) -> Scores? {
-  wanted = Map<Text, Width>.of_pairs([("month", :long), ("day", :numeric)])
-  available = Set.of(wanted.keys())
+  unplaced = Map<Text, Width>.of_pairs([("month", :long), ("day", :numeric)])
+  available = Set.of(unplaced.keys())
   limits = Map<Text, Width>()
-  request = Request { requested: wanted, available, limits }
+  request = Request { requested: unplaced, available, limits }
   patterns = sources.map(source => Pattern.parse(source))
-  ranking = try rank(patterns, wanted, request, penalties)
+  ranking = try rank(patterns, unplaced, request, penalties)
   Scores { best: ranking.best.score, runner_up: ranking.runner_up?.score }
 }
 

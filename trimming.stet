@@ -30,7 +30,7 @@ pub data DroppedSection { needs: List<Text>, used_fallback: Bool }
 
 pub fn trim(pattern: Pattern, unplaced: Map<Text, Width>, request: Request) -> Trimmed {
   spec asked = request.asked()
-  claim result.parts == trimmed(pattern, unplaced.keys(), asked)
+  claim result.parts == trimmed_parts(pattern, unplaced.keys(), asked)
   claim result.dropped.is_empty() == keeps_all(pattern, unplaced.keys())
   claim result.dropped.any(section => section.used_fallback)
     == shows_fallback(pattern, unplaced.keys(), asked)
@@ -133,21 +133,21 @@ fn Trimmed.shows(self, field: Str) -> Bool {
   @parts.any(part => part is :slot(slot) and slot.field == field)
 }
 
-// Returns the parts, with the wanted width in each slot that isn't locked.
-pub fn Trimmed.adjusted(take self, wanted: Map<Text, Width>) -> List<Part> {
-  claim result == in_widths(old @parts, wanted)
+// Returns the parts, with the requested width in each slot that isn't locked.
+pub fn Trimmed.adjusted(take self, unplaced: Map<Text, Width>) -> List<Part> {
+  claim result == in_widths(old @parts, unplaced)
   claim every field: Text { times_shown(result, field) == times_shown(old @parts, field) }
   claim every slot: Slot {
     if slot.is_locked {
       result.has(:slot(slot)) == (old @parts).has(:slot(slot))
-    } else if result.has(:slot(slot)) and shows_only(old @parts, wanted) {
-      wanted.get(slot.field) == slot.width
+    } else if result.has(:slot(slot)) and shows_only(old @parts, unplaced) {
+      unplaced.get(slot.field) == slot.width
     }
   }
 
   var parts = take @parts
   for edit part in parts {
-    if edit part is :slot(slot) and not slot.is_locked and wanted.get(slot.field) is some(width) {
+    if edit part is :slot(slot) and not slot.is_locked and unplaced.get(slot.field) is some(width) {
       slot.width = width
     }
   }
@@ -175,7 +175,7 @@ pub spec fn Request.asked(self) -> Asked {
 
 // The rule for trimming, in the terms of README.md. It judges each part by itself, and shares no
 // code with `trim`.
-pub spec fn trimmed(pattern: Pattern, unplaced: [Text], request: Asked) -> [Part] {
+pub spec fn trimmed_parts(pattern: Pattern, unplaced: [Text], request: Asked) -> [Part] {
   opaque
 
   claim every field: Text { times_shown(result, field) <= 1 }
@@ -347,7 +347,7 @@ pub spec fn has_same_inputs(a: Asked, b: Asked) -> Bool {
 
 pub proof fn trimmed_alike(pattern: Pattern, unplaced: [Text], a: Asked, b: Asked) {
   require are_alike(a, b)
-  claim trimmed(pattern, unplaced, a) == trimmed(pattern, unplaced, b)
+  claim trimmed_parts(pattern, unplaced, a) == trimmed_parts(pattern, unplaced, b)
   claim shows_fallback(pattern, unplaced, a) == shows_fallback(pattern, unplaced, b)
   claim every field: Text {
     stands_for(field, pattern, unplaced, a) == stands_for(field, pattern, unplaced, b)

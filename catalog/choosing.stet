@@ -2,10 +2,10 @@
 part of catalog
 
 fn Catalog.make_choice(self, request: Request) -> Choice {
-  var reasons = unavailable_fields(request.requested, request.available)
+  var reasons = unavailable_reasons(request.requested, request.available)
   wanted = wanted_fields(request.requested, request.available, request.limits)
-  reasons.append(limited_fields(request.requested, request.available, request.limits))
-  reasons.append(@wide_locks(wanted, request))
+  reasons.append(limit_reasons(request.requested, request.available, request.limits))
+  reasons.append(@lock_reasons(wanted, request))
   pieces = @cover(wanted, request, edit reasons)
   parts = @join(pieces, edit reasons)
   Choice { parts, reasons }
@@ -59,7 +59,7 @@ fn Catalog.cover(
   claim has_winners(result, wanted, @used(chosen(reasons), wanted, asked))
   claim has_right_widths(result, wanted, @used(chosen(reasons), wanted, asked))
   claim if @first_exact(wanted, asked) is some(at) {
-    result.size == 1 and result[0] == trimmed(@patterns[at], wanted.keys(), asked)
+    result.size == 1 and result[0] == trimmed_parts(@patterns[at], wanted.keys(), asked)
   }
 
   claim if @can_cover(wanted, asked) {
@@ -103,15 +103,15 @@ fn Catalog.cover(
       if has_slot(pieces, slot) { can_write(slot.field, slot.width, request.limits) }
     }
 
-    var pattern = trim(ranked.best.pattern, unplaced, so_far)
+    var trimmed = trim(ranked.best.pattern, unplaced, so_far)
 
     // The proof adds this round's winner to those before it.
     spec earlier = chosen(reasons)
     spec before = unplaced
     spec winner = Contender { source: ranked.best.pattern.source, score: ranked.best.score }
-    explain(ranked, pattern, unplaced, edit reasons)
-    prove @parts_of(winner, before.keys(), so_far.asked()) == pattern.parts
-    spec parts = pattern.parts
+    explain(ranked, trimmed, unplaced, edit reasons)
+    prove @parts_of(winner, before.keys(), so_far.asked()) == trimmed.parts
+    spec parts = trimmed.parts
     spec round = so_far.asked()
     prove @wins(winner, before, round)
     prove is_usable(parts, before, request.limits)
@@ -124,15 +124,15 @@ fn Catalog.cover(
     }
 
     prove if @first_exact(wanted, asked) is some(at) {
-      at == winner.score.pattern and is_exact(parts, wanted)
+      at == winner.score.position() and is_exact(parts, wanted)
     } by {
-      first_of_exact(self, winner.score.pattern, wanted, asked)
+      first_of_exact(self, winner.score.position(), wanted, asked)
     }
 
     were_left = unplaced.size
-    pattern.place(edit unplaced)
-    stood_for = pattern.stood_for.take()
-    pieces.push(pattern.adjusted(wanted))
+    trimmed.place(edit unplaced)
+    stood_for = trimmed.stood_for.take()
+    pieces.push(trimmed.adjusted(wanted))
     prove every field: Text {
       stood_for.has(field) == @has_fallback(winner, field, before.keys(), round)
     }

@@ -55,7 +55,7 @@ proof fn one_more_round(
 
   wins_alike(catalog, last, before, round, catalog.request_after(earlier, wanted, request))
   trimmed_alike(
-    catalog.patterns[last.score.pattern],
+    catalog.patterns[last.score.position()],
     before.keys(),
     round,
     catalog.request_after(earlier, wanted, request),
@@ -82,9 +82,9 @@ proof fn first_of_exact(catalog: Catalog, best: Int, wanted: Map<Text, Width>, r
   spec fields = wanted.keys()
 
   require 0 <= best < catalog.patterns.size
-  require is_exact(trimmed(catalog.patterns[best], fields, request), wanted)
+  require is_exact(trimmed_parts(catalog.patterns[best], fields, request), wanted)
   require every at, pattern in catalog.patterns {
-    if is_exact(trimmed(pattern, fields, request), wanted) {
+    if is_exact(trimmed_parts(pattern, fields, request), wanted) {
       (
         not shows_fallback(catalog.patterns[best], fields, request),
         not keeps_all(catalog.patterns[best], fields),
@@ -112,7 +112,7 @@ proof fn wins_alike(
   claim catalog.wins(winner, wanted, b)
 
   prove every pattern in catalog.patterns {
-    trimmed(pattern, wanted.keys(), a) == trimmed(pattern, wanted.keys(), b)
+    trimmed_parts(pattern, wanted.keys(), a) == trimmed_parts(pattern, wanted.keys(), b)
       and shows_fallback(pattern, wanted.keys(), a) == shows_fallback(pattern, wanted.keys(), b)
   } by {
     trimmed_alike(pattern, wanted.keys(), a, b)
@@ -122,7 +122,7 @@ proof fn wins_alike(
 proof fn usable_alike(catalog: Catalog, wanted: Map<Text, Width>, a: Asked, b: Asked) {
   claim every pattern in catalog.patterns {
     if are_alike(a, b) {
-      trimmed(pattern, wanted.keys(), a) == trimmed(pattern, wanted.keys(), b)
+      trimmed_parts(pattern, wanted.keys(), a) == trimmed_parts(pattern, wanted.keys(), b)
     }
   } by {
     trimmed_alike(pattern, wanted.keys(), a, b)

@@ -23,26 +23,26 @@ pub fn Catalog.choose(
   // The reasons name the closest pattern, then the closest for what it left over, and so on until
   // no field or no usable pattern is left. Only one list does that, so the claims below can rely on
   // it to have every pattern that was used. `used` has each as it was trimmed in its round.
-  spec showable = wanted_fields(requested, available, limits)
+  spec wanted = wanted_fields(requested, available, limits)
   spec asked = Asked { requested, available, limits }
   claim any bare: Map<Text, Width> {
-    @win_in_turn(chosen(result.reasons), showable, asked, bare)
+    @win_in_turn(chosen(result.reasons), wanted, asked, bare)
       and @is_finished(
         chosen(result.reasons),
-        @request_after(chosen(result.reasons), showable, asked),
+        @request_after(chosen(result.reasons), wanted, asked),
         bare,
       )
   }
 
   // Each chosen pattern is in the result, whole and unbroken. Only its unlocked widths may differ.
-  claim every winner in @used(chosen(result.reasons), showable, asked) {
-    has_run(result.parts, in_widths(winner, showable))
+  claim every winner in @used(chosen(result.reasons), wanted, asked) {
+    has_run(result.parts, in_widths(winner, wanted))
   }
 
   // Every literal has the words of a chosen pattern's, of a named join's or of the separator.
   claim every words: Text {
     if result.parts.has(:literal(words)) {
-      is_in_any(:literal(words), @used(chosen(result.reasons), showable, asked))
+      is_in_any(:literal(words), @used(chosen(result.reasons), wanted, asked))
         or @is_from_joining(words, result.reasons)
     }
   }
@@ -52,7 +52,7 @@ pub fn Catalog.choose(
   claim every slot: Slot {
     if slot.is_locked {
       result.parts.has(:slot(slot))
-        == is_in_any(:slot(slot), @used(chosen(result.reasons), showable, asked))
+        == is_in_any(:slot(slot), @used(chosen(result.reasons), wanted, asked))
     } else if result.parts.has(:slot(slot)) {
       width_for(slot.field, requested, limits) == slot.width
     }
@@ -73,19 +73,19 @@ pub fn Catalog.choose(
 
   // No two fallbacks stand for the same field.
   claim every field: Text {
-    @fallbacks_for(field, chosen(result.reasons), showable, asked) <= 1
+    @fallbacks_for(field, chosen(result.reasons), wanted, asked) <= 1
   }
 
   // The reasons name just the patterns that only a lock rules out, in the order listed.
-  claim passed_over(result.reasons) == @locked_out(showable, asked)
+  claim passed_over(result.reasons) == @locked_out(wanted, asked)
 
   // An exact pattern is returned just as it was trimmed.
-  claim if @first_exact(showable, asked) is some(at) {
-    result.parts == trimmed(@patterns[at], showable.keys(), asked)
+  claim if @first_exact(wanted, asked) is some(at) {
+    result.parts == trimmed_parts(@patterns[at], wanted.keys(), asked)
   }
 
   // If any pattern that can be used covers everything, the closest one is, and nothing is composed.
-  claim if @can_cover(showable, asked) { @is_closest_cover(result.parts, showable, asked) }
+  claim if @can_cover(wanted, asked) { @is_closest_cover(result.parts, wanted, asked) }
 
   claim terminates
 
@@ -120,7 +120,11 @@ spec fn Catalog.is_from_joining(self, words: Text, reasons: [Reason]) -> Bool {
 
 spec fn Catalog.locked_out(self, wanted: Map<Text, Width>, request: Asked) -> [Text] {
   @patterns.filter_map(
-    pattern => if is_locked_out(trimmed(pattern, wanted.keys(), request), wanted, request.limits) {
+    pattern => if is_locked_out(
+      trimmed_parts(pattern, wanted.keys(), request),
+      wanted,
+      request.limits,
+    ) {
       pattern.source
     } else {
       none
@@ -138,20 +142,21 @@ spec fn is_locked_out(parts: [Part], wanted: Map<Text, Width>, limits: Map<Text,
 spec fn Catalog.first_exact(self, wanted: Map<Text, Width>, request: Asked) -> Int? {
   fields = wanted.keys()
   with_fallback = @patterns.find_where(
-    pattern => is_exact(trimmed(pattern, fields, request), wanted)
+    pattern => is_exact(trimmed_parts(pattern, fields, request), wanted)
       and shows_fallback(pattern, fields, request)
   )
   whole = @patterns.find_where(
-    pattern => is_exact(trimmed(pattern, fields, request), wanted) and keeps_all(pattern, fields)
+    pattern => is_exact(trimmed_parts(pattern, fields, request), wanted)
+      and keeps_all(pattern, fields)
   )
   with_fallback
     else whole
-    else @patterns.find_where(pattern => is_exact(trimmed(pattern, fields, request), wanted))
+    else @patterns.find_where(pattern => is_exact(trimmed_parts(pattern, fields, request), wanted))
 }
 
 spec fn Catalog.can_cover(self, wanted: Map<Text, Width>, request: Asked) -> Bool {
   any pattern in @patterns {
-    is_usable_cover(trimmed(pattern, wanted.keys(), request), wanted, request.limits)
+    is_usable_cover(trimmed_parts(pattern, wanted.keys(), request), wanted, request.limits)
   }
 }
 
@@ -164,7 +169,7 @@ spec fn Catalog.is_closest_cover(
 ) -> Bool {
   any at, pattern in @patterns {
     is_closest(at, @patterns, wanted, request, @penalties)
-      and covers(trimmed(pattern, wanted.keys(), request), wanted)
-      and parts == in_widths(trimmed(pattern, wanted.keys(), request), wanted)
+      and covers(trimmed_parts(pattern, wanted.keys(), request), wanted)
+      and parts == in_widths(trimmed_parts(pattern, wanted.keys(), request), wanted)
   }
 }

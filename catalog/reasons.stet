@@ -2,7 +2,7 @@
 part of catalog
 
 // A reason for each requested field that isn't available, in the order requested.
-fn unavailable_fields(requested: Map<Text, Width>, available: Set<Text>) -> List<Reason> {
+fn unavailable_reasons(requested: Map<Text, Width>, available: Set<Text>) -> List<Reason> {
   claim chosen(result).is_empty() and passed_over(result).is_empty()
 
   requested.filter_map((field, _) => if available.has(field) {
@@ -13,7 +13,7 @@ fn unavailable_fields(requested: Map<Text, Width>, available: Set<Text>) -> List
 }
 
 // A reason for each available field that's requested wider than its limit, in the order requested.
-fn limited_fields(
+fn limit_reasons(
   requested: Map<Text, Width>,
   available: Set<Text>,
   limits: Map<Text, Width>,
@@ -29,7 +29,7 @@ fn limited_fields(
 
 // A reason for each pattern that only a lock rules out, in the order listed. A later round keeps no
 // section that the first drops, so it meets no other such lock.
-fn Catalog.wide_locks(self, wanted: Map<Text, Width>, request: Request) -> List<Reason> {
+fn Catalog.lock_reasons(self, wanted: Map<Text, Width>, request: Request) -> List<Reason> {
   spec asked = request.asked()
   claim chosen(result).is_empty()
   claim passed_over(result) == @locked_out(wanted, asked)
@@ -41,7 +41,7 @@ fn Catalog.wide_locks(self, wanted: Map<Text, Width>, request: Request) -> List<
 fn wide_lock(pattern: Pattern, wanted: Map<Text, Width>, request: Request) -> WideLock? {
   spec asked = request.asked()
   claim (result is not none)
-    == is_locked_out(trimmed(pattern, wanted.keys(), asked), wanted, request.limits)
+    == is_locked_out(trimmed_parts(pattern, wanted.keys(), asked), wanted, request.limits)
   claim if result is some(lock) { lock.source == pattern.source }
 
   // It would be slow to trim every pattern, or even to go through its parts.
@@ -65,8 +65,13 @@ fn wide_lock(pattern: Pattern, wanted: Map<Text, Width>, request: Request) -> Wi
 }
 
 // Adds the reasons for one round.
-fn explain(ranked: Ranking, winner: Trimmed, wanted: Map<Text, Width>, edit reasons: List<Reason>) {
-  proved require shows_only(winner.parts, wanted)
+fn explain(
+  ranked: Ranking,
+  trimmed: Trimmed,
+  unplaced: Map<Text, Width>,
+  edit reasons: List<Reason>,
+) {
+  proved require shows_only(trimmed.parts, unplaced)
   claim passed_over(reasons) == passed_over(old reasons)
   claim chosen(reasons)
     == chosen(old reasons)
@@ -74,21 +79,21 @@ fn explain(ranked: Ranking, winner: Trimmed, wanted: Map<Text, Width>, edit reas
 
   reasons.push(:chose(contender(ranked.best)))
   if ranked.runner_up is some(second) { reasons.push(:runner_up(contender(second))) }
-  for section in winner.dropped { reasons.push(:dropped(section)) }
-  reasons.append(mismatches(winner, wanted))
+  for section in trimmed.dropped { reasons.push(:dropped(section)) }
+  reasons.append(width_reasons(trimmed, unplaced))
 }
 
 fn contender(scored: Scored) -> Contender {
   Contender { source: scored.pattern.source, score: scored.score }
 }
 
-fn mismatches(pattern: Trimmed, wanted: Map<Text, Width>) -> List<Reason> {
-  proved require shows_only(pattern.parts, wanted)
+fn width_reasons(trimmed: Trimmed, unplaced: Map<Text, Width>) -> List<Reason> {
+  proved require shows_only(trimmed.parts, unplaced)
   claim chosen(result).is_empty() and passed_over(result).is_empty()
 
-  pattern.parts.filter_map(part => {
+  trimmed.parts.filter_map(part => {
     :slot(slot) = part else return none
-    requested = try wanted.get(slot.field)
+    requested = try unplaced.get(slot.field)
     mismatch = Mismatch { field: slot.field, written: slot.width, requested }
     if mismatch.written == mismatch.requested { return none }
     if slot.is_locked { Reason.kept_locked(mismatch) } else { Reason.adjusted(mismatch) }

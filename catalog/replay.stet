@@ -27,8 +27,8 @@ spec fn Catalog.win_in_turn(
 
 // The winner is the closest pattern, and is quoted and scored correctly.
 spec fn Catalog.wins(self, winner: Contender, wanted: Map<Text, Width>, request: Asked) -> Bool {
-  @patterns.get(winner.score.pattern) is some(pattern)
-    and is_closest(winner.score.pattern, @patterns, wanted, request, @penalties)
+  @patterns.get(winner.score.position()) is some(pattern)
+    and is_closest(winner.score.position(), @patterns, wanted, request, @penalties)
     and is_score_of(winner.score, pattern, wanted, request, @penalties)
     and winner.source == pattern.source
 }
@@ -41,7 +41,7 @@ spec fn Catalog.is_finished(
   unplaced: Map<Text, Width>,
 ) -> Bool {
   (unplaced.is_empty() and not winners.is_empty()) or every pattern in @patterns {
-    not is_usable(trimmed(pattern, unplaced.keys(), request), unplaced, request.limits)
+    not is_usable(trimmed_parts(pattern, unplaced.keys(), request), unplaced, request.limits)
   }
 }
 
@@ -120,8 +120,8 @@ spec fn Catalog.fallbacks_for(
 
 // The winner's pattern, trimmed for these fields.
 spec fn Catalog.parts_of(self, winner: Contender, unplaced: [Text], request: Asked) -> [Part] {
-  pattern = @patterns.get(winner.score.pattern) else return []
-  trimmed(pattern, unplaced, request)
+  pattern = @patterns.get(winner.score.position()) else return []
+  trimmed_parts(pattern, unplaced, request)
 }
 
 spec fn Catalog.has_fallback(
@@ -131,6 +131,6 @@ spec fn Catalog.has_fallback(
   unplaced: [Text],
   request: Asked,
 ) -> Bool {
-  @patterns.get(winner.score.pattern) is some(pattern)
+  @patterns.get(winner.score.position()) is some(pattern)
     and stands_for(field, pattern, unplaced, request)
 }
