@@ -5,19 +5,18 @@
 part catalog/choosing, catalog/reasons, catalog/promises, catalog/replay, catalog/lemmas
 
 import ./choice { Choice, Contender, LimitedField, Mismatch, Reason, WideLock }
-import ./closeness { is_closest, is_score_of }
+import ./closeness { can_cover, can_use, fits_exactly, is_closest, is_score_of }
 import ./joining { Join, Piece, any_has_run, has_literal, has_slot, keeps_runs, times_in }
 import ./notation { NotationError }
 import ./parts {
-  Part, Slot, Width, broken_limit, can_write, covers, has_run, in_widths, is_exact, is_usable,
-  is_usable_cover, leaves, locks_fit, not_shown, shows_only, step, times_shown,
+  Part, Slot, Width, broken_limit, can_write, covers, has_run, in_widths, locks_fit, shows_only,
+  times_shown,
 }
 import ./pattern { Pattern }
 import ./ranking { Penalties, Ranking, Scored }
-import ./trimming {
-  Asked, Request, Trimmed, are_alike, has_same_inputs, keeps_all, shows_fallback, stand_in,
-  stands_for, trim, trimmed_parts, trimmed_alike,
-}
+import ./request { Request }
+import ./round { Round, SpecRound }
+import ./trimming { Trimmed, keeps_all, shows_fallback, stand_in, stands_for, trim, trimmed_parts }
 
 pub type Catalog {
   patterns: List<Pattern>,

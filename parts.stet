@@ -56,7 +56,7 @@ pub spec fn times_shown(parts: [Part], field: Text) -> Int {
 }
 
 // The same literals and slots in the same order, with the requested width in each unlocked slot.
-pub spec fn in_widths(parts: [Part], unplaced: Map<Text, Width>) -> [Part] {
+pub spec fn in_widths(parts: [Part], unplaced: SpecMap<Text, Width>) -> [Part] {
   parts.map(
     part => if part is :slot(slot)
         and not slot.is_locked
@@ -95,7 +95,7 @@ proof fn run_at(parts: [Part], run: [Part], at: Int) {
   claim has_run(parts, run)
 }
 
-pub spec fn shows_only(parts: [Part], unplaced: Map<Text, Width>) -> Bool {
+pub spec fn shows_only(parts: [Part], unplaced: SpecMap<Text, Width>) -> Bool {
   every part in parts {
     if part is :slot(slot) { unplaced.has(slot.field) }
   }
@@ -113,55 +113,44 @@ pub spec fn can_write(field: Text, width: Width, limits: Map<Text, Width>) -> Bo
 }
 
 // The caller can fill every slot, and that places at least one field, if there's any to place.
-pub spec fn is_usable(parts: [Part], unplaced: Map<Text, Width>, limits: Map<Text, Width>) -> Bool {
+pub spec fn is_usable(
+  parts: [Part],
+  unplaced: SpecMap<Text, Width>,
+  limits: Map<Text, Width>,
+) -> Bool {
   shows_only(parts, unplaced)
     and locks_fit(parts, limits)
     and (unplaced.is_empty() or any part in parts { part is :slot(_) })
 }
 
 // The parts show all of the unplaced fields, and no others.
-pub spec fn covers(parts: [Part], unplaced: Map<Text, Width>) -> Bool {
+pub spec fn covers(parts: [Part], unplaced: SpecMap<Text, Width>) -> Bool {
   shows_only(parts, unplaced) and every field, _ in unplaced { times_shown(parts, field) > 0 }
 }
 
 // The parts cover everything, and the caller can write their locked widths.
 pub spec fn is_usable_cover(
   parts: [Part],
-  unplaced: Map<Text, Width>,
+  unplaced: SpecMap<Text, Width>,
   limits: Map<Text, Width>,
 ) -> Bool {
   covers(parts, unplaced) and locks_fit(parts, limits)
 }
 
-pub spec fn is_exact(parts: [Part], unplaced: Map<Text, Width>) -> Bool {
+pub spec fn is_exact(parts: [Part], unplaced: SpecMap<Text, Width>) -> Bool {
   covers(parts, unplaced) and every part in parts {
     if part is :slot(slot) { unplaced.get(slot.field) == slot.width }
   }
 }
 
-pub spec fn not_shown(parts: [Part], fields: [Text]) -> [Text] {
-  fields.filter(field => times_shown(parts, field) == 0)
-}
-
-// `after` has just the fields that the parts don't show, in the same widths.
-pub spec fn leaves(parts: [Part], before: Map<Text, Width>, after: Map<Text, Width>) -> Bool {
-  every field: Text {
-    if times_shown(parts, field) > 0 {
-      not after.has(field)
-    } else {
-      after.get(field) == before.get(field)
-    }
-  }
-}
-
 // Counting a pattern's slots is enough to tell how many of the unplaced fields it lacks.
-pub proof fn covers_by_count(parts: [Part], unplaced: Map<Text, Width>) {
+pub proof fn covers_by_count(parts: [Part], unplaced: SpecMap<Text, Width>) {
   require shows_only(parts, unplaced)
   require every field: Text { times_shown(parts, field) <= 1 }
-  claim parts.count(part => part is :slot(_)) <= unplaced.size
-  claim covers(parts, unplaced) == (parts.count(part => part is :slot(_)) == unplaced.size)
+  claim parts.count(part => part is :slot(_)) <= unplaced.size()
+  claim covers(parts, unplaced) == (parts.count(part => part is :slot(_)) == unplaced.size())
   claim unplaced.keys().count(field => times_shown(parts, field) == 0)
-    == unplaced.size - parts.count(part => part is :slot(_))
+    == unplaced.size() - parts.count(part => part is :slot(_))
 
   slots_by_field(parts, unplaced.keys())
 }

@@ -1,11 +1,14 @@
 // Scores patterns against the fields that are still to be placed, and finds the closest.
-import ./closeness { charge, has_true_counts, is_closest, is_score_of, standing }
+import ./closeness {
+  can_cover, can_use, charge, fits_exactly, has_true_counts, is_closest, is_score_of, standing,
+}
 import ./parts {
-  Part, Slot, Width, broken_limit, can_write, covers, covers_by_count, is_exact, is_usable,
-  is_usable_cover, shows_only, times_shown,
+  Part, Slot, Width, broken_limit, can_write, covers, covers_by_count, is_usable, is_usable_cover,
+  shows_only, times_shown,
 }
 import ./pattern { Pattern }
-import ./trimming { Asked, DroppedSection, Request, keeps_all, shows_fallback, trim, trimmed_parts }
+import ./round { Round, SpecRound }
+import ./trimming { DroppedSection, keeps_all, shows_fallback, trim, trimmed_parts }
 
 // What each kind of mismatch costs. The penalties only order patterns that have the same Fit.
 pub data Penalties {
@@ -49,24 +52,19 @@ pub data Scored { pattern: read Pattern, score: Candidate }
 
 pub data Ranking { best: Scored, runner_up: Scored? }
 
-// Returns none if no pattern can be used for these fields.
-pub fn rank(
-  patterns: [Pattern],
-  unplaced: Map<Text, Width>,
-  request: Request,
-  penalties: Penalties,
-) -> Ranking? {
-  spec asked = request.asked()
-  spec fields = unplaced.keys()
-  spec are_writable = every field, width in unplaced { can_write(field, width, request.limits) }
+// Returns none if no pattern can be used in this round.
+pub fn rank(patterns: [Pattern], round: Round, penalties: Penalties) -> Ranking? {
+  spec spec_round = round.as_spec()
+  spec are_writable = every field, width in round.unplaced {
+    can_write(field, width, round.request.limits)
+  }
+
   claim if result is some(ranked) {
-    is_closest(ranked.best.score.position(), patterns, unplaced, asked, penalties)
+    is_closest(ranked.best.score.position(), patterns, spec_round, penalties)
       and ranked.best.pattern == patterns[ranked.best.score.position()]
-      and is_score_of(ranked.best.score, ranked.best.pattern, unplaced, asked, penalties)
+      and is_score_of(ranked.best.score, ranked.best.pattern, spec_round, penalties)
   } else {
-    every pattern in patterns {
-      not is_usable(trimmed_parts(pattern, fields, asked), unplaced, request.limits)
-    }
+    every pattern in patterns { not can_use(pattern, spec_round) }
   }
 
   claim if result is some(ranked) and ranked.runner_up is some(second) {
@@ -74,22 +72,23 @@ pub fn rank(
   }
 
   claim every pattern in patterns {
-    if is_usable_cover(trimmed_parts(pattern, fields, asked), unplaced, request.limits) {
-      result is some(ranked) and covers(trimmed_parts(ranked.best.pattern, fields, asked), unplaced)
+    if can_cover(pattern, spec_round) {
+      result is some(ranked)
+        and covers(trimmed_parts(ranked.best.pattern, spec_round), spec_round.unplaced)
     }
   }
 
   // Of the exact patterns, the first that shows a fallback wins, or else the first that dropped no
   // section, or else the first.
   claim every at, pattern in patterns {
-    if are_writable and is_exact(trimmed_parts(pattern, fields, asked), unplaced) {
+    if are_writable and fits_exactly(pattern, spec_round) {
       result is some(ranked)
-        and is_exact(trimmed_parts(ranked.best.pattern, fields, asked), unplaced)
+        and fits_exactly(ranked.best.pattern, spec_round)
         and (
-          not shows_fallback(ranked.best.pattern, fields, asked),
-          not keeps_all(ranked.best.pattern, fields),
+          not shows_fallback(ranked.best.pattern, spec_round),
+          not keeps_all(ranked.best.pattern, spec_round),
           ranked.best.score.position(),
-        ) <= (not shows_fallback(pattern, fields, asked), not keeps_all(pattern, fields), at)
+        ) <= (not shows_fallback(pattern, spec_round), not keeps_all(pattern, spec_round), at)
     }
   }
 
@@ -98,23 +97,23 @@ pub fn rank(
     invariant if best is some(found) {
       found.score.position() < position
         and found.pattern == patterns[found.score.position()]
-        and found.score.describes(found.pattern, unplaced, asked, penalties)
+        and found.score.describes(found.pattern, spec_round, penalties)
     }
 
     invariant every at in 0..position {
-      if is_usable(trimmed_parts(patterns[at], fields, asked), unplaced, request.limits) {
+      if can_use(patterns[at], spec_round) {
         best is some(found)
-          and found.score.key() <= standing(patterns[at], at, unplaced, asked, penalties)
+          and found.score.key() <= standing(patterns[at], at, spec_round, penalties)
       }
     }
 
     invariant every pattern_before in patterns[..position] {
-      if is_usable_cover(trimmed_parts(pattern_before, fields, asked), unplaced, request.limits) {
+      if can_cover(pattern_before, spec_round) {
         best is some(found) and found.score.fit != :partial
       }
     }
 
-    candidate = compete(pattern, position, unplaced, request, penalties) else continue
+    candidate = compete(pattern, position, round, penalties) else continue
     if candidate.beats(best?.score) {
       runner_up = best
       best = Scored { pattern, score: candidate }
@@ -142,29 +141,22 @@ fn Candidate.beats(self, rival: Candidate?) -> Bool {
 }
 
 // Scores the pattern as it is once trimmed. Returns none if that can't be used.
-fn compete(
-  pattern: Pattern,
-  position: Size,
-  unplaced: Map<Text, Width>,
-  request: Request,
-  penalties: Penalties,
-) -> Candidate? {
-  spec asked = request.asked()
+fn compete(pattern: Pattern, position: Size, round: Round, penalties: Penalties) -> Candidate? {
+  spec spec_round = round.as_spec()
   claim if result is some(candidate) {
-    candidate.position() == position and candidate.describes(pattern, unplaced, asked, penalties)
+    candidate.position() == position and candidate.describes(pattern, spec_round, penalties)
   }
 
-  spec parts = trimmed_parts(pattern, unplaced.keys(), asked)
-  claim (result is not none) == is_usable(parts, unplaced, request.limits)
-  claim if is_usable_cover(parts, unplaced, request.limits) { result is not none }
+  claim (result is not none) == can_use(pattern, spec_round)
+  claim if can_cover(pattern, spec_round) { result is not none }
 
   // Trimming copies the parts, which would be slow for each pattern in each round.
   if pattern.sections.is_empty() {
-    return score(pattern.parts, [], position, unplaced, request.limits, penalties)
+    return score(pattern.parts, [], position, round.unplaced, round.request.limits, penalties)
   }
 
-  trimmed = trim(pattern, unplaced, request)
-  score(trimmed.parts, trimmed.dropped, position, unplaced, request.limits, penalties)
+  trimmed = trim(pattern, round)
+  score(trimmed.parts, trimmed.dropped, position, round.unplaced, round.request.limits, penalties)
 }
 
 // Returns none if the parts show a field that isn't still to be placed, or lock one wider than its
@@ -182,23 +174,24 @@ fn score(
     candidate.position() == position
       and candidate.has_dropped == (not dropped.is_empty())
       and candidate.shows_fallback == dropped.any(section => section.used_fallback)
-      and has_true_counts(candidate, parts, unplaced, penalties)
+      and has_true_counts(candidate, parts, SpecMap.of(unplaced), penalties)
       and if candidate.fit == :exact {
         candidate.penalty == 0 and candidate.left_over == 0 and candidate.mismatches == 0
       }
   }
 
-  claim (result is not none) == is_usable(parts, unplaced, limits)
-  claim if is_usable_cover(parts, unplaced, limits) { result is not none }
+  claim (result is not none) == is_usable(parts, SpecMap.of(unplaced), limits)
+  claim if is_usable_cover(parts, SpecMap.of(unplaced), limits) { result is not none }
 
   var shown = 0, mismatches = 0, penalty: i128 = 0
-  proof if shows_only(parts, unplaced) { covers_by_count(parts, unplaced) }
+  proof if shows_only(parts, SpecMap.of(unplaced)) { covers_by_count(parts, SpecMap.of(unplaced)) }
   for at, part in parts {
     invariant shown == parts[..at].count(earlier => earlier is :slot(_))
     invariant mismatches == parts[..at].count(
       earlier => earlier is :slot(each) and unplaced.get(each.field) != each.width
     )
-    invariant penalty == parts[..at].sum(earlier => charge(earlier, unplaced, penalties))
+    invariant penalty
+      == parts[..at].sum(earlier => charge(earlier, SpecMap.of(unplaced), penalties))
     invariant if mismatches == 0 { penalty == 0 }
 
     :slot(slot) = part else continue
@@ -251,11 +244,10 @@ spec fn Candidate.key(self) -> (Int, Int, Int, Int, Int, Int, Int) {
 spec fn Candidate.describes(
   self,
   pattern: Pattern,
-  unplaced: Map<Text, Width>,
-  request: Asked,
+  round: SpecRound,
   penalties: Penalties,
 ) -> Bool {
-  is_score_of(self, pattern, unplaced, request, penalties)
-    and @key() == standing(pattern, @position(), unplaced, request, penalties)
+  is_score_of(self, pattern, round, penalties)
+    and @key() == standing(pattern, @position(), round, penalties)
     and if @fit == :exact { @penalty == 0 and @left_over == 0 and @mismatches == 0 }
 }

@@ -1,15 +1,17 @@
+import ./request { Request }
+
 const free = Penalties { width_step: 0, number_word: 0, locked: 0, left_over: 0 }
 
 data Scores { best: Candidate, runner_up: Candidate? }
 
 // Ranks the patterns for a long month and a numeric day.
 fn ranked(sources: [Str], penalties: Penalties = Penalties {}) -> Scores? {
-  unplaced = Map<Text, Width>.of_pairs([("month", :long), ("day", :numeric)])
-  available = Set.of(unplaced.keys())
+  wanted = Map<Text, Width>.of_pairs([("month", :long), ("day", :numeric)])
+  available = Set.of(wanted.keys())
   limits = Map<Text, Width>()
-  request = Request { requested: unplaced, available, limits }
+  request = Request { requested: wanted, available, limits }
   patterns = sources.map(source => Pattern.parse(source))
-  ranking = try rank(patterns, unplaced, request, penalties)
+  ranking = try rank(patterns, Round { request, unplaced: wanted }, penalties)
   Scores { best: ranking.best.score, runner_up: ranking.runner_up?.score }
 }
 

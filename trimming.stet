@@ -1,25 +1,8 @@
 // Drops the sections of a pattern that lack a field.
-import ./parts { Part, Slot, Width, in_widths, leaves, not_shown, shows_only, times_shown }
+import ./parts { Part, Slot, Width, in_widths, shows_only, times_shown }
 import ./pattern { Pattern, Section, is_own_part }
-
-// What a caller asked for and has.
-pub data Request {
-  requested: read Map<Text, Width>,
-  available: read Set<Text>,
-  limits: read Map<Text, Width>,
-  // The fields that a fallback from an earlier round stands for. Only this changes between rounds.
-  stood_for: Set<Text> = Set(),
-}
-
-// Notes that a fallback now stands for these fields.
-pub fn Request.record(edit self, fields: [Text]) {
-  claim has_same_inputs(@asked(), (old self).asked())
-  claim every field: Text {
-    @asked().stood_for.has(field) == ((old self).asked().stood_for.has(field) or fields.has(field))
-  }
-
-  @stood_for.extend(fields)
-}
+import ./request { Request }
+import ./round { Round, SpecRound }
 
 // What's left of a pattern in one round, its outermost dropped sections in the order written, and
 // the fields that its fallbacks stand for.
@@ -28,22 +11,21 @@ pub data Trimmed { parts: List<Part>, dropped: List<DroppedSection>, stood_for: 
 // `needs` has the section's own fields that weren't still to be placed, in the order written.
 pub data DroppedSection { needs: List<Text>, used_fallback: Bool }
 
-pub fn trim(pattern: Pattern, unplaced: Map<Text, Width>, request: Request) -> Trimmed {
-  spec asked = request.asked()
-  claim result.parts == trimmed_parts(pattern, unplaced.keys(), asked)
-  claim result.dropped.is_empty() == keeps_all(pattern, unplaced.keys())
-  claim result.dropped.any(section => section.used_fallback)
-    == shows_fallback(pattern, unplaced.keys(), asked)
+pub fn trim(pattern: Pattern, round: Round) -> Trimmed {
+  spec spec_round = round.as_spec()
+  claim result.parts == trimmed_parts(pattern, spec_round)
+  claim result.dropped.is_empty() == keeps_all(pattern, spec_round)
+  claim result.dropped.any(section => section.used_fallback) == shows_fallback(pattern, spec_round)
   claim every field: Text {
-    result.stood_for.has(field) == stands_for(field, pattern, unplaced.keys(), asked)
+    result.stood_for.has(field) == stands_for(field, pattern, spec_round)
   }
 
   // The parts before `done` have been copied or dropped.
   var parts = List<Part>(), dropped = List<DroppedSection>(), stood_for = List<Text>(), done = 0
   for position, section in pattern.sections {
-    invariant parts == trimmed_up_to(done, pattern, unplaced.keys(), asked)
+    invariant parts == trimmed_up_to(done, pattern, spec_round)
     invariant every earlier in 0..position {
-      has_own_fields(pattern, earlier, unplaced.keys()) or pattern.sections[earlier].end <= done
+      has_own_fields(pattern, earlier, spec_round) or pattern.sections[earlier].end <= done
     }
 
     invariant every later in position..pattern.sections.size {
@@ -52,31 +34,31 @@ pub fn trim(pattern: Pattern, unplaced: Map<Text, Width>, request: Request) -> T
 
     invariant if dropped.is_empty() { done == 0 }
     invariant dropped.any(earlier => earlier.used_fallback)
-      == any at in 0..done { is_replaced(at, pattern, unplaced.keys(), asked) }
+      == any at in 0..done { is_replaced(at, pattern, spec_round) }
     invariant every field: Text {
       stood_for.has(field)
-        == (request.requested.has(field)
-          and any at in 0..done { is_replaced_slot(field, at, pattern, unplaced.keys(), asked) })
+        == (round.request.requested.has(field)
+          and any at in 0..done { is_replaced_slot(field, at, pattern, spec_round) })
     }
 
     if section.start < done { continue }  // It's inside one that was dropped.
-    needs = section.own_fields.filter(field => not unplaced.has(field))
-    prove needs.is_empty() == has_own_fields(pattern, position, unplaced.keys())
+    needs = section.own_fields.filter(field => not round.unplaced.has(field))
+    prove needs.is_empty() == has_own_fields(pattern, position, spec_round)
     if needs.is_empty() { continue }
 
-    proof kept_whole(done, section.start, pattern, unplaced.keys(), asked)
-    proof dropped_whole(position, section.end, pattern, unplaced.keys(), asked)
+    proof kept_whole(done, section.start, pattern, spec_round)
+    proof dropped_whole(position, section.end, pattern, spec_round)
     parts.extend(pattern.parts[done..section.start])
     done = section.end
-    fallback = fallback_for(section, pattern, request)
+    fallback = fallback_for(section, pattern, round)
     dropped.push(DroppedSection { needs, used_fallback: fallback is not none })
     if fallback is some(words) {
       parts.push(:literal(words))
-      add_requested(edit stood_for, pattern.parts[section.start..section.end], request)
+      add_requested(edit stood_for, pattern.parts[section.start..section.end], round.request)
     }
   }
 
-  proof kept_whole(done, pattern.parts.size, pattern, unplaced.keys(), asked)
+  proof kept_whole(done, pattern.parts.size, pattern, spec_round)
   parts.extend(pattern.parts[done..])
   Trimmed { parts, dropped, stood_for }
 }
@@ -97,50 +79,35 @@ fn add_requested(edit fields: List<Text>, parts: [Part], request: Request) {
 
 // A fallback says that something is missing, so it isn't shown for fields that nobody asked for, or
 // if one of them is elsewhere in the result, or has a fallback already.
-fn fallback_for(section: Section, pattern: Pattern, request: Request) -> Str? {
+fn fallback_for(section: Section, pattern: Pattern, round: Round) -> Str? {
   require section.start <= section.end <= pattern.parts.size
-  spec asked = request.asked()
+  spec spec_round = round.as_spec()
   claim if result is some(words) {
-    stand_in(section, pattern, asked) == [Part.literal(words)]
+    stand_in(section, pattern, spec_round) == [Part.literal(words)]
   } else {
-    stand_in(section, pattern, asked).is_empty()
+    stand_in(section, pattern, spec_round).is_empty()
   }
 
   words = try section.fallback
   var is_requested = false
   for part in pattern.parts[section.start..section.end] {
     :slot(slot) = part else continue
-    if not request.requested.has(slot.field) { continue }
-    if request.available.has(slot.field) or request.stood_for.has(slot.field) { return none }
+    if not round.request.requested.has(slot.field) { continue }
+    if round.request.available.has(slot.field) or round.stood_for.has(slot.field) { return none }
     is_requested = true
   }
 
   if is_requested { words } else { none }
 }
 
-// Takes the fields that it shows out of those that are still to be placed.
-pub fn Trimmed.place(self, edit unplaced: Map<Text, Width>) {
-  claim leaves(@parts, old unplaced, unplaced)
-  claim unplaced.keys() == not_shown(@parts, (old unplaced).keys())
-  claim if shows_only(@parts, old unplaced) and @parts.any(part => part is :slot(_)) {
-    unplaced.size < (old unplaced).size
-  }
-
-  unplaced.retain((field, _) => not @shows(field))
-}
-
-fn Trimmed.shows(self, field: Str) -> Bool {
-  @parts.any(part => part is :slot(slot) and slot.field == field)
-}
-
 // Returns the parts, with the requested width in each slot that isn't locked.
 pub fn Trimmed.adjusted(take self, unplaced: Map<Text, Width>) -> List<Part> {
-  claim result == in_widths(old @parts, unplaced)
+  claim result == in_widths(old @parts, SpecMap.of(unplaced))
   claim every field: Text { times_shown(result, field) == times_shown(old @parts, field) }
   claim every slot: Slot {
     if slot.is_locked {
       result.has(:slot(slot)) == (old @parts).has(:slot(slot))
-    } else if result.has(:slot(slot)) and shows_only(old @parts, unplaced) {
+    } else if result.has(:slot(slot)) and shows_only(old @parts, SpecMap.of(unplaced)) {
       unplaced.get(slot.field) == slot.width
     }
   }
@@ -155,27 +122,9 @@ pub fn Trimmed.adjusted(take self, unplaced: Map<Text, Width>) -> List<Part> {
   parts
 }
 
-// A request as the claims see it. They have to work out what it is in each round, and a proof can
-// build a list but not a Set.
-pub spec data Asked {
-  requested: Map<Text, Width>,
-  available: Set<Text>,
-  limits: Map<Text, Width>,
-  stood_for: List<Text> = [],
-}
-
-pub spec fn Request.asked(self) -> Asked {
-  Asked {
-    requested: @requested,
-    available: @available,
-    limits: @limits,
-    stood_for: @stood_for.keys(),
-  }
-}
-
 // The rule for trimming, in the terms of README.md. It judges each part by itself, and shares no
 // code with `trim`.
-pub spec fn trimmed_parts(pattern: Pattern, unplaced: [Text], request: Asked) -> [Part] {
+pub spec fn trimmed_parts(pattern: Pattern, round: SpecRound) -> [Part] {
   opaque
 
   claim every field: Text { times_shown(result, field) <= 1 }
@@ -184,56 +133,50 @@ pub spec fn trimmed_parts(pattern: Pattern, unplaced: [Text], request: Asked) ->
   }
 
   claim if pattern.sections.is_empty() { result == pattern.parts } by {
-    kept_whole(0, pattern.parts.size, pattern, unplaced, request)
+    kept_whole(0, pattern.parts.size, pattern, round)
   }
 
-  trimmed_up_to(pattern.parts.size, pattern, unplaced, request)
+  trimmed_up_to(pattern.parts.size, pattern, round)
 }
 
-pub spec fn keeps_all(pattern: Pattern, unplaced: [Text]) -> Bool {
-  every position in 0..pattern.sections.size { has_own_fields(pattern, position, unplaced) }
+pub spec fn keeps_all(pattern: Pattern, round: SpecRound) -> Bool {
+  every position in 0..pattern.sections.size { has_own_fields(pattern, position, round) }
 }
 
-pub spec fn shows_fallback(pattern: Pattern, unplaced: [Text], request: Asked) -> Bool {
+pub spec fn shows_fallback(pattern: Pattern, round: SpecRound) -> Bool {
   opaque
 
-  claim if keeps_all(pattern, unplaced) { not result }
+  claim if keeps_all(pattern, round) { not result }
 
-  any at in 0..pattern.parts.size { is_replaced(at, pattern, unplaced, request) }
+  any at in 0..pattern.parts.size { is_replaced(at, pattern, round) }
 }
 
 // A fallback that the pattern shows stands for the requested fields of its section.
-pub spec fn stands_for(field: Text, pattern: Pattern, unplaced: [Text], request: Asked) -> Bool {
+pub spec fn stands_for(field: Text, pattern: Pattern, round: SpecRound) -> Bool {
   opaque
 
   claim if result {
-    request.requested.has(field) and not request.stood_for.has(field)
+    round.request.requested.has(field) and not round.stood_for.has(field)
   }
 
-  request.requested.has(field)
-    and any at in 0..pattern.parts.size { is_replaced_slot(field, at, pattern, unplaced, request) }
+  round.request.requested.has(field)
+    and any at in 0..pattern.parts.size { is_replaced_slot(field, at, pattern, round) }
 }
 
-spec fn is_replaced_slot(
-  field: Text,
-  at: Int,
-  pattern: Pattern,
-  unplaced: [Text],
-  request: Asked,
-) -> Bool {
+spec fn is_replaced_slot(field: Text, at: Int, pattern: Pattern, round: SpecRound) -> Bool {
   pattern.parts.get(at) is some(:slot(slot))
     and slot.field == field
-    and is_replaced(at, pattern, unplaced, request)
+    and is_replaced(at, pattern, round)
 }
 
 // The part is in a section that gives way to its fallback.
-spec fn is_replaced(at: Int, pattern: Pattern, unplaced: [Text], request: Asked) -> Bool {
-  outermost_dropped(at, pattern, unplaced) is some(position)
-    and not stand_in(pattern.sections[position], pattern, request).is_empty()
+spec fn is_replaced(at: Int, pattern: Pattern, round: SpecRound) -> Bool {
+  outermost_dropped(at, pattern, round) is some(position)
+    and not stand_in(pattern.sections[position], pattern, round).is_empty()
 }
 
 // What's left of the parts before `end`.
-spec fn trimmed_up_to(end: Int, pattern: Pattern, unplaced: [Text], request: Asked) -> [Part] {
+spec fn trimmed_up_to(end: Int, pattern: Pattern, round: SpecRound) -> [Part] {
   decreases end
   claim if 0 <= end <= pattern.parts.size {
     every field: Text {
@@ -246,114 +189,82 @@ spec fn trimmed_up_to(end: Int, pattern: Pattern, unplaced: [Text], request: Ask
   }
 
   part = pattern.parts.get(end - 1) else return []
-  earlier = trimmed_up_to(end - 1, pattern, unplaced, request)
-  position = outermost_dropped(end - 1, pattern, unplaced) else return earlier + [part]
+  earlier = trimmed_up_to(end - 1, pattern, round)
+  position = outermost_dropped(end - 1, pattern, round) else return earlier + [part]
   section = pattern.sections[position]
-  if section.start == end - 1 { earlier + stand_in(section, pattern, request) } else { earlier }
+  if section.start == end - 1 { earlier + stand_in(section, pattern, round) } else { earlier }
 }
 
 // The first section that holds the part and lacks one of its own fields. If there's none, the part
 // is kept.
-spec fn outermost_dropped(at: Int, pattern: Pattern, unplaced: [Text]) -> Int? {
+spec fn outermost_dropped(at: Int, pattern: Pattern, round: SpecRound) -> Int? {
   range_list(0, pattern.sections.size).find_where(
     position => pattern.sections.get(position) is some(section)
       and section.holds(at)
-      and not has_own_fields(pattern, position, unplaced)
+      and not has_own_fields(pattern, position, round)
   )
 }
 
-spec fn has_own_fields(pattern: Pattern, position: Int, unplaced: [Text]) -> Bool {
+spec fn has_own_fields(pattern: Pattern, position: Int, round: SpecRound) -> Bool {
   every at, part in pattern.parts {
     if part is :slot(slot) and is_own_part(pattern.sections, position, at) {
-      unplaced.has(slot.field)
+      round.unplaced.has(slot.field)
     }
   }
 }
 
 // What an outermost dropped section gives way to: its fallback, or nothing.
-pub spec fn stand_in(section: Section, pattern: Pattern, request: Asked) -> [Part] {
+pub spec fn stand_in(section: Section, pattern: Pattern, round: SpecRound) -> [Part] {
   words = section.fallback else return []
   is_requested = any at, part in pattern.parts {
-    section.holds(at) and part is :slot(slot) and request.requested.has(slot.field)
+    section.holds(at) and part is :slot(slot) and round.request.requested.has(slot.field)
   }
 
   is_taken = any at, part in pattern.parts {
     section.holds(at)
       and part is :slot(slot)
-      and request.requested.has(slot.field)
-      and (request.available.has(slot.field) or request.stood_for.has(slot.field))
+      and round.request.requested.has(slot.field)
+      and (round.request.available.has(slot.field) or round.stood_for.has(slot.field))
   }
 
   if is_requested and not is_taken { [Part.literal(words)] } else { [] }
 }
 
 // Parts that no dropped section holds are all there, in order.
-proof fn kept_whole(start: Int, end: Int, pattern: Pattern, unplaced: [Text], request: Asked) {
+proof fn kept_whole(start: Int, end: Int, pattern: Pattern, round: SpecRound) {
   require 0 <= start <= end <= pattern.parts.size
   require every position, section in pattern.sections {
-    has_own_fields(pattern, position, unplaced) or section.end <= start or end <= section.start
+    has_own_fields(pattern, position, round) or section.end <= start or end <= section.start
   }
 
   decreases end
-  claim trimmed_up_to(end, pattern, unplaced, request)
-    == trimmed_up_to(start, pattern, unplaced, request) + pattern.parts[start..end]
-  claim every at in start..end { not is_replaced(at, pattern, unplaced, request) }
+  claim trimmed_up_to(end, pattern, round)
+    == trimmed_up_to(start, pattern, round) + pattern.parts[start..end]
+  claim every at in start..end { not is_replaced(at, pattern, round) }
 
-  if start < end { kept_whole(start, end - 1, pattern, unplaced, request) }
+  if start < end { kept_whole(start, end - 1, pattern, round) }
 }
 
 // An outermost dropped section leaves only what stands in for it.
-proof fn dropped_whole(
-  position: Int,
-  end: Int,
-  pattern: Pattern,
-  unplaced: [Text],
-  request: Asked,
-) {
+proof fn dropped_whole(position: Int, end: Int, pattern: Pattern, round: SpecRound) {
   require 0 <= position < pattern.sections.size
 
   spec section = pattern.sections[position]
 
   require section.start < end <= section.end
-  require not has_own_fields(pattern, position, unplaced)
+  require not has_own_fields(pattern, position, round)
   require every earlier in 0..position {
-    has_own_fields(pattern, earlier, unplaced) or pattern.sections[earlier].end <= section.start
+    has_own_fields(pattern, earlier, round) or pattern.sections[earlier].end <= section.start
   }
 
   decreases end
 
-  claim trimmed_up_to(end, pattern, unplaced, request)
-    == trimmed_up_to(section.start, pattern, unplaced, request)
-      + stand_in(section, pattern, request)
+  claim trimmed_up_to(end, pattern, round)
+    == trimmed_up_to(section.start, pattern, round) + stand_in(section, pattern, round)
   claim every at in section.start..end {
-    is_replaced(at, pattern, unplaced, request)
-      == (not stand_in(section, pattern, request).is_empty())
+    is_replaced(at, pattern, round) == (not stand_in(section, pattern, round).is_empty())
   }
 
-  prove outermost_dropped(end - 1, pattern, unplaced) == position
-  if section.start < end - 1 { dropped_whole(position, end - 1, pattern, unplaced, request) }
-}
-
-// The two differ at most in the order of the fields that fallbacks stand for.
-pub spec fn are_alike(a: Asked, b: Asked) -> Bool {
-  has_same_inputs(a, b) and every field: Text { a.stood_for.has(field) == b.stood_for.has(field) }
-}
-
-pub spec fn has_same_inputs(a: Asked, b: Asked) -> Bool {
-  identical(a.requested, b.requested)
-    and identical(a.available, b.available)
-    and identical(a.limits, b.limits)
-}
-
-pub proof fn trimmed_alike(pattern: Pattern, unplaced: [Text], a: Asked, b: Asked) {
-  require are_alike(a, b)
-  claim trimmed_parts(pattern, unplaced, a) == trimmed_parts(pattern, unplaced, b)
-  claim shows_fallback(pattern, unplaced, a) == shows_fallback(pattern, unplaced, b)
-  claim every field: Text {
-    stands_for(field, pattern, unplaced, a) == stands_for(field, pattern, unplaced, b)
-  }
-
-  prove every at in 0..pattern.parts.size {
-    is_replaced(at, pattern, unplaced, a) == is_replaced(at, pattern, unplaced, b)
-  }
+  prove outermost_dropped(end - 1, pattern, round) == position
+  if section.start < end - 1 { dropped_whole(position, end - 1, pattern, round) }
 }

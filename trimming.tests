@@ -3,21 +3,22 @@ fn long_fields(fields: Str) -> Map<Text, Width> {
 }
 
 // Every slot is long, so the source leaves that out. The `placed` fields are requested and
-// available, like the `unplaced` ones. Those that are `absent` are only requested, and those that
+// available, like the `unplaced` ones. Those that are `missing` are only requested, and those that
 // are `spare` are only available.
 fn trim_for(
   source: Str,
   unplaced: Str,
   placed: Str = "",
-  absent: Str = "",
+  missing: Str = "",
   spare: Str = "",
 ) -> Trimmed {
   var written: Text = source
   for field in ["a", "b", "c", "d"] { written = written.replace("\{{field}}", "\{{field}:long}") }
-  requested = long_fields("{unplaced} {placed} {absent}")
+  requested = long_fields("{unplaced} {placed} {missing}")
   available = Set.of(long_fields("{unplaced} {placed} {spare}").keys())
   limits = Map<Text, Width>()
-  trim(Pattern.parse(written), long_fields(unplaced), Request { requested, available, limits })
+  request = Request { requested, available, limits }
+  trim(Pattern.parse(written), Round { request, unplaced: long_fields(unplaced) })
 }
 
 fn Trimmed.written(self) -> Text { parts.notation_of(@parts).replace(":long", "") }
@@ -47,18 +48,18 @@ test "only outermost dropped sections are listed, with the own fields that they 
 test "a fallback needs a field that was requested, and none that is shown" {
   source = `<{[}{a}{b}{|}none{]}>`
   expect trim_for(source, "a b").written() == `<{a}{b}>`
-  expect trim_for(source, "", absent: "b").written() == `<none>`
-  expect trim_for(source, "", absent: "b", spare: "a").written() == `<none>`
+  expect trim_for(source, "", missing: "b").written() == `<none>`
+  expect trim_for(source, "", missing: "b", spare: "a").written() == `<none>`
   expect trim_for(source, "", spare: "a").written() == `<>`
-  expect trim_for(source, "a", absent: "b").written() == `<>`
-  expect trim_for(source, "", placed: "b", absent: "a").written() == `<>`
+  expect trim_for(source, "a", missing: "b").written() == `<>`
+  expect trim_for(source, "", placed: "b", missing: "a").written() == `<>`
 }
 
 test "the fields of inner sections count for a fallback, and their fallbacks go with them" {
   source = `{[}{a}{[}{b}{|}inner{]}{|}outer{]}`
-  expect trim_for(source, "", absent: "b").written() == "outer"
-  expect trim_for(source, "", absent: "a b").written() == "outer"
-  expect trim_for(source, "b", absent: "a").written() == ""
-  expect trim_for(source, "a", absent: "b").written() == `{a}inner`
-  expect trim_for(source, "", placed: "a", absent: "b").written() == ""
+  expect trim_for(source, "", missing: "b").written() == "outer"
+  expect trim_for(source, "", missing: "a b").written() == "outer"
+  expect trim_for(source, "b", missing: "a").written() == ""
+  expect trim_for(source, "a", missing: "b").written() == `{a}inner`
+  expect trim_for(source, "", placed: "a", missing: "b").written() == ""
 }

@@ -20,30 +20,24 @@ pub fn Catalog.choose(
     if result.parts.has(:slot(slot)) { can_write(slot.field, slot.width, limits) }
   }
 
+  // The claims below are about the rounds, as they're replayed from the winners in the reasons.
+  spec request = Request { requested, available, limits }
+  spec wanted = SpecMap.of(request.wanted())
+  spec first = SpecRound { request, unplaced: wanted }
+  spec replay = @replay(chosen(result.reasons), first)
+
   // The reasons name the closest pattern, then the closest for what it left over, and so on until
   // no field or no usable pattern is left. Only one list does that, so the claims below can rely on
-  // it to have every pattern that was used. `used` has each as it was trimmed in its round.
-  spec wanted = wanted_fields(requested, available, limits)
-  spec asked = Asked { requested, available, limits }
-  claim any bare: Map<Text, Width> {
-    @win_in_turn(chosen(result.reasons), wanted, asked, bare)
-      and @is_finished(
-        chosen(result.reasons),
-        @request_after(chosen(result.reasons), wanted, asked),
-        bare,
-      )
-  }
+  // it to have every pattern that was used.
+  claim replay.all_won and @is_finished(replay)
 
   // Each chosen pattern is in the result, whole and unbroken. Only its unlocked widths may differ.
-  claim every winner in @used(chosen(result.reasons), wanted, asked) {
-    has_run(result.parts, in_widths(winner, wanted))
-  }
+  claim every parts in replay.used { has_run(result.parts, in_widths(parts, wanted)) }
 
   // Every literal has the words of a chosen pattern's, of a named join's or of the separator.
   claim every words: Text {
     if result.parts.has(:literal(words)) {
-      is_in_any(:literal(words), @used(chosen(result.reasons), wanted, asked))
-        or @is_from_joining(words, result.reasons)
+      replay.has(:literal(words)) or @is_from_joining(words, result.reasons)
     }
   }
 
@@ -51,10 +45,9 @@ pub fn Catalog.choose(
   // widths, or their limits if those are narrower.
   claim every slot: Slot {
     if slot.is_locked {
-      result.parts.has(:slot(slot))
-        == is_in_any(:slot(slot), @used(chosen(result.reasons), wanted, asked))
+      result.parts.has(:slot(slot)) == replay.has(:slot(slot))
     } else if result.parts.has(:slot(slot)) {
-      width_for(slot.field, requested, limits) == slot.width
+      request.width_for(slot.field) == slot.width
     }
   }
 
@@ -64,38 +57,33 @@ pub fn Catalog.choose(
       every at, part in pattern.parts {
         if section.holds(at) and part is :slot(slot) and times_shown(result.parts, slot.field) > 0 {
           every stood_for: List<Text> {
-            stand_in(section, pattern, Asked { ..asked, stood_for }).is_empty()
+            stand_in(section, pattern, SpecRound { ..first, stood_for }).is_empty()
           }
         }
       }
     }
   }
 
-  // No two fallbacks stand for the same field.
+  // No two fallbacks stand for the same field. A pattern has a field once at most, so two of its
+  // own can't.
   claim every field: Text {
-    @fallbacks_for(field, chosen(result.reasons), wanted, asked) <= 1
+    replay.fallbacks.count(stood_for => stood_for.has(field)) <= 1
   }
 
   // The reasons name just the patterns that only a lock rules out, in the order listed.
-  claim passed_over(result.reasons) == @locked_out(wanted, asked)
+  claim passed_over(result.reasons) == @locked_out(first)
 
   // An exact pattern is returned just as it was trimmed.
-  claim if @first_exact(wanted, asked) is some(at) {
-    result.parts == trimmed_parts(@patterns[at], wanted.keys(), asked)
-  }
+  claim if @first_exact(first) is some(at) { result.parts == trimmed_parts(@patterns[at], first) }
 
   // If any pattern that can be used covers everything, the closest one is, and nothing is composed.
-  claim if @can_cover(wanted, asked) { @is_closest_cover(result.parts, wanted, asked) }
+  claim if any pattern in @patterns { can_cover(pattern, first) } {
+    @is_closest_cover(result.parts, first)
+  }
 
   claim terminates
 
   @make_choice(Request { requested, available, limits })
-}
-
-// The field's requested width, or its limit if that's narrower.
-spec fn width_for(field: Text, requested: Map<Text, Width>, limits: Map<Text, Width>) -> Width? {
-  width = try requested.get(field)
-  if limits.get(field) is some(limit) and step(limit) < step(width) { limit } else { width }
 }
 
 // The patterns that the reasons name as chosen, in order.
@@ -108,68 +96,35 @@ spec fn passed_over(reasons: [Reason]) -> [Text] {
   reasons.filter_map(reason => if reason is :passed_over(lock) { lock.source } else { none })
 }
 
-spec fn is_in_any(part: Part, winners: [[Part]]) -> Bool {
-  any winner in winners { winner.has(part) }
-}
-
 spec fn Catalog.is_from_joining(self, words: Text, reasons: [Reason]) -> Bool {
   (words == @separator and reasons.has(:separated)) or any join in @joins {
     join.has_literal(words) and reasons.has(:joined(join.source))
   }
 }
 
-spec fn Catalog.locked_out(self, wanted: Map<Text, Width>, request: Asked) -> [Text] {
-  @patterns.filter_map(
-    pattern => if is_locked_out(
-      trimmed_parts(pattern, wanted.keys(), request),
-      wanted,
-      request.limits,
-    ) {
-      pattern.source
-    } else {
-      none
-    }
-  )
+spec fn Catalog.locked_out(self, round: SpecRound) -> [Text] {
+  @patterns.filter_map(pattern => if is_locked_out(pattern, round) { pattern.source } else { none })
 }
 
-// The parts show only wanted fields, but lock one wider than its limit.
-spec fn is_locked_out(parts: [Part], wanted: Map<Text, Width>, limits: Map<Text, Width>) -> Bool {
-  shows_only(parts, wanted) and not locks_fit(parts, limits)
+// Once it's trimmed, the pattern has only unplaced fields, but locks one wider than its limit.
+spec fn is_locked_out(pattern: Pattern, round: SpecRound) -> Bool {
+  parts = trimmed_parts(pattern, round)
+  shows_only(parts, round.unplaced) and not locks_fit(parts, round.request.limits)
 }
 
 // Of the exact patterns, the first that shows a fallback, or else the first that drops no section,
 // or else the first.
-spec fn Catalog.first_exact(self, wanted: Map<Text, Width>, request: Asked) -> Int? {
-  fields = wanted.keys()
-  with_fallback = @patterns.find_where(
-    pattern => is_exact(trimmed_parts(pattern, fields, request), wanted)
-      and shows_fallback(pattern, fields, request)
-  )
-  whole = @patterns.find_where(
-    pattern => is_exact(trimmed_parts(pattern, fields, request), wanted)
-      and keeps_all(pattern, fields)
-  )
-  with_fallback
-    else whole
-    else @patterns.find_where(pattern => is_exact(trimmed_parts(pattern, fields, request), wanted))
-}
-
-spec fn Catalog.can_cover(self, wanted: Map<Text, Width>, request: Asked) -> Bool {
-  any pattern in @patterns {
-    is_usable_cover(trimmed_parts(pattern, wanted.keys(), request), wanted, request.limits)
-  }
+spec fn Catalog.first_exact(self, round: SpecRound) -> Int? {
+  @patterns.find_where(pattern => fits_exactly(pattern, round) and shows_fallback(pattern, round))
+    else @patterns.find_where(pattern => fits_exactly(pattern, round) and keeps_all(pattern, round))
+    else @patterns.find_where(pattern => fits_exactly(pattern, round))
 }
 
 // The parts are those of the closest pattern, which covers everything.
-spec fn Catalog.is_closest_cover(
-  self,
-  parts: [Part],
-  wanted: Map<Text, Width>,
-  request: Asked,
-) -> Bool {
+spec fn Catalog.is_closest_cover(self, parts: [Part], round: SpecRound) -> Bool {
   any at, pattern in @patterns {
-    is_closest(at, @patterns, wanted, request, @penalties)
-      and covers(trimmed_parts(pattern, wanted.keys(), request), wanted)
-      and parts == in_widths(trimmed_parts(pattern, wanted.keys(), request), wanted)
+    is_closest(at, @patterns, round, @penalties)
+      and covers(trimmed_parts(pattern, round), round.unplaced)
+      and parts == in_widths(trimmed_parts(pattern, round), round.unplaced)
   }
 }

@@ -2,10 +2,10 @@
 part of catalog
 
 // A reason for each requested field that isn't available, in the order requested.
-fn unavailable_reasons(requested: Map<Text, Width>, available: Set<Text>) -> List<Reason> {
+fn unavailable_reasons(request: Request) -> List<Reason> {
   claim chosen(result).is_empty() and passed_over(result).is_empty()
 
-  requested.filter_map((field, _) => if available.has(field) {
+  request.requested.filter_map((field, _) => if request.available.has(field) {
     none
   } else {
     Reason.unavailable(field)
@@ -13,50 +13,43 @@ fn unavailable_reasons(requested: Map<Text, Width>, available: Set<Text>) -> Lis
 }
 
 // A reason for each available field that's requested wider than its limit, in the order requested.
-fn limit_reasons(
-  requested: Map<Text, Width>,
-  available: Set<Text>,
-  limits: Map<Text, Width>,
-) -> List<Reason> {
+fn limit_reasons(request: Request) -> List<Reason> {
   claim chosen(result).is_empty() and passed_over(result).is_empty()
 
-  requested.filter_map((field, width) => {
-    limit = try limits.get(field)
-    if not available.has(field) or not width.is_wider_than(limit) { return none }
+  request.requested.filter_map((field, width) => {
+    limit = try request.limits.get(field)
+    if not request.available.has(field) or not width.is_wider_than(limit) { return none }
     Reason.limited(LimitedField { field, requested: width, limit })
   })
 }
 
 // A reason for each pattern that only a lock rules out, in the order listed. A later round keeps no
 // section that the first drops, so it meets no other such lock.
-fn Catalog.lock_reasons(self, wanted: Map<Text, Width>, request: Request) -> List<Reason> {
-  spec asked = request.asked()
+fn Catalog.lock_reasons(self, round: Round) -> List<Reason> {
   claim chosen(result).is_empty()
-  claim passed_over(result) == @locked_out(wanted, asked)
+  claim passed_over(result) == @locked_out(round.as_spec())
 
-  if request.limits.is_empty() { return [] }
-  @patterns.filter_map(pattern => Reason.passed_over(try wide_lock(pattern, wanted, request)))
+  if round.request.limits.is_empty() { return [] }
+  @patterns.filter_map(pattern => Reason.passed_over(try wide_lock(pattern, round)))
 }
 
-fn wide_lock(pattern: Pattern, wanted: Map<Text, Width>, request: Request) -> WideLock? {
-  spec asked = request.asked()
-  claim (result is not none)
-    == is_locked_out(trimmed_parts(pattern, wanted.keys(), asked), wanted, request.limits)
+fn wide_lock(pattern: Pattern, round: Round) -> WideLock? {
+  claim (result is not none) == is_locked_out(pattern, round.as_spec())
   claim if result is some(lock) { lock.source == pattern.source }
 
   // It would be slow to trim every pattern, or even to go through its parts.
   may_have_one = pattern.has_lock
     and pattern.parts.any(
       part => part is :slot(slot)
-        and broken_limit(slot, request.limits) is not none
-        and wanted.has(slot.field)
+        and broken_limit(slot, round.request.limits) is not none
+        and round.unplaced.has(slot.field)
     )
   if not may_have_one { return none }
 
-  parts = trim(pattern, wanted, request).parts
-  if parts.any(part => part is :slot(slot) and not wanted.has(slot.field)) { return none }
+  parts = trim(pattern, round).parts
+  if parts.any(part => part is :slot(slot) and not round.unplaced.has(slot.field)) { return none }
   for part in parts {
-    if part is :slot(slot) and broken_limit(slot, request.limits) is some(limit) {
+    if part is :slot(slot) and broken_limit(slot, round.request.limits) is some(limit) {
       return WideLock { source: pattern.source, field: slot.field, limit }
     }
   }
@@ -71,7 +64,7 @@ fn explain(
   unplaced: Map<Text, Width>,
   edit reasons: List<Reason>,
 ) {
-  proved require shows_only(trimmed.parts, unplaced)
+  proved require shows_only(trimmed.parts, SpecMap.of(unplaced))
   claim passed_over(reasons) == passed_over(old reasons)
   claim chosen(reasons)
     == chosen(old reasons)
@@ -88,7 +81,7 @@ fn contender(scored: Scored) -> Contender {
 }
 
 fn width_reasons(trimmed: Trimmed, unplaced: Map<Text, Width>) -> List<Reason> {
-  proved require shows_only(trimmed.parts, unplaced)
+  proved require shows_only(trimmed.parts, SpecMap.of(unplaced))
   claim chosen(result).is_empty() and passed_over(result).is_empty()
 
   trimmed.parts.filter_map(part => {
