@@ -6,7 +6,7 @@ part catalog/choosing, catalog/reasons, catalog/promises, catalog/replay, catalo
 
 import ./choice { Choice, Contender, LimitedField, Mismatch, Reason, WideLock }
 import ./closeness { can_cover, can_use, fits_exactly, is_closest, is_score_of }
-import ./joining { Join, Piece, any_has_run, has_literal, has_slot, keeps_runs, times_in }
+import ./joining { Join, Piece, has_literal, has_slot, keeps_runs, times_in }
 import ./notation { NotationError }
 import ./parts {
   Part, Slot, Width, broken_limit, can_write, covers, has_run, in_widths, locks_fit, shows_only,

@@ -4,8 +4,9 @@
 pub module
 
 // No pattern, request or penalty may crash or hang a caller. This covers every module below. A
-// caller's release has to show it again, so no guard or loop may need a long claim, and no `pub`
-// function may have a `proved require`. test/strict.sh checks that.
+// strict caller is one that has either of these lines too. Its release has to show them again, so
+// no guard or loop may need a long claim, and no `pub` function may have a `proved require`.
+// test/strict.sh checks that.
 must not panic
 must terminate
 

@@ -9,10 +9,15 @@ pub type Pattern {
   pub readonly source: Text,
   pub readonly parts: List<Part>,
   pub readonly sections: List<Section>,
+  // This is stored so that a request with limits needn't go through the parts of every pattern to
+  // look for locks, which made one round take about 60% longer.
   pub readonly has_lock: Bool,
 } where sections.all(section => section.start <= section.end <= parts.size)
-  claim every field: Text { times_shown(@parts, field) <= 1 }
+  // The `where` is what makes it safe to slice the parts by a section. A strict caller's release
+  // can use that but not these long claims, so it has just what `parse` tests. This claim adds that
+  // no section is empty, which only the proofs need.
   claim every section in @sections { section.start < section.end <= @parts.size }
+  claim every field: Text { times_shown(@parts, field) <= 1 }
   claim are_nested(@sections)
   claim list_own_fields(@sections, @parts)
   claim @has_lock == @parts.any(part => part is :slot(slot) and slot.is_locked)
@@ -60,7 +65,9 @@ pub fn Pattern.parse(source: Str) -> Pattern {
     }
   }
 
-  // A section that's still open runs past the last part.
+  // A section that's still open runs past the last part, so this fails just when `draft.open` isn't
+  // empty. It tests the ranges instead, so that a strict caller's release can see Pattern's `where`
+  // hold without Draft's long claims.
   if not draft.sections.all(section => section.start <= section.end <= draft.parts.size) {
     fail draft.error(:unclosed_section)
   }

@@ -114,6 +114,8 @@ pub fn Trimmed.adjusted(take self, unplaced: Map<Text, Width>) -> List<Part> {
 
   var parts = take @parts
   for edit part in parts {
+    // A winner has only unplaced fields, so `get` always finds one. An index would be a guard that
+    // only a long claim removes, and then a strict caller couldn't be released.
     if edit part is :slot(slot) and not slot.is_locked and unplaced.get(slot.field) is some(width) {
       slot.width = width
     }

@@ -23,8 +23,8 @@ fn limit_reasons(request: Request) -> List<Reason> {
   })
 }
 
-// A reason for each pattern that only a lock rules out, in the order listed. A later round keeps no
-// section that the first drops, so it meets no other such lock.
+// A reason for each pattern that only a lock rules out, in the order listed. It's enough to look in
+// the first round, since a later one keeps no section that the first drops.
 fn Catalog.lock_reasons(self, round: Round) -> List<Reason> {
   claim chosen(result).is_empty()
   claim passed_over(result) == @locked_out(round.as_spec())
@@ -33,24 +33,28 @@ fn Catalog.lock_reasons(self, round: Round) -> List<Reason> {
   @patterns.filter_map(pattern => Reason.passed_over(try wide_lock(pattern, round)))
 }
 
+// Returns the pattern's first lock that's too wide, if nothing else rules the pattern out.
 fn wide_lock(pattern: Pattern, round: Round) -> WideLock? {
   claim (result is not none) == is_locked_out(pattern, round.as_spec())
   claim if result is some(lock) { lock.source == pattern.source }
 
-  // It would be slow to trim every pattern, or even to go through its parts.
-  may_have_one = pattern.has_lock
-    and pattern.parts.any(
-      part => part is :slot(slot)
-        and broken_limit(slot, round.request.limits) is not none
-        and round.unplaced.has(slot.field)
-    )
-  if not may_have_one { return none }
+  // This is only for speed. Trimming copies the parts, and most patterns have no such lock at all.
+  if not pattern.has_lock or first_too_wide(pattern.parts, round) is none { return none }
 
+  // That lock doesn't count if its section is dropped, so the answer comes from the trimmed parts.
   parts = trim(pattern, round).parts
   if parts.any(part => part is :slot(slot) and not round.unplaced.has(slot.field)) { return none }
+  (field, limit) = try first_too_wide(parts, round)
+  WideLock { source: pattern.source, field, limit }
+}
+
+// Returns the first unplaced field that the parts lock wider than its limit, and that limit.
+fn first_too_wide(parts: [Part], round: Round) -> (Str, Width)? {
   for part in parts {
-    if part is :slot(slot) and broken_limit(slot, round.request.limits) is some(limit) {
-      return WideLock { source: pattern.source, field: slot.field, limit }
+    if part is :slot(slot)
+        and broken_limit(slot, round.request.limits) is some(limit)
+        and round.unplaced.has(slot.field) {
+      return (slot.field, limit)
     }
   }
 
@@ -80,12 +84,16 @@ fn contender(scored: Scored) -> Contender {
   Contender { source: scored.pattern.source, score: scored.score }
 }
 
+// A reason for each slot whose width isn't the requested one, in the order written.
 fn width_reasons(trimmed: Trimmed, unplaced: Map<Text, Width>) -> List<Reason> {
   proved require shows_only(trimmed.parts, SpecMap.of(unplaced))
   claim chosen(result).is_empty() and passed_over(result).is_empty()
 
   trimmed.parts.filter_map(part => {
     :slot(slot) = part else return none
+
+    // Every field is found, by the `proved require`. An index would be a guard that only a long
+    // claim removes, and then a strict caller couldn't be released (see fieldpatterns.stet).
     requested = try unplaced.get(slot.field)
     mismatch = Mismatch { field: slot.field, written: slot.width, requested }
     if mismatch.written == mismatch.requested { return none }
