@@ -5,17 +5,19 @@
 part catalog/choosing, catalog/reasons, catalog/promises, catalog/replay, catalog/lemmas
 
 import ./choice { Choice, Contender, LimitedField, Mismatch, Reason, WideLock }
-import ./closeness { can_cover, can_use, fits_exactly, is_closest, is_score_of }
+import ./closeness {
+  can_cover, can_use, fits_exactly, is_closest, is_score_of, standing, exact_is_free,
+}
 import ./joining { Join, Piece, has_literal, has_slot, keeps_runs, times_in }
 import ./notation { NotationError }
 import ./parts {
-  Part, Slot, Width, broken_limit, can_write, covers, has_run, in_widths, locks_fit, shows_only,
-  times_shown,
+  Part, Slot, Width, broken_limit, can_write, covers, has_run, in_widths, is_usable, locks_fit,
+  shows_only, times_shown,
 }
 import ./pattern { Pattern }
 import ./ranking { Penalties, Ranking, Scored }
 import ./request { Request }
-import ./round { Round, SpecRound }
+import ./round { Round, SpecRound, after_alike }
 import ./trimming { Trimmed, keeps_all, shows_fallback, stand_in, stands_for, trim, trimmed_parts }
 
 pub type Catalog {

@@ -110,3 +110,9 @@ spec fn left_over(parts: [Part], unplaced: SpecMap<Text, Width>) -> Int {
 spec fn mismatches(parts: [Part], unplaced: SpecMap<Text, Width>) -> Int {
   parts.count(part => part is :slot(slot) and unplaced.get(slot.field) != slot.width)
 }
+
+pub proof fn exact_is_free(parts: [Part], unplaced: SpecMap<Text, Width>, penalties: Penalties) {
+  require is_exact(parts, unplaced)
+  claim penalty(parts, unplaced, penalties) == 0
+  claim left_over(parts, unplaced) == 0 and mismatches(parts, unplaced) == 0
+}

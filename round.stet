@@ -11,6 +11,12 @@ pub data Round {
   stood_for: Set<Text> = Set(),
 }
 
+pub fn Round.first(request: Request) -> Round {
+  claim identical(result.as_spec(), SpecRound { request, unplaced: SpecMap.of(request.wanted()) })
+
+  Round { request, unplaced: request.wanted() }
+}
+
 // Becomes the next round, after a winner with these parts whose fallbacks stand for these fields.
 // Returns false if there's no next round, because every field has been placed.
 pub fn Round.advance(edit self, parts: [Part], stood_for: [Text]) -> Bool {
@@ -28,6 +34,11 @@ pub fn Round.advance(edit self, parts: [Part], stood_for: [Text]) -> Bool {
 
   were_left = @unplaced.size
   @unplaced.retain((field, _) => not shows(parts, field))
+  prove @unplaced.entry_list()
+    == (old @unplaced).entry_list().filter(entry => not shows(parts, entry.key))
+  prove @unplaced.entry_list()
+    == (old @unplaced).entry_list().filter(entry => times_shown(parts, entry.key) == 0)
+  proof same_entries(SpecMap.of(@unplaced), after.unplaced)
 
   // A winner always places a field, if there's any. But that takes a long claim to show, which a
   // strict caller can't use, so this test is what shows that the rounds end.
@@ -89,4 +100,24 @@ spec fn map_of(entries: [MapEntry<Text, Width>]) -> SpecMap<Text, Width> {
 
   last = entries.last() else return SpecMap<Text, Width>()
   map_of(entries[..entries.size - 1]).with_entry(last.key, last.value)
+}
+
+proof fn same_entries(a: SpecMap<Text, Width>, b: SpecMap<Text, Width>) {
+  require a.entry_list() == b.entry_list()
+  claim identical(a, b)
+}
+
+// The next round depends only on which fields are shown, and which are stood for.
+pub proof fn after_alike(
+  round: SpecRound,
+  parts: [Part],
+  stood_for: [Text],
+  other_parts: [Part],
+  other_stood_for: [Text],
+) {
+  require every field: Text { times_shown(parts, field) == times_shown(other_parts, field) }
+  require every field: Text { stood_for.has(field) == other_stood_for.has(field) }
+  claim identical(round.after(parts, stood_for), round.after(other_parts, other_stood_for))
+
+  same_entries(not_shown(parts, round.unplaced), not_shown(other_parts, round.unplaced))
 }

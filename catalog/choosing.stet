@@ -2,7 +2,7 @@
 part of catalog
 
 fn Catalog.make_choice(self, request: Request) -> Choice {
-  var round = Round { request, unplaced: request.wanted() }
+  var round = Round.first(request)
   var reasons = unavailable_reasons(request)
   reasons.append(limit_reasons(request))
   reasons.append(@lock_reasons(round))
@@ -28,6 +28,7 @@ fn Catalog.play_rounds(self, edit round: Round, edit reasons: List<Reason>) -> L
     invariant passed_over(reasons) == passed_over(old reasons)
 
     var trimmed = trim(ranked.best.pattern, round)
+    proof one_more_round(self, chosen(reasons), contender(ranked.best), trimmed.stood_for, first)
     explain(ranked, trimmed, round.unplaced, edit reasons)
     stood_for = trimmed.stood_for.take()
     piece = trimmed.adjusted(round.unplaced)
@@ -45,6 +46,21 @@ fn add_bare_slots(
   unplaced: Map<Text, Width>,
   edit reasons: List<Reason>,
 ) {
+  claim every field: Text {
+    times_in(pieces, field) == times_in(old pieces, field) + Int(unplaced.has(field))
+  }
+
+  claim every slot: Slot {
+    has_slot(pieces, slot)
+      == (has_slot(old pieces, slot)
+        or (not slot.is_locked and unplaced.get(slot.field) == slot.width))
+  }
+
+  claim every words: Text { has_literal(pieces, words) == has_literal(old pieces, words) }
+  claim every piece in old pieces { pieces.has(piece) }
+  claim if unplaced.is_empty() { pieces == old pieces }
+  claim chosen(reasons) == chosen(old reasons) and passed_over(reasons) == passed_over(old reasons)
+
   for field, width in unplaced {
     reasons.push(:no_pattern(field))
     pieces.push([:slot(Slot { field, width })])

@@ -83,7 +83,9 @@ pub fn Catalog.choose(
 
   claim terminates
 
-  @make_choice(Request { requested, available, limits })
+  choice = @make_choice(Request { requested, available, limits })
+  proof rounds_keep_promises(self, chosen(choice.reasons), first)
+  choice
 }
 
 // The patterns that the reasons name as chosen, in order.

@@ -19,6 +19,8 @@ spec fn Catalog.replay(self, winners: [Contender], first: SpecRound) -> Replay {
   opaque
 
   decreases winners.size
+  claim identical(result.next.request, first.request)
+  claim every field, width in result.next.unplaced { first.unplaced.get(field) == width }
 
   winner = winners.last() else return Replay { next: first }
   earlier = @replay(winners[..winners.size - 1], first)
