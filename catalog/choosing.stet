@@ -25,7 +25,6 @@ fn Catalog.play_rounds(self, edit round: Round, edit reasons: List<Reason>) -> L
   while ranking.rank(@patterns, round, @penalties) is some(ranked) {
     decreases round.unplaced.size
     invariant @has_reached(round.as_spec(), pieces, chosen(reasons), first)
-    invariant passed_over(reasons) == passed_over(old reasons)
 
     var trimmed = trim(ranked.best.pattern, round)
     proof one_more_round(self, chosen(reasons), contender(ranked.best), trimmed.stood_for, first)

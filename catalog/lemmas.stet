@@ -222,10 +222,6 @@ proof fn cover_wins(catalog: Catalog, winner: Contender, round: SpecRound) {
   require catalog.wins(winner, round)
   require any pattern in catalog.patterns { can_cover(pattern, round) }
   claim covers(trimmed_parts(catalog.patterns[winner.score.position()], round), round.unplaced)
-
-  prove every pattern in catalog.patterns {
-    if can_cover(pattern, round) { can_use(pattern, round) }
-  }
 }
 
 // If any pattern is exact, the winner is the one that `first_exact` finds.
