@@ -38,27 +38,27 @@ fn wide_lock(pattern: Pattern, round: Round) -> WideLock? {
   claim (result is not none) == is_locked_out(pattern, round.as_spec())
   claim if result is some(lock) { lock.source == pattern.source }
 
-  // This is only for speed. Trimming copies the parts, and most patterns have no such lock at all.
-  if not pattern.has_lock or first_too_wide(pattern.parts, round) is none { return none }
-
-  // That lock doesn't count if its section is dropped, so the answer comes from the trimmed parts.
+  if not is_worth_trimming(pattern, round) { return none }
   parts = trim(pattern, round).parts
   if parts.any(part => part is :slot(slot) and not round.unplaced.has(slot.field)) { return none }
-  (field, limit) = try first_too_wide(parts, round)
-  WideLock { source: pattern.source, field, limit }
-}
-
-// Returns the first unplaced field that the parts lock wider than its limit, and that limit.
-fn first_too_wide(parts: [Part], round: Round) -> (Str, Width)? {
   for part in parts {
-    if part is :slot(slot)
-        and broken_limit(slot, round.request.limits) is some(limit)
-        and round.unplaced.has(slot.field) {
-      return (slot.field, limit)
+    if part is :slot(slot) and broken_limit(slot, round.request.limits) is some(limit) {
+      return WideLock { source: pattern.source, field: slot.field, limit }
     }
   }
 
   none
+}
+
+// This look for a lock is only for speed, as trimming copies the parts and most patterns have no
+// such lock. It can't give the answer, since the lock may be in a section that's then dropped.
+fn is_worth_trimming(pattern: Pattern, round: Round) -> Bool {
+  pattern.has_lock
+    and pattern.parts.any(
+      part => part is :slot(slot)
+        and broken_limit(slot, round.request.limits) is not none
+        and round.unplaced.has(slot.field)
+    )
 }
 
 // Adds the reasons for one round.
