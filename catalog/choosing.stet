@@ -1,6 +1,7 @@
 // How a choice is made. What's promised of it is in promises.stet.
 part of catalog
 
+// Says what can't be had, chooses patterns in rounds, and joins them with whatever they left over.
 fn Catalog.make_choice(self, request: Request) -> Choice {
   var round = Round.first(request)
   var reasons = unavailable_reasons(request)
@@ -66,6 +67,7 @@ fn add_bare_slots(
   }
 }
 
+// Uses each join in the order listed, and then puts the separator between the pieces that remain.
 // One pass is enough: a piece only gains fields, so a join that no longer fits never will again.
 fn Catalog.join(self, take pieces: List<Piece>, edit reasons: List<Reason>) -> List<Part> {
   claim every field: Text { times_shown(result, field) == times_in(old pieces, field) }
